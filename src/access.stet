@@ -1,0 +1,72 @@
+// Who is calling, and which rows they may reach. A statement can only take a table from one of the
+// functions here, and each of those asks for the kind of caller who may have it.
+
+import json { Json }
+import keys
+import sql { Row }
+import server/auth
+import server/db { Tx }
+import server/http { SignedIn }
+import server/tables
+import server/verbs
+
+// ## Callers
+
+// In order of rank, since the library knows a role by its number.
+pub type Role = seller | operator | manager
+pub Role is Json
+pub Role is Row
+
+// The first migration adds this account, which is a manager's.
+const admin_id: Str = "1"
+
+data Account is Row { id: Int, role: Role }
+
+// The admin's token is a setting. Every other is stored, as its hash.
+pub fn sign_in(request: http.SignInRequest, admin_token: keys.Key) -> auth.SignIn<Text> {
+  proof = auth.verify_key("ADMIN_TOKEN", request.bearer(), admin_token) catch e {
+    return auth.key_unavailable(e)
+  }
+
+  if proof is not none {
+    return auth.by_proof_lookup(proof, _ => :found(copy admin_id, Int(Role.manager)))
+  }
+
+  auth.by_hash(request.bearer(), hash => {
+    owner = Accounts.whole().find_by_token<Account>("token_hash", hash) else return :unknown
+    :found("{owner.id}", Int(owner.role))
+  })
+}
+
+// Anyone who has an account.
+pub check User { pub id: Int, pub role: Role }
+
+fn user_of(edit tx: Tx, by: SignedIn<Text>) -> User {
+  id = by.id.to_int() else panic("sign_in gives an account's id")
+  account = tx.find<Account>(Accounts.rows(), id) else panic("no account is ever deleted")
+  User { id, role: account.role }
+}
+
+pub check Manager { pub user: User }
+
+pub Manager is verbs.Caller<Text> {
+  checks = ["manager"]
+  role = Int(Role.manager)
+  fn admit(take by: SignedIn<Text>, _given: (), edit tx: Tx) -> Manager {
+    Manager { user: user_of(edit tx, by) }
+  }
+}
+
+// ## Tables
+
+// All of a table's rows, to read or write.
+pub type All<T> = sql.Writable<T, sql.Everyone>
+
+pub type Accounts {}
+
+Accounts is tables.Shared {
+  name = "account"
+  fixed = ["role"]
+}
+
+pub fn Manager.accounts(self) -> All<Accounts> { Accounts.rows() }

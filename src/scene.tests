@@ -1,0 +1,40 @@
+// Helpers for tests that run the real server beside an empty database. The clock starts on
+// 2027-03-01.
+import keys { FakeKeys }
+import server/db { Schema }
+import server/scenarios { Reply, TestClient, as_user }
+import server/test_db
+import ./database
+import ./main
+
+const admin_token: Str = "the admin's token for tests"
+
+// The test database accepts any client, so its password is empty.
+pub fn test_keys() -> FakeKeys {
+  FakeKeys.with_keys([("DATABASE_URL", "".bytes), ("ADMIN_TOKEN", admin_token.bytes)])
+}
+
+pub fn with_server(scene: fn()) { test_db.run(main.main, database.Migrations.steps, scene) }
+
+// Lets a test write a JSON object with single quotes, and without its outer braces.
+pub fn body(members: Str) -> Text { "\{{members.replace("'", "\"")}}" }
+
+fn with_token(name: Str, token: Str) -> TestClient {
+  as_user(name).with_header("authorization", "Bearer {token}")
+}
+
+pub fn manager() -> TestClient { with_token("manager", admin_token) }
+
+// Posts as the manager, and returns the id of what was added.
+pub fn add(path: Str, members: Str) -> Int {
+  reply = manager().post(path, body(members))
+  expect reply.status() == 201
+  reply.int_at("id")
+}
+
+fn sign_in(name: Str, members: Str) -> TestClient {
+  id = add("/accounts", "'name': '{name}', {members}")
+  with_token(name, manager().post("/accounts/{id}/token", "").text_at("token"))
+}
+
+pub fn add_operator() -> TestClient { sign_in("operator", "'role': 'operator'") }
