@@ -1,0 +1,69 @@
+// Fills one seller's contracts, in order of deadline.
+import time { Date }
+import ./units { Bushels, Price }
+
+pub data OpenContract {
+  id: Int,
+  seller_id: Int,
+  opens_on: Date,
+  deadline: Date,
+  price: Price,
+  remaining: Bushels,
+}
+
+pub data Fill { contract: OpenContract, bushels: Bushels }
+pub data Filled { fills: List<Fill>, excess: Bushels }
+
+pub spec fn is_eligible(contract: OpenContract, seller_id: Int, day: Date) -> Bool {
+  contract.seller_id == seller_id
+    and contract.remaining > 0
+    and contract.opens_on.day_number() <= day.day_number() <= contract.deadline.day_number()
+}
+
+pub spec fn is_full(contract: OpenContract, fills: [Fill]) -> Bool {
+  any each in fills {
+    each.contract == contract and each.bushels == contract.remaining
+  }
+}
+
+// `contracts` may be anyone's, in any order. Of two with one deadline, the older is filled first.
+pub fn fill(contracts: [OpenContract], seller_id: Int, day: Date, bushels: Bushels) -> Filled {
+  claim result.fills.sum(each => each.bushels.units) + result.excess.units == bushels.units
+  claim every each in result.fills {
+    contracts.has(each.contract)
+      and is_eligible(each.contract, seller_id, day)
+      and 0 < each.bushels <= each.contract.remaining
+  }
+
+  // Nothing goes past an eligible contract that has room, to a later one or to the excess.
+  claim every contract in contracts {
+    if is_eligible(contract, seller_id, day) and not is_full(contract, result.fills) {
+      result.excess == 0 and every each in result.fills {
+        each.contract.deadline.day_number() <= contract.deadline.day_number()
+      }
+    }
+  }
+
+  queue = contracts
+    .filter(contract => contract.accepts(seller_id, day))
+    .sorted_by(contract => (contract.deadline.day_number(), contract.id))
+
+  var fills = List<Fill>(), left: Bushels = bushels
+  for at, contract in queue {
+    invariant fills.size == at and every i in 0..at { fills[i].contract == queue[i] }
+    invariant every i in 0..at {
+      fills[i].bushels == queue[i].remaining or (i == at - 1 and left == 0)
+    }
+
+    if left == 0 { break }
+    taken = min(left, contract.remaining)
+    fills.push(Fill { contract, bushels: taken })
+    left -= taken
+  }
+
+  Filled { fills, excess: left }
+}
+
+fn OpenContract.accepts(self, seller_id: Int, day: Date) -> Bool {
+  @seller_id == seller_id and @opens_on <= day <= @deadline and @remaining > 0
+}
