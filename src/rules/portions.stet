@@ -1,0 +1,145 @@
+// Divides a load among its sellers, and each seller's share among contracts, cash and storage.
+import json { Json }
+import sql { Row }
+import time { Date }
+import ./filling { OpenContract }
+import ./grading { Discount, Grade }
+import ./units { Bushels, Percent, Price, SignedBushels, Usd, whole }
+
+// What a seller wants done with bushels that no contract takes.
+pub type Excess = storage | cash
+pub Excess is Json
+pub Excess is Row
+
+pub data Share is Row { seller_id: Int, percent: Percent, excess: Excess }
+
+// A discount can take all of the price, but a seller never pays to deliver corn.
+pub data Sale { price: Price, discount: Price } where discount <= price
+
+fn Sale.new(price: Price, discount: Discount) -> Sale {
+  Sale { price, discount: min(discount, price) }
+}
+
+pub type Destination = contract(id: Int, sale: Sale) | cash(Sale) | storage
+
+pub fn Destination.sale(self) -> Sale? {
+  match self {
+    :contract(_, sale) | :cash(sale) => sale
+    :storage => none
+  }
+}
+
+pub data Portion { seller_id: Int, destination: Destination, bushels: SignedBushels }
+
+// What the seller is paid, to the nearest cent.
+pub fn Portion.proceeds(self) -> Usd {
+  claim if @bushels >= 0 { result >= 0 }
+
+  sale = @destination.sale() else return 0
+  Usd.units(@bushels.units).mul(sale.price - sale.discount, :half_up)
+    else panic("a load's bushels and their price are both limited")
+}
+
+// What the elevator was buying on the day of a load.
+pub data Market { day: Date, contracts: List<OpenContract>, cash_price: Price? }
+
+pub data NoCashPrice {}
+
+spec fn is_on_own_contract(portion: Portion, market: Market) -> Bool {
+  if portion.destination is :contract(id, sale) {
+    any contract in market.contracts {
+      contract.id == id
+        and contract.price == sale.price
+        and filling.is_eligible(contract, portion.seller_id, market.day)
+    }
+  } else {
+    true
+  }
+}
+
+spec fn hundredths_of(portions: [Portion], seller_id: Int) -> Int {
+  portions.sum(portion => if portion.seller_id == seller_id { portion.bushels.units } else { 0 })
+}
+
+// A hundredth of a bushel that can't be split goes to the share that rounding cost the most, and in
+// a tie to the one that's listed first.
+pub fn divide(grade: Grade, shares: [Share], market: Market) -> List<Portion> {
+  require shares.sum(share => share.percent.units) == whole.units
+  require every i in 0..shares.size {
+    every j in 0..i { shares[i].seller_id != shares[j].seller_id }
+  }
+
+  claim if succeeds {
+    result.sum(portion => portion.bushels.units) == grade.bushels.units
+  }
+
+  claim if succeeds {
+    every portion in result { portion.bushels > 0 and is_on_own_contract(portion, market) }
+  }
+
+  claim if market.cash_price is not none or shares.all(share => share.excess is :storage) {
+    succeeds
+  }
+
+  // Each seller gets their percentage, to within a hundredth of a bushel.
+  claim if succeeds {
+    every share in shares {
+      (
+        hundredths_of(result, share.seller_id) * 1_000_000
+          - grade.bushels.units * share.percent.units
+      ).abs() < 1_000_000
+    }
+  }
+
+  amounts = SignedBushels(grade.bushels).split_by_weights(shares.map(share => share.percent.units))
+    else panic("the shares add up to 100%")
+
+  var portions = List<Portion>()
+  for at, share in shares {
+    invariant every i in 0..shares.size {
+      hundredths_of(portions, shares[i].seller_id) == if i < at { amounts[i].units } else { 0 }
+    }
+
+    portions.append(apply_share(share, amounts[at], grade.discount, market))
+  }
+
+  portions
+}
+
+fn apply_share(
+  share: Share,
+  bushels: Bushels,
+  discount: Discount,
+  market: Market,
+) -> List<Portion> {
+  claim if succeeds {
+    result.sum(portion => portion.bushels.units) == bushels.units
+  }
+
+  claim if succeeds {
+    every portion in result {
+      portion.seller_id == share.seller_id
+        and portion.bushels > 0
+        and is_on_own_contract(portion, market)
+    }
+  }
+
+  seller_id = share.seller_id
+  filled = filling.fill(market.contracts, seller_id, market.day, bushels)
+  var portions = filled.fills.map(fill => Portion {
+    seller_id,
+    destination: :contract(fill.contract.id, Sale(fill.contract.price, discount)),
+    bushels: fill.bushels,
+  })
+
+  if filled.excess > 0 {
+    destination: Destination = match share.excess {
+      :storage => :storage
+      :cash => :cash(Sale(market.cash_price else fail NoCashPrice {}, discount))
+    }
+
+    portions.push(Portion { seller_id, destination, bushels: filled.excess })
+  }
+
+  portions
+}
