@@ -20,7 +20,7 @@ pub Role is Row
 // The first migration adds this account, which is a manager's.
 const admin_id: Str = "1"
 
-data Account is Row { id: Int, role: Role }
+data Account is Row { id: Int, role: Role, seller_id: Int? }
 
 // The admin's token is a setting. Every other is stored, as its hash.
 pub fn sign_in(request: http.SignInRequest, admin_token: keys.Key) -> auth.SignIn<Text> {
@@ -39,12 +39,17 @@ pub fn sign_in(request: http.SignInRequest, admin_token: keys.Key) -> auth.SignI
 }
 
 // Anyone who has an account.
-pub check User { pub id: Int, pub role: Role }
+pub check User { pub id: Int, pub role: Role, seller_id: Int? }
 
 fn user_of(edit tx: Tx, by: SignedIn<Text>) -> User {
   id = by.id.to_int() else panic("sign_in gives an account's id")
   account = tx.find<Account>(Accounts.rows(), id) else panic("no account is ever deleted")
-  User { id, role: account.role }
+  User { id, role: account.role, seller_id: account.seller_id }
+}
+
+pub User is verbs.Caller<Text> {
+  checks = ["account"]
+  fn admit(take by: SignedIn<Text>, _given: (), edit tx: Tx) -> User { user_of(edit tx, by) }
 }
 
 pub check Manager { pub user: User }
@@ -58,6 +63,7 @@ pub Manager is verbs.Caller<Text> {
 }
 
 // ## Tables
+// Staff see every seller's rows, and a seller only their own.
 
 // All of a table's rows, to read or write.
 pub type All<T> = sql.Writable<T, sql.Everyone>
@@ -70,3 +76,10 @@ Accounts is tables.Shared {
 }
 
 pub fn Manager.accounts(self) -> All<Accounts> { Accounts.rows() }
+
+pub type Sellers {}
+Sellers is tables.Shared { name = "seller" }
+
+pub fn User.sellers(self) -> All<Sellers> {
+  if @role is :seller { Sellers.rows().where("id = {@seller_id}") } else { Sellers.rows() }
+}

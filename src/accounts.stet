@@ -1,4 +1,5 @@
 // Managers add accounts, and hand out and revoke their tokens.
+import error
 import json { Json }
 import sql { Row }
 import server/auth
@@ -8,6 +9,7 @@ import server/row
 import server/verbs { Verbs }
 import ./access { Manager, Role }
 import ./api { Added, Name, Paging }
+import ./sellers
 
 pub fn add_routes(edit router: http.Router<Text>) {
   router.query("GET /accounts", list_accounts)
@@ -18,17 +20,23 @@ pub fn add_routes(edit router: http.Router<Text>) {
   router.change("DELETE /accounts/:id/token", revoke_token)
 }
 
-data Account is Json, Row { id: Int, name: Text, role: Role }
+data Account is Json, Row { id: Int, name: Text, role: Role, seller_id: Int? }
 
 fn list_accounts(manager: Manager, edit tx: Tx, paging: Paging) -> Page<Account> {
   tx.page<Account>(manager.accounts(), "id", paging.page())
 }
 
-data NewAccount is Json { name: Name, role: Role }
+data NewAccount is Json { name: Name, role: Role, seller_id: Int? }
 
 fn add_account(manager: Manager, edit tx: Tx, new: NewAccount) -> Created<Added> {
+  if (new.role is :seller) != (new.seller_id is not none) {
+    fail error.bad_request("A seller's account needs a seller_id, and no other account has one.")
+  }
+
+  if new.seller_id is some(seller_id) { sellers.check_exists(edit tx, manager, seller_id) }
   Created(row.required(tx.execute_one<Added>("""
-    insert into {manager.accounts()} (name, role) values ({new.name}, {new.role})
+    insert into {manager.accounts()} (name, role, seller_id)
+    values ({new.name}, {new.role}, {new.seller_id})
     returning *
     """)))
 }

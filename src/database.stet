@@ -21,5 +21,14 @@ pub Migrations is db.Schema {
         insert into account (name, role) values ('admin', 'manager')
         """,
     ),
+    db.step(
+      "create_seller",
+      """
+        create table seller (id bigserial primary key, name text not null, excess text not null);
+        alter table account
+          add column seller_id bigint references seller,
+          add check ((role = 'seller') = (seller_id is not null))
+        """,
+    ),
   ]
 }

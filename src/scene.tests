@@ -38,3 +38,9 @@ fn sign_in(name: Str, members: Str) -> TestClient {
 }
 
 pub fn add_operator() -> TestClient { sign_in("operator", "'role': 'operator'") }
+
+pub fn new_seller(name: Str) -> Int { add("/sellers", "'name': '{name}'") }
+
+pub fn as_seller(id: Int) -> TestClient {
+  sign_in("seller {id}", "'role': 'seller', 'seller_id': {id}")
+}

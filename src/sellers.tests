@@ -1,0 +1,30 @@
+import keys
+import server/scenarios
+import ./scene { add_operator, as_seller, body, manager, new_seller, with_server }
+
+with scenarios
+with Keys, keys.KeyChecks = scene.test_keys()
+
+test "a seller chooses for their own excess, and sees nobody else" {
+  with_server(() => {
+    (ann_id, bo_id) = (new_seller("Ann"), new_seller("Bo"))
+    ann = as_seller(ann_id)
+    expect ann.put("/sellers/{ann_id}/excess", body("'excess': 'cash'")).status() == 204
+    expect ann.put("/sellers/{bo_id}/excess", body("'excess': 'cash'")).status() == 404
+    expect ann.get("/sellers").json_at("items") == `[{"id":1,"name":"Ann","excess":"cash"}]`
+    expect add_operator().get("/sellers").text_at("items.1.excess") == "storage"
+  })
+}
+
+test "a seller's account names a real seller, and no other account names one" {
+  with_server(() => {
+    _ = new_seller("Ann")
+    for (members, status) in [
+      ("'role': 'seller'", 400),
+      ("'role': 'operator', 'seller_id': 1", 400),
+      ("'role': 'seller', 'seller_id': 2", 422),
+    ] {
+      expect manager().post("/accounts", body("'name': 'Ann', {members}")).status() == status
+    }
+  })
+}
