@@ -52,10 +52,21 @@ pub User is verbs.Caller<Text> {
   fn admit(take by: SignedIn<Text>, _given: (), edit tx: Tx) -> User { user_of(edit tx, by) }
 }
 
+// A scale operator or a manager.
+pub check Staff { pub user: User }
+
+pub Staff is verbs.Caller<Text> {
+  checks = ["staff"]
+  role = Int(Role.operator)
+  fn admit(take by: SignedIn<Text>, _given: (), edit tx: Tx) -> Staff {
+    Staff { user: user_of(edit tx, by) }
+  }
+}
+
 pub check Manager { pub user: User }
 
 pub Manager is verbs.Caller<Text> {
-  checks = ["manager"]
+  checks = ["staff", "manager"]
   role = Int(Role.manager)
   fn admit(take by: SignedIn<Text>, _given: (), edit tx: Tx) -> Manager {
     Manager { user: user_of(edit tx, by) }
@@ -83,3 +94,23 @@ Sellers is tables.Shared { name = "seller" }
 pub fn User.sellers(self) -> All<Sellers> {
   if @role is :seller { Sellers.rows().where("id = {@seller_id}") } else { Sellers.rows() }
 }
+
+pub type Farms {}
+
+Farms is tables.Shared {
+  name = "farm"
+  fixed = ["tenant_id"]
+}
+
+pub fn Staff.farms(self) -> sql.Rows<Farms> { Farms.rows().read_only() }
+pub fn Manager.farms(self) -> All<Farms> { Farms.rows() }
+
+pub type Shares {}
+
+Shares is tables.Shared {
+  name = "farm_share"
+  fixed = ["farm_id", "seller_id", "percent"]
+}
+
+pub fn Staff.shares(self) -> sql.Rows<Shares> { Shares.rows().read_only() }
+pub fn Manager.shares(self) -> All<Shares> { Shares.rows() }

@@ -1,5 +1,6 @@
 // The tables, and the rules that the database itself keeps.
 import server/db
+import server/db_rules
 import server/idempotency_sql
 
 pub type Migrations {}
@@ -29,6 +30,27 @@ pub Migrations is db.Schema {
           add column seller_id bigint references seller,
           add check ((role = 'seller') = (seller_id is not null))
         """,
+    ),
+    db.step(
+      "create_farm",
+      """
+        create table farm (
+          id bigserial primary key,
+          name text not null,
+          tenant_id bigint not null references seller,
+          is_retired boolean not null default false);
+        create table farm_share (
+          farm_id bigint not null references farm,
+          seller_id bigint not null references seller,
+          percent numeric(7, 4) not null check (percent > 0),
+          primary key (farm_id, seller_id));
+        create index farm_share_by_seller on farm_share (seller_id)
+        """,
+    ),
+    db_rules.always(
+      "shares_add_up",
+      "farm",
+      "100 = (select sum(percent) from farm_share where farm_id = farm.id)",
     ),
   ]
 }

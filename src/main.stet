@@ -11,11 +11,13 @@ import server/http
 import ./access
 import ./accounts
 import ./database
+import ./farms
 import ./sellers
 
 fn add_routes(edit router: http.Router<Text>) {
   accounts.add_routes(edit router)
   sellers.add_routes(edit router)
+  farms.add_routes(edit router)
   router.health("/healthz", () => true)
 }
 

@@ -6,6 +6,7 @@ import server/scenarios { Reply, TestClient, as_user }
 import server/test_db
 import ./database
 import ./main
+import ./rules/units { Percent }
 
 const admin_token: Str = "the admin's token for tests"
 
@@ -43,4 +44,9 @@ pub fn new_seller(name: Str) -> Int { add("/sellers", "'name': '{name}'") }
 
 pub fn as_seller(id: Int) -> TestClient {
   sign_in("seller {id}", "'role': 'seller', 'seller_id': {id}")
+}
+
+pub fn new_farm(tenant_id: Int, landlord_id: Int, percent: Percent) -> Int {
+  landlord = body("'seller_id': {landlord_id}, 'percent': {percent}")
+  add("/farms", "'name': 'Home', 'tenant_id': {tenant_id}, 'landlords': [{landlord}]")
 }
