@@ -114,3 +114,16 @@ Shares is tables.Shared {
 
 pub fn Staff.shares(self) -> sql.Rows<Shares> { Shares.rows().read_only() }
 pub fn Manager.shares(self) -> All<Shares> { Shares.rows() }
+
+// Everyone may read what the elevator has posted.
+pub type PostedTables {}
+PostedTables is tables.Shared { name = "posted_tables" }
+
+pub fn posted_tables() -> sql.Rows<PostedTables> { PostedTables.rows().read_only() }
+pub fn Manager.posted_tables(self) -> All<PostedTables> { PostedTables.rows() }
+
+pub type CashPrices {}
+CashPrices is tables.Shared { name = "cash_price" }
+
+pub fn cash_prices() -> sql.Rows<CashPrices> { CashPrices.rows().read_only() }
+pub fn Manager.cash_prices(self) -> All<CashPrices> { CashPrices.rows() }

@@ -52,5 +52,14 @@ pub Migrations is db.Schema {
       "farm",
       "100 = (select sum(percent) from farm_share where farm_id = farm.id)",
     ),
+    db.step(
+      "create_postings",
+      """
+        create table posted_tables (starts_on date primary key, tables jsonb not null);
+        create table cash_price (
+          starts_on date primary key,
+          price numeric(8, 4) not null check (price > 0))
+        """,
+    ),
   ]
 }

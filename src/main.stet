@@ -12,12 +12,14 @@ import ./access
 import ./accounts
 import ./database
 import ./farms
+import ./postings
 import ./sellers
 
 fn add_routes(edit router: http.Router<Text>) {
   accounts.add_routes(edit router)
   sellers.add_routes(edit router)
   farms.add_routes(edit router)
+  postings.add_routes(edit router)
   router.health("/healthz", () => true)
 }
 

@@ -6,7 +6,7 @@ import server/scenarios { Reply, TestClient, as_user }
 import server/test_db
 import ./database
 import ./main
-import ./rules/units { Percent }
+import ./rules/units { Percent, Price }
 
 const admin_token: Str = "the admin's token for tests"
 
@@ -49,4 +49,8 @@ pub fn as_seller(id: Int) -> TestClient {
 pub fn new_farm(tenant_id: Int, landlord_id: Int, percent: Percent) -> Int {
   landlord = body("'seller_id': {landlord_id}, 'percent': {percent}")
   add("/farms", "'name': 'Home', 'tenant_id': {tenant_id}, 'landlords': [{landlord}]")
+}
+
+pub fn set_cash_price(day: Str, price: Price) {
+  expect manager().put("/cash-prices/{day}", body("'price': {price}")).status() == 204
 }

@@ -5,7 +5,7 @@ import ./units {
 }
 
 // A row of a table. It's for readings above the row before it, up to and including `up_to`.
-pub data Band is Json {
+pub data Band {
   up_to: Percent,
   shrink: Percent = 0,  // taken off the weight
   discount: Price = 0,  // taken off the price
@@ -19,6 +19,7 @@ fn is_rising(bands: [Band]) -> Bool {
 }
 
 pub data Tables { moisture: Table, damage: Table }
+pub Tables is Json
 
 // The discounts for moisture and damage together.
 pub type Discount = UsdPerBushel where 0 <= it <= 2000

@@ -15,6 +15,9 @@ pub type Usd = Decimal(2)
 pub type UsdPerBushel = Decimal(4)
 pub type Price = UsdPerBushel where 0 <= it <= 1000
 
+// A price that the elevator offers, in a contract or for cash.
+pub type Bid = Price where it > 0
+
 // Four places are enough for a landlord's third, which is 33.3333.
 pub type Percentage = Decimal(4)
 pub type Percent = Percentage where 0 <= it <= 100

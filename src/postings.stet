@@ -1,0 +1,54 @@
+// The tables and cash prices that the manager posts. Each stands from its day until the next.
+import error
+import json { AsText, Json }
+import time { Date }
+import server/db { Tx }
+import server/http
+import server/verbs { Verbs }
+import ./access { Manager, User }
+import ./rules/grading { Tables }
+import ./rules/units { Bid }
+
+pub fn add_routes(edit router: http.Router<Text>) {
+  router.query("GET /tables/:day", show_tables)
+  router.change("PUT /tables/:day", post_tables)
+  router.query("GET /cash-prices/:day", show_cash_price)
+  router.change("PUT /cash-prices/:day", post_cash_price)
+}
+
+pub fn tables_on(edit tx: Tx, day: Date) -> Tables? {
+  found = try tx.one<AsText<Tables>>("""
+    select tables from {access.posted_tables()} where starts_on <= {day}
+    order by starts_on desc limit 1
+    """)
+  found.value
+}
+
+fn show_tables(_: User, edit tx: Tx, day: Date) -> Tables { error.found(tables_on(edit tx, day)) }
+
+fn post_tables(manager: Manager, edit tx: Tx, day: Date, tables: Tables) {
+  tx.execute("""
+    insert into {manager.posted_tables()} (starts_on, tables) values ({day}, {AsText(tables)})
+    on conflict (starts_on) do update set tables = excluded.tables
+    """)
+}
+
+pub fn cash_price_on(edit tx: Tx, day: Date) -> Bid? {
+  tx.one<Bid>("""
+    select price from {access.cash_prices()} where starts_on <= {day}
+    order by starts_on desc limit 1
+    """)
+}
+
+data CashPrice is Json { price: Bid }
+
+fn show_cash_price(_: User, edit tx: Tx, day: Date) -> CashPrice {
+  CashPrice { price: error.found(cash_price_on(edit tx, day)) }
+}
+
+fn post_cash_price(manager: Manager, edit tx: Tx, day: Date, new: CashPrice) {
+  tx.execute("""
+    insert into {manager.cash_prices()} (starts_on, price) values ({day}, {new.price})
+    on conflict (starts_on) do update set price = excluded.price
+    """)
+}

@@ -1,0 +1,41 @@
+import keys
+import server/scenarios
+import ./scene { body, manager, set_cash_price, with_server }
+
+with scenarios
+with Keys, keys.KeyChecks = scene.test_keys()
+
+test "a cash price stands until the next, and can be replaced" {
+  with_server(() => {
+    set_cash_price("2027-02-10", 42)
+    set_cash_price("2027-02-01", 4)
+    set_cash_price("2027-02-10", 4.2)
+    expect manager().get("/cash-prices/2027-01-31").status() == 404
+    expect manager().get("/cash-prices/2027-02-09").json_at("price") == "4.0000"
+    expect manager().get("/cash-prices/2027-02-10").json_at("price") == "4.2000"
+    expect manager().put("/cash-prices/2027-02-10", body("'price': 0")).status() == 400
+  })
+}
+
+fn put_tables(day: Str, moisture: Str) -> Int {
+  tables = body("'moisture': [{moisture}], 'damage': [\{'up_to': 5}]")
+  manager().put("/tables/{day}", tables).status()
+}
+
+test "tables stand until the next" {
+  with_server(() => {
+    expect put_tables("2027-02-01", `{"up_to": 15}`) == 204
+    expect put_tables("2027-02-10", `{"up_to": 16}`) == 204
+    expect manager().get("/tables/2027-01-31").status() == 404
+    expect manager().get("/tables/2027-02-09").json_at("moisture.0.up_to") == "15.0000"
+    expect manager().get("/tables/2027-02-10").json_at("moisture.0.up_to") == "16.0000"
+  })
+}
+
+test "a table that's empty, out of order or out of range is refused" {
+  with_server(() => {
+    for rows in ["", `{"up_to": 16}, {"up_to": 15}`, `{"up_to": 15, "shrink": 101}`] {
+      expect put_tables("2027-02-01", rows) == 400
+    }
+  })
+}
