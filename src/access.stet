@@ -127,3 +127,17 @@ CashPrices is tables.Shared { name = "cash_price" }
 
 pub fn cash_prices() -> sql.Rows<CashPrices> { CashPrices.rows().read_only() }
 pub fn Manager.cash_prices(self) -> All<CashPrices> { CashPrices.rows() }
+
+pub type Contracts {}
+
+Contracts is tables.Shared {
+  name = "contract"
+  fixed = ["seller_id"]
+}
+
+pub fn User.contracts(self) -> sql.Rows<Contracts> {
+  rows = Contracts.rows().read_only()
+  if @role is :seller { rows.where("seller_id = {@seller_id}") } else { rows }
+}
+
+pub fn Manager.contracts(self) -> All<Contracts> { Contracts.rows() }

@@ -1,6 +1,7 @@
 // Parts of requests and replies that several routes share.
 import json { Json }
 import sql { Row }
+import server/http
 import server/owned
 
 pub type Name = Text
@@ -8,5 +9,7 @@ pub type Name = Text
 
 // A list's `after` and `limit`, from the query string.
 pub type Paging = owned.Wanted<200>
+
+pub data BySeller is http.Query { seller_id: Int? }
 
 pub data Added is Json, Row { id: Int }

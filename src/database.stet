@@ -61,5 +61,21 @@ pub Migrations is db.Schema {
           price numeric(8, 4) not null check (price > 0))
         """,
     ),
+    db.step(
+      "create_contract",
+      """
+        create table contract (
+          id bigserial primary key,
+          seller_id bigint not null references seller,
+          bushels numeric(11, 2) not null,
+          price numeric(8, 4) not null check (price > 0),
+          opens_on date not null,
+          deadline date not null check (deadline >= opens_on),
+          delivered numeric(11, 2) not null default 0,
+          remaining numeric(11, 2) not null generated always as (bushels - delivered) stored,
+          constraint never_overfilled check (delivered between 0 and bushels),
+          unique (seller_id, id))
+        """,
+    ),
   ]
 }

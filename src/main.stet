@@ -10,6 +10,7 @@ import server/db { Db }
 import server/http
 import ./access
 import ./accounts
+import ./contracts
 import ./database
 import ./farms
 import ./postings
@@ -20,6 +21,7 @@ fn add_routes(edit router: http.Router<Text>) {
   sellers.add_routes(edit router)
   farms.add_routes(edit router)
   postings.add_routes(edit router)
+  contracts.add_routes(edit router)
   router.health("/healthz", () => true)
 }
 

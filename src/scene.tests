@@ -6,7 +6,7 @@ import server/scenarios { Reply, TestClient, as_user }
 import server/test_db
 import ./database
 import ./main
-import ./rules/units { Percent, Price }
+import ./rules/units { Bushels, Percent, Price }
 
 const admin_token: Str = "the admin's token for tests"
 
@@ -53,4 +53,10 @@ pub fn new_farm(tenant_id: Int, landlord_id: Int, percent: Percent) -> Int {
 
 pub fn set_cash_price(day: Str, price: Price) {
   expect manager().put("/cash-prices/{day}", body("'price': {price}")).status() == 204
+}
+
+// It opens on February 1.
+pub fn new_contract(seller_id: Int, bushels: Bushels, price: Price, deadline: Str) -> Int {
+  period = "'opens_on': '2027-02-01', 'deadline': '{deadline}'"
+  add("/contracts", "'seller_id': {seller_id}, 'bushels': {bushels}, 'price': {price}, {period}")
 }
