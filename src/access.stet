@@ -7,6 +7,7 @@ import sql { Row }
 import server/auth
 import server/db { Tx }
 import server/http { SignedIn }
+import server/row_ids
 import server/tables
 import server/verbs
 
@@ -140,4 +141,36 @@ pub fn User.contracts(self) -> sql.Rows<Contracts> {
   if @role is :seller { rows.where("seller_id = {@seller_id}") } else { rows }
 }
 
+pub fn Staff.contracts(self) -> All<Contracts> { Contracts.rows() }
 pub fn Manager.contracts(self) -> All<Contracts> { Contracts.rows() }
+
+pub type Loads {}
+
+Loads is tables.Shared {
+  name = "load"
+  fixed = ["ticket", "recorded_by", "recorded_at"]
+}
+
+pub Loads is row_ids.Table {
+  Key = Int
+  fn column() -> row_ids.Column { Loads.whole().ids_in("id") }
+}
+
+// A seller sees the loads of each farm that they have a share in.
+pub fn User.loads(self) -> sql.Rows<Loads> {
+  rows = Loads.rows().read_only()
+  if @role is not :seller { return rows }
+  rows.where("farm_id in (select farm_id from {Shares.rows()} where seller_id = {@seller_id})")
+}
+
+pub fn Staff.loads(self) -> All<Loads> { Loads.rows() }
+
+pub type Lines {}
+Lines is tables.Shared { name = "line" }
+
+pub fn User.lines(self) -> sql.Rows<Lines> {
+  rows = Lines.rows().read_only()
+  if @role is :seller { rows.where("seller_id = {@seller_id}") } else { rows }
+}
+
+pub fn Staff.lines(self) -> All<Lines> { Lines.rows() }

@@ -77,5 +77,55 @@ pub Migrations is db.Schema {
           unique (seller_id, id))
         """,
     ),
+    db.step(
+      "create_load",
+      """
+        create table load (
+          id bigserial primary key,
+          ticket text not null,
+          farm_id bigint not null references farm,
+          delivered_on date not null,
+          gross_pounds integer not null,
+          tare_pounds integer not null check (tare_pounds < gross_pounds),
+          moisture numeric(7, 4) not null,
+          damage numeric(7, 4) not null,
+          bushels numeric(11, 2) not null,
+          discount numeric(8, 4) not null,
+          recorded_by bigint not null references account,
+          recorded_at timestamptz not null default now());
+        create unique index recorded_once on load (lower(ticket));
+        create index load_by_farm on load (farm_id, id)
+        """,
+    ),
+    db.step(
+      "create_line",
+      """
+        create table line (
+          id bigserial primary key,
+          load_id bigint not null references load,
+          seller_id bigint not null references seller,
+          kind text not null,
+          contract_id bigint check ((kind = 'contract') = (contract_id is not null)),
+          bushels numeric(11, 2) not null check (bushels <> 0),
+          price numeric(8, 4) check ((kind = 'storage') = (price is null)),
+          discount numeric(8, 4) check ((kind = 'storage') = (discount is null)),
+          amount numeric(14, 2) not null,
+          constraint fills_own_contract
+            foreign key (seller_id, contract_id) references contract (seller_id, id));
+        create index line_by_load on line (load_id);
+        create index line_by_seller on line (seller_id, id);
+        create index line_by_contract on line (contract_id, id)
+        """,
+    ),
+    db_rules.always(
+      "portions_add_up",
+      "load",
+      "bushels = (select coalesce(sum(bushels), 0) from line where load_id = load.id)",
+    ),
+    db_rules.always(
+      "deliveries_add_up",
+      "contract",
+      "delivered = (select coalesce(sum(bushels), 0) from line where contract_id = contract.id)",
+    ),
   ]
 }

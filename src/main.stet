@@ -10,9 +10,12 @@ import server/db { Db }
 import server/http
 import ./access
 import ./accounts
+import ./calendar
 import ./contracts
 import ./database
 import ./farms
+import ./ledger
+import ./loads
 import ./postings
 import ./sellers
 
@@ -22,6 +25,8 @@ fn add_routes(edit router: http.Router<Text>) {
   farms.add_routes(edit router)
   postings.add_routes(edit router)
   contracts.add_routes(edit router)
+  loads.add_routes(edit router)
+  ledger.add_routes(edit router)
   router.health("/healthz", () => true)
 }
 
@@ -30,6 +35,7 @@ fn main() {
   system.private_file_modes()  // so that this machine's other users can't read what it saves
   host = settings.host("HOST") else "127.0.0.1"
   port = settings.port("PORT") else 8080
+  time_zone = calendar.zone_from_settings()
   admin_token = Keys.get("ADMIN_TOKEN") else fail config.invalid("ADMIN_TOKEN", "it isn't set")
   if not keys.has_min_size(admin_token, 16) {
     fail config.invalid("ADMIN_TOKEN", "it's under 16 bytes, so it could be guessed")
@@ -46,7 +52,7 @@ fn main() {
   opened.migrate<database.Migrations>()
 
   cores.each(config.core_count(port), _ => {
-    with Db = opened {
+    with Db = opened, settings.Given = settings.give(time_zone) {
       http.serve(
         host,
         port,

@@ -15,7 +15,9 @@ pub fn test_keys() -> FakeKeys {
   FakeKeys.with_keys([("DATABASE_URL", "".bytes), ("ADMIN_TOKEN", admin_token.bytes)])
 }
 
-pub fn with_server(scene: fn()) { test_db.run(main.main, database.Migrations.steps, scene) }
+pub fn with_server(settings: [Str] = [], scene: fn()) {
+  test_db.run(main.main, database.Migrations.steps, settings: settings, scene)
+}
 
 // Lets a test write a JSON object with single quotes, and without its outer braces.
 pub fn body(members: Str) -> Text { "\{{members.replace("'", "\"")}}" }
@@ -59,4 +61,56 @@ pub fn set_cash_price(day: Str, price: Price) {
 pub fn new_contract(seller_id: Int, bushels: Bushels, price: Price, deadline: Str) -> Int {
   period = "'opens_on': '2027-02-01', 'deadline': '{deadline}'"
   add("/contracts", "'seller_id': {seller_id}, 'bushels': {bushels}, 'price': {price}, {period}")
+}
+
+pub fn remaining(contract_id: Int) -> Text {
+  manager().get("/contracts/{contract_id}").json_at("remaining")
+}
+
+pub const ann = 1
+pub const bo = 2
+
+// Ann rents farm 1 from Bo, who gets 40%. She sells her excess, at $4 since February, and he stores
+// his.
+pub fn with_harvest(settings: [Str] = [], scene: fn()) {
+  with_server(settings, () => {
+    moisture = `[{"up_to": 15}, {"up_to": 20, "shrink": 7, "discount": 0.20}]`
+    damage = `[{"up_to": 5}, {"up_to": 10, "discount": 0.10}]`
+    tables = body("'moisture': {moisture}, 'damage': {damage}")
+    expect manager().put("/tables/2027-01-01", tables).status() == 204
+    set_cash_price("2027-02-01", 4)
+    expect add("/sellers", "'name': 'Ann', 'excess': 'cash'") == ann
+    expect new_seller("Bo") == bo
+    expect new_farm(ann, bo, 40) == 1
+    scene()
+  })
+}
+
+// As it stands, this is 1,000 bushels of dry corn.
+pub data Truck {
+  ticket: Text = "T1",
+  farm_id: Int = 1,
+  day: Text = "2027-03-01",
+  net: Int = 56_000,
+  moisture: Percent = 15,
+  damage: Percent = 0,
+}
+
+pub fn deliver(truck: Truck, operator: TestClient = manager()) -> Reply {
+  operator.post("/loads", body("""
+    'ticket': '{truck.ticket}', 'farm_id': {truck.farm_id}, 'delivered_on': '{truck.day}',
+    'gross_pounds': {truck.net + 24_000}, 'tare_pounds': 24000,
+    'moisture': {truck.moisture}, 'damage': {truck.damage}
+    """))
+}
+
+// Describes each line in a reply by its seller, its contract or kind, its bushels and its amount.
+pub fn lines(reply: Reply, field: Str = "lines") -> List<Text> {
+  List.filled_by(reply.int_at("{field}.size"), i => {
+    line = "{field}.{i}"
+    seller = ["Ann", "Bo", "Cy"][reply.int_at("{line}.seller_id") - 1]
+    kind = reply.text_at("{line}.kind")
+    place = if kind == "contract" { "#{reply.int_at("{line}.contract_id")}" } else { kind }
+    "{seller} {place} {reply.json_at("{line}.bushels")} ${reply.json_at("{line}.amount")}"
+  })
 }

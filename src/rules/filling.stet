@@ -1,4 +1,5 @@
 // Fills one seller's contracts, in order of deadline.
+import sql { Row }
 import time { Date }
 import ./units { Bushels, Price }
 
@@ -10,6 +11,8 @@ pub data OpenContract {
   price: Price,
   remaining: Bushels,
 }
+
+pub OpenContract is Row
 
 pub data Fill { contract: OpenContract, bushels: Bushels }
 pub data Filled { fills: List<Fill>, excess: Bushels }

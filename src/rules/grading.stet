@@ -1,5 +1,6 @@
 // Turns a truck's net weight, moisture and damage into payable bushels, by the elevator's tables.
 import json { Json }
+import sql { Row }
 import ./units {
   Bushels, Percent, Pounds, Price, SignedBushels, UsdPerBushel, pounds_per_bushel, whole,
 }
@@ -25,6 +26,8 @@ pub Tables is Json
 pub type Discount = UsdPerBushel where 0 <= it <= 2000
 
 pub data Grade { bushels: Bushels, discount: Discount }
+pub Grade is Json
+pub Grade is Row
 
 // The elevator doesn't take corn that's past the last row of a table.
 pub type OffTable = too_wet | too_damaged

@@ -1,0 +1,73 @@
+// The lines that say where each load's bushels went, and what they earned. Lines are only added.
+import format
+import json { Json }
+import sql { Row }
+import server/db { Page, Tx }
+import server/http
+import server/verbs { Verbs }
+import ./access { Staff, User }
+import ./api { Paging }
+import ./rules/portions { Portion }
+import ./rules/units { Price, SignedBushels, Usd }
+
+pub fn add_routes(edit router: http.Router<Text>) { router.query("GET /lines", list_lines) }
+
+pub type Kind = contract | cash | storage
+
+pub data Entry {
+  load_id: Int,
+  seller_id: Int,
+  kind: Kind,
+  contract_id: Int?,
+  bushels: SignedBushels,
+  price: Price?,
+  discount: Price?,
+  amount: Usd,
+}
+
+pub data Line { id: Int, entry: format.Flat<Entry> }
+pub Line is Json
+pub Line is Row
+
+data Filter is http.Query { seller_id: Int?, contract_id: Int? }
+
+fn list_lines(user: User, edit tx: Tx, filter: Filter, paging: Paging) -> Page<Line> {
+  var rows = user.lines()
+  if filter.seller_id is some(id) { rows = rows.where("seller_id = {id}") }
+  if filter.contract_id is some(id) { rows = rows.where("contract_id = {id}") }
+  tx.page<Line>(rows, "id", paging.page())
+}
+
+pub fn lines_of(edit tx: Tx, user: User, load_id: Int) -> List<Line> {
+  tx.all<Line>("select * from {user.lines()} where load_id = {load_id} order by id")
+}
+
+fn Entry.of(portion: Portion, load_id: Int) -> Entry {
+  sale = portion.destination.sale()
+  Entry {
+    load_id,
+    seller_id: portion.seller_id,
+    kind: match portion.destination {
+      :contract(_, _) => :contract
+      :cash(_) => :cash
+      :storage => :storage
+    },
+    contract_id: if portion.destination is :contract(id, _) { id } else { none },
+    bushels: portion.bushels,
+    price: sale?.price,
+    discount: sale?.discount,
+    amount: portion.proceeds(),
+  }
+}
+
+// Adds a line for each portion, and counts it toward its contract.
+pub fn post(edit tx: Tx, staff: Staff, load_id: Int, new: [Portion]) {
+  _ = tx.insert_all(staff.lines(), new.map(portion => Entry.of(portion, load_id)))
+  for portion in new {
+    if portion.destination is :contract(id, _) {
+      tx.must_change(
+        "update {staff.contracts()} set delivered = delivered + {portion.bushels} where id = {id}"
+      )
+    }
+  }
+}

@@ -1,0 +1,130 @@
+// Scale operators record each truck. Its load is graded, divided and applied in one transaction.
+import error
+import format { Flat }
+import json { Json }
+import sql { Row }
+import time { Date }
+import server/db { Page, Tx }
+import server/http { Created }
+import server/row_ids { Id }
+import server/verbs { Verbs }
+import ./access { Loads, Staff, User }
+import ./api { Paging }
+import ./calendar
+import ./farms { Farm }
+import ./ledger { Line }
+import ./postings
+import ./rules/filling { OpenContract }
+import ./rules/grading { Grade }
+import ./rules/portions { Market, Portion, Share }
+import ./rules/units { Percent, Pounds }
+
+pub fn add_routes(edit router: http.Router<Text>) {
+  router.query("GET /loads", list_loads)
+  router.query("GET /loads/:id", show_load)
+  router.change("POST /loads", record_load)
+}
+
+// What the operator reads off the scale and the tester.
+data Reading is Json, Row {
+  farm_id: Int,
+  delivered_on: Date,
+  gross_pounds: Pounds,
+  tare_pounds: Pounds,
+  moisture: Percent,
+  damage: Percent,
+}
+
+data Load is Json, Row {
+  id: Id<Loads>,
+  ticket: Text,
+  reading: Flat<Reading>,
+  grade: Flat<Grade>,
+  recorded_by: Int,
+  recorded_at: Moment,
+}
+
+data Filter is http.Query { farm_id: Int?, ticket: Text? }
+
+fn list_loads(user: User, edit tx: Tx, filter: Filter, paging: Paging) -> Page<Load> {
+  var rows = user.loads()
+  if filter.farm_id is some(id) { rows = rows.where("farm_id = {id}") }
+  if filter.ticket is some(ticket) { rows = rows.where("lower(ticket) = lower({ticket})") }
+  tx.page<Load>(rows, "id", paging.page())
+}
+
+data LoadView is Json { load: Flat<Load>, lines: List<Line> }
+
+fn show_load(user: User, edit tx: Tx, id: Int) -> LoadView {
+  LoadView {
+    load: Flat(error.found(tx.find<Load>(user.loads(), id))),
+    lines: ledger.lines_of(edit tx, user, id),
+  }
+}
+
+// With no spaces, a slip of the keyboard can't make one ticket look like a second.
+type Ticket = Text
+  where 1 <= it.size <= 40 and it.bytes.all(byte => byte is '!'..='~'),
+    "must be 1 to 40 ASCII characters, with no spaces"
+
+data NewLoad is Json { ticket: Ticket, reading: Flat<Reading> }
+
+fn record_load(staff: Staff, edit tx: Tx, new: NewLoad) -> Created<LoadView> {
+  reading = new.reading.value
+  if reading.farm(edit tx, staff).is_retired {
+    fail error.conflict("That farm takes no new loads.", code: "farm_retired")
+  }
+
+  grade = reading.grade(edit tx)
+  id = tx.execute_one<Int>("""
+    insert into {staff.loads()} (
+      ticket, farm_id, delivered_on, gross_pounds, tare_pounds, moisture, damage,
+      bushels, discount, recorded_by)
+    values (
+      {new.ticket}, {reading.farm_id}, {reading.delivered_on}, {reading.gross_pounds},
+      {reading.tare_pounds}, {reading.moisture}, {reading.damage},
+      {grade.bushels}, {grade.discount}, {staff.user.id})
+    on conflict do nothing returning id
+    """)
+    else fail error.conflict("That ticket has been recorded.", code: "duplicate_ticket")
+
+  ledger.post(edit tx, staff, id, reading.divide(edit tx, staff, grade))
+  Created(show_load(staff.user, edit tx, id))
+}
+
+fn Reading.farm(self, edit tx: Tx, staff: Staff) -> Farm {
+  tx.find<Farm>(staff.farms(), @farm_id)
+    else fail error.new(422, "There's no such farm.", code: "unknown_farm")
+}
+
+fn Reading.grade(self, edit tx: Tx) -> Grade {
+  error.check(@tare_pounds < @gross_pounds, "The gross weight has to be more than the tare.")
+  error.check(@delivered_on <= calendar.today(), "A load can't be dated after today.")
+  tables = postings.tables_on(edit tx, @delivered_on)
+    else fail error.conflict("No tables are posted for that day.", code: "no_tables")
+
+  grading.grade(tables, @gross_pounds - @tare_pounds, @moisture, @damage) catch e {
+    fail match e {
+      :too_wet => error.new(422, "The moisture is past the table.", code: "too_wet")
+      :too_damaged => error.new(422, "The damage is past the table.", code: "too_damaged")
+    }
+  }
+}
+
+fn Reading.divide(self, edit tx: Tx, staff: Staff, grade: Grade) -> List<Portion> {
+  shares = tx.all<Share>("""
+    select seller_id, percent, excess
+    from {staff.shares()} join {staff.user.sellers()} on seller.id = seller_id
+    where farm_id = {@farm_id} order by seller_id
+    """)
+  contracts = tx.all<OpenContract>("""
+    select * from {staff.contracts()}
+    where seller_id = any({shares.map(share => share.seller_id)})
+      and remaining > 0 and deadline >= {@delivered_on}
+    """)
+  cash_price = postings.cash_price_on(edit tx, @delivered_on)
+
+  portions.divide(grade, shares, Market { day: @delivered_on, contracts, cash_price }) catch _ {
+    fail error.conflict("No cash price is posted for that day.", code: "no_cash_price")
+  }
+}
