@@ -174,3 +174,14 @@ pub fn User.lines(self) -> sql.Rows<Lines> {
 }
 
 pub fn Staff.lines(self) -> All<Lines> { Lines.rows() }
+pub fn Manager.lines(self) -> All<Lines> { Lines.rows() }
+
+pub type Settlements {}
+Settlements is tables.Shared { name = "settlement" }
+
+pub fn User.settlements(self) -> sql.Rows<Settlements> {
+  rows = Settlements.rows().read_only()
+  if @role is :seller { rows.where("seller_id = {@seller_id}") } else { rows }
+}
+
+pub fn Manager.settlements(self) -> All<Settlements> { Settlements.rows() }

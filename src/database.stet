@@ -127,5 +127,47 @@ pub Migrations is db.Schema {
       "contract",
       "delivered = (select coalesce(sum(bushels), 0) from line where contract_id = contract.id)",
     ),
+    db.step(
+      "create_settlement",
+      """
+        create table settlement (
+          id bigserial primary key,
+          seller_id bigint not null references seller,
+          line_count bigint not null,
+          sold_bushels numeric(16, 2) not null,
+          stored_bushels numeric(16, 2) not null,
+          amount numeric(18, 2) not null,
+          settled_by bigint not null references account,
+          settled_at timestamptz not null default now(),
+          unique (seller_id, id));
+        alter table line
+          add column settlement_id bigint,
+          add constraint pays_own_seller
+            foreign key (seller_id, settlement_id) references settlement (seller_id, id);
+        create index line_by_settlement on line (settlement_id, id)
+          where settlement_id is not null
+        """,
+    ),
+    db_rules.always(
+      "settlement_adds_up",
+      "settlement",
+      """
+        amount = (select sum(amount) from line where settlement_id = settlement.id)
+        and line_count = (select count(*) from line where settlement_id = settlement.id)
+        """,
+    ),
+    db_rules.on_update("settlement_is_final", "settlement", "false"),
+    db_rules.on_delete("line_is_kept", "line", "false"),
+    db_rules.on_update(
+      "line_changes_only_by_settling",
+      "line",
+      """
+        old.settlement_id is null
+        and (new.load_id, new.seller_id, new.contract_id, new.bushels, new.price, new.discount)
+          is not distinct from
+          (old.load_id, old.seller_id, old.contract_id, old.bushels, old.price, old.discount)
+        and new.amount = old.amount
+        """,
+    ),
   ]
 }

@@ -25,16 +25,26 @@ pub data Entry {
   amount: Usd,
 }
 
-pub data Line { id: Int, entry: format.Flat<Entry> }
+pub data Line { id: Int, entry: format.Flat<Entry>, settlement_id: Int? }
 pub Line is Json
 pub Line is Row
 
-data Filter is http.Query { seller_id: Int?, contract_id: Int? }
+data Filter is http.Query {
+  seller_id: Int?,
+  contract_id: Int?,
+  settlement_id: Int?,
+  is_settled: Bool?,
+}
 
 fn list_lines(user: User, edit tx: Tx, filter: Filter, paging: Paging) -> Page<Line> {
   var rows = user.lines()
   if filter.seller_id is some(id) { rows = rows.where("seller_id = {id}") }
   if filter.contract_id is some(id) { rows = rows.where("contract_id = {id}") }
+  if filter.settlement_id is some(id) { rows = rows.where("settlement_id = {id}") }
+  if filter.is_settled is some(wanted) {
+    rows = rows.where("(settlement_id is not null) = {wanted}")
+  }
+
   tx.page<Line>(rows, "id", paging.page())
 }
 

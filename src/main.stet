@@ -18,6 +18,7 @@ import ./ledger
 import ./loads
 import ./postings
 import ./sellers
+import ./settlements
 
 fn add_routes(edit router: http.Router<Text>) {
   accounts.add_routes(edit router)
@@ -27,6 +28,7 @@ fn add_routes(edit router: http.Router<Text>) {
   contracts.add_routes(edit router)
   loads.add_routes(edit router)
   ledger.add_routes(edit router)
+  settlements.add_routes(edit router)
   router.health("/healthz", () => true)
 }
 

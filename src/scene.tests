@@ -114,3 +114,11 @@ pub fn lines(reply: Reply, field: Str = "lines") -> List<Text> {
     "{seller} {place} {reply.json_at("{line}.bushels")} ${reply.json_at("{line}.amount")}"
   })
 }
+
+pub fn settle(seller_id: Int, client: TestClient = manager()) -> Reply {
+  client.post("/settlements", body("'seller_id': {seller_id}"))
+}
+
+pub fn settled_lines(settlement_id: Int) -> List<Text> {
+  lines(manager().get("/lines?settlement_id={settlement_id}"), "items")
+}
