@@ -31,8 +31,16 @@ pub fn Destination.sale(self) -> Sale? {
 
 pub data Portion { seller_id: Int, destination: Destination, bushels: SignedBushels }
 
-// What the seller is paid, to the nearest cent.
+// Bushels times the discounted price, to the nearest cent, with a half going away from zero.
+pub spec fn cents_for(portion: Portion) -> Int {
+  sale = portion.destination.sale() else return 0
+  exact = portion.bushels.units * (sale.price.units - sale.discount.units)
+  if exact >= 0 { (exact + 5000) / 10_000 } else { -((5000 - exact) / 10_000) }
+}
+
+// What the seller is paid.
 pub fn Portion.proceeds(self) -> Usd {
+  claim result.units == cents_for(self)
   claim if @bushels >= 0 { result >= 0 }
 
   sale = @destination.sale() else return 0

@@ -1,0 +1,44 @@
+// Works out the further lines that correct a load, since the lines that it has can't be changed.
+import ./portions { Destination, Portion, cents_for }
+
+// A wrong portion is reversed whole and not adjusted, so that rounding never leaves a stray cent.
+fn reversal(portion: Portion) -> Portion {
+  claim cents_for(result) == -cents_for(portion)
+
+  Portion { ..portion, bushels: -portion.bushels }
+}
+
+spec fn hundredths_to(lines: [Portion], seller_id: Int, destination: Destination) -> Int {
+  lines.sum(line => {
+    if line.seller_id == seller_id and line.destination == destination {
+      line.bushels.units
+    } else {
+      0
+    }
+  })
+}
+
+// `recorded` is all of the load's lines so far, including earlier reversals. A portion that's
+// already right gets no line. Reversals come first, since they make room on a contract.
+pub fn further_lines(recorded: [Portion], wanted: [Portion]) -> List<Portion> {
+  claim recorded.sum(cents_for) + result.sum(cents_for) == wanted.sum(cents_for)
+  claim every seller_id: Int {
+    every destination: Destination {
+      hundredths_to(recorded, seller_id, destination)
+          + hundredths_to(result, seller_id, destination)
+        == hundredths_to(wanted, seller_id, destination)
+    }
+  }
+
+  var lines: List<Portion> = copy wanted
+  for portion in recorded {
+    if lines.find(portion) is some(at) {
+      _ = lines.remove(at)
+    } else {
+      lines.push(reversal(portion))
+    }
+  }
+
+  lines.sort_by(line => line.bushels > 0)
+  lines
+}

@@ -1,0 +1,31 @@
+import ./portions { Sale }
+import ./samples { landlord, tenant }
+import ./units { SignedBushels }
+
+fn sold(bushels: SignedBushels) -> Portion {
+  Portion { seller_id: tenant, destination: :cash(Sale { price: 4.0025, discount: 0 }), bushels }
+}
+
+const stored = Portion { seller_id: landlord, destination: :storage, bushels: 400 }
+
+test "only a portion that changed is reversed and posted again" {
+  expect further_lines([sold(600), stored], [sold(590), stored]) == [sold(-600), sold(590)]
+  expect further_lines([sold(600), stored], [sold(600), stored]).is_empty()
+}
+
+test "a portion is never reversed twice" {
+  corrected = [sold(600), sold(-600), sold(590)]
+  expect further_lines(corrected, []) == [sold(-590)]
+  expect further_lines(corrected, [sold(600)]) == [sold(-590), sold(600)]
+}
+
+type FewBushels = Int where 1 <= it <= 4
+
+test "any run of corrections pays what the last alone would have" (weights: List<FewBushels>) {
+  var recorded = List<Portion>()
+  for weight in weights {
+    wanted = sold(SignedBushels(weight))
+    recorded.append(further_lines(recorded, [wanted]))
+    expect recorded.sum(line => line.proceeds()) == wanted.proceeds()
+  }
+}
