@@ -185,3 +185,22 @@ pub fn User.settlements(self) -> sql.Rows<Settlements> {
 }
 
 pub fn Manager.settlements(self) -> All<Settlements> { Settlements.rows() }
+
+pub type Corrections {}
+Corrections is tables.Shared { name = "correction" }
+
+pub fn User.corrections(self) -> sql.Rows<Corrections> {
+  Corrections.rows().read_only().where("load_id in (select id from {@loads()})")
+}
+
+pub fn Staff.corrections(self) -> All<Corrections> { Corrections.rows() }
+
+// What each seller had chosen for their excess when a load came in.
+pub type LoadChoices {}
+
+LoadChoices is tables.Shared {
+  name = "load_choice"
+  fixed = ["excess"]
+}
+
+pub fn Staff.load_choices(self) -> All<LoadChoices> { LoadChoices.rows() }

@@ -169,5 +169,32 @@ pub Migrations is db.Schema {
         and new.amount = old.amount
         """,
     ),
+    db.step(
+      "create_correction",
+      """
+        create table correction (
+          id bigserial primary key,
+          load_id bigint not null references load,
+          reason text not null,
+          earlier_reading jsonb not null,
+          corrected_by bigint not null references account,
+          corrected_at timestamptz not null default now(),
+          unique (load_id, id));
+        alter table line
+          add column correction_id bigint,
+          add foreign key (load_id, correction_id) references correction (load_id, id);
+        alter table load
+          add column is_void boolean not null default false,
+          add check (not is_void or bushels = 0);
+        drop index recorded_once;
+        create unique index recorded_once on load (lower(ticket)) where not is_void;
+        create index load_by_ticket on load (lower(ticket));
+        create table load_choice (
+          load_id bigint not null references load,
+          seller_id bigint not null references seller,
+          excess text not null,
+          primary key (load_id, seller_id))
+        """,
+    ),
   ]
 }

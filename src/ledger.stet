@@ -7,7 +7,7 @@ import server/http
 import server/verbs { Verbs }
 import ./access { Staff, User }
 import ./api { Paging }
-import ./rules/portions { Portion }
+import ./rules/portions { Destination, Portion, Sale }
 import ./rules/units { Price, SignedBushels, Usd }
 
 pub fn add_routes(edit router: http.Router<Text>) { router.query("GET /lines", list_lines) }
@@ -16,6 +16,7 @@ pub type Kind = contract | cash | storage
 
 pub data Entry {
   load_id: Int,
+  correction_id: Int?,
   seller_id: Int,
   kind: Kind,
   contract_id: Int?,
@@ -52,10 +53,11 @@ pub fn lines_of(edit tx: Tx, user: User, load_id: Int) -> List<Line> {
   tx.all<Line>("select * from {user.lines()} where load_id = {load_id} order by id")
 }
 
-fn Entry.of(portion: Portion, load_id: Int) -> Entry {
+fn Entry.of(portion: Portion, load_id: Int, correction_id: Int?) -> Entry {
   sale = portion.destination.sale()
   Entry {
     load_id,
+    correction_id,
     seller_id: portion.seller_id,
     kind: match portion.destination {
       :contract(_, _) => :contract
@@ -70,9 +72,20 @@ fn Entry.of(portion: Portion, load_id: Int) -> Entry {
   }
 }
 
+pub fn Entry.portion(self) -> Portion {
+  destination: Destination = match (@kind, @contract_id, @price, @discount) {
+    (:contract, some(id), some(price), some(discount)) => :contract(id, Sale { price, discount })
+    (:cash, none, some(price), some(discount)) => :cash(Sale { price, discount })
+    (:storage, none, none, none) => :storage
+    else => panic("the table's checks tie a line's columns to its kind")
+  }
+
+  Portion { seller_id: @seller_id, destination, bushels: @bushels }
+}
+
 // Adds a line for each portion, and counts it toward its contract.
-pub fn post(edit tx: Tx, staff: Staff, load_id: Int, new: [Portion]) {
-  _ = tx.insert_all(staff.lines(), new.map(portion => Entry.of(portion, load_id)))
+pub fn post(edit tx: Tx, staff: Staff, load_id: Int, new: [Portion], correction_id: Int? = none) {
+  _ = tx.insert_all(staff.lines(), new.map(portion => Entry.of(portion, load_id, correction_id)))
   for portion in new {
     if portion.destination is :contract(id, _) {
       tx.must_change(

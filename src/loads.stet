@@ -26,7 +26,7 @@ pub fn add_routes(edit router: http.Router<Text>) {
 }
 
 // What the operator reads off the scale and the tester.
-data Reading is Json, Row {
+pub data Reading is Json, Row {
   farm_id: Int,
   delivered_on: Date,
   gross_pounds: Pounds,
@@ -35,11 +35,12 @@ data Reading is Json, Row {
   damage: Percent,
 }
 
-data Load is Json, Row {
+pub data Load is Json, Row {
   id: Id<Loads>,
   ticket: Text,
   reading: Flat<Reading>,
   grade: Flat<Grade>,
+  is_void: Bool,
   recorded_by: Int,
   recorded_at: Moment,
 }
@@ -53,9 +54,9 @@ fn list_loads(user: User, edit tx: Tx, filter: Filter, paging: Paging) -> Page<L
   tx.page<Load>(rows, "id", paging.page())
 }
 
-data LoadView is Json { load: Flat<Load>, lines: List<Line> }
+pub data LoadView is Json { load: Flat<Load>, lines: List<Line> }
 
-fn show_load(user: User, edit tx: Tx, id: Int) -> LoadView {
+pub fn show_load(user: User, edit tx: Tx, id: Int) -> LoadView {
   LoadView {
     load: Flat(error.found(tx.find<Load>(user.loads(), id))),
     lines: ledger.lines_of(edit tx, user, id),
@@ -88,16 +89,16 @@ fn record_load(staff: Staff, edit tx: Tx, new: NewLoad) -> Created<LoadView> {
     """)
     else fail error.conflict("That ticket has been recorded.", code: "duplicate_ticket")
 
-  ledger.post(edit tx, staff, id, reading.divide(edit tx, staff, grade))
+  ledger.post(edit tx, staff, id, reading.divide(edit tx, staff, id, grade))
   Created(show_load(staff.user, edit tx, id))
 }
 
-fn Reading.farm(self, edit tx: Tx, staff: Staff) -> Farm {
+pub fn Reading.farm(self, edit tx: Tx, staff: Staff) -> Farm {
   tx.find<Farm>(staff.farms(), @farm_id)
     else fail error.new(422, "There's no such farm.", code: "unknown_farm")
 }
 
-fn Reading.grade(self, edit tx: Tx) -> Grade {
+pub fn Reading.grade(self, edit tx: Tx) -> Grade {
   error.check(@tare_pounds < @gross_pounds, "The gross weight has to be more than the tare.")
   error.check(@delivered_on <= calendar.today(), "A load can't be dated after today.")
   tables = postings.tables_on(edit tx, @delivered_on)
@@ -111,20 +112,44 @@ fn Reading.grade(self, edit tx: Tx) -> Grade {
   }
 }
 
-fn Reading.divide(self, edit tx: Tx, staff: Staff, grade: Grade) -> List<Portion> {
-  shares = tx.all<Share>("""
-    select seller_id, percent, excess
-    from {staff.shares()} join {staff.user.sellers()} on seller.id = seller_id
-    where farm_id = {@farm_id} order by seller_id
-    """)
+pub fn Reading.divide(
+  self,
+  edit tx: Tx,
+  staff: Staff,
+  load_id: Int,
+  grade: Grade,
+) -> List<Portion> {
+  shares = shares_with_choices(edit tx, staff, load_id, @farm_id)
+
+  // What a load that's being corrected already has on a contract counts as room for it.
   contracts = tx.all<OpenContract>("""
-    select * from {staff.contracts()}
+    select id, seller_id, opens_on, deadline, price, remaining + coalesce(own, 0) as remaining
+    from {staff.contracts()} left join (
+      select contract_id, sum(bushels) as own from {staff.lines()}
+      where load_id = {load_id} group by contract_id
+    ) applied on contract_id = id
     where seller_id = any({shares.map(share => share.seller_id)})
-      and remaining > 0 and deadline >= {@delivered_on}
+      and (remaining > 0 or own > 0) and deadline >= {@delivered_on}
     """)
   cash_price = postings.cash_price_on(edit tx, @delivered_on)
 
   portions.divide(grade, shares, Market { day: @delivered_on, contracts, cash_price }) catch _ {
     fail error.conflict("No cash price is posted for that day.", code: "no_cash_price")
   }
+}
+
+// Each seller's choice for their excess is kept with the load the first time. Otherwise a
+// correction could sell stored corn, or undo a sale, because they had since changed their mind.
+fn shares_with_choices(edit tx: Tx, staff: Staff, load_id: Int, farm_id: Int) -> List<Share> {
+  tx.execute("""
+    insert into {staff.load_choices()} (load_id, seller_id, excess)
+    select {load_id}, id, excess from {staff.user.sellers()}
+    where id in (select seller_id from {staff.shares()} where farm_id = {farm_id})
+    on conflict do nothing
+    """)
+  tx.all<Share>("""
+    select seller_id, percent, excess
+    from {staff.shares()} join {staff.load_choices()} using (seller_id)
+    where farm_id = {farm_id} and load_id = {load_id} order by seller_id
+    """)
 }

@@ -12,6 +12,7 @@ import ./access
 import ./accounts
 import ./calendar
 import ./contracts
+import ./corrections
 import ./database
 import ./farms
 import ./ledger
@@ -29,6 +30,7 @@ fn add_routes(edit router: http.Router<Text>) {
   loads.add_routes(edit router)
   ledger.add_routes(edit router)
   settlements.add_routes(edit router)
+  corrections.add_routes(edit router)
   router.health("/healthz", () => true)
 }
 

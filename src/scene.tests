@@ -122,3 +122,11 @@ pub fn settle(seller_id: Int, client: TestClient = manager()) -> Reply {
 pub fn settled_lines(settlement_id: Int) -> List<Text> {
   lines(manager().get("/lines?settlement_id={settlement_id}"), "items")
 }
+
+pub fn correct(load_id: Int, members: Str, client: TestClient = manager()) -> Reply {
+  client.post("/loads/{load_id}/corrections", body("'reason': 'misread', {members}"))
+}
+
+pub fn void(load_id: Int, client: TestClient = manager()) -> Reply {
+  client.post("/loads/{load_id}/void", body("'reason': 'keyed twice'"))
+}

@@ -1,0 +1,114 @@
+// A load is corrected or voided by further lines, which go in each seller's next settlement.
+import error
+import format { Flat }
+import json { AsText, Json }
+import sql { Row }
+import time { Date }
+import server/db { Page, Tx }
+import server/http
+import server/row
+import server/verbs { Verbs }
+import ./access { Staff, User }
+import ./api { Paging }
+import ./ledger
+import ./loads { Load, LoadView, Reading }
+import ./rules/portions { Portion }
+import ./rules/restating
+import ./rules/units { Percent, Pounds }
+
+pub fn add_routes(edit router: http.Router<Text>) {
+  router.query("GET /loads/:id/corrections", list_corrections)
+  router.change("POST /loads/:id/corrections", correct_load)
+  router.change("POST /loads/:id/void", void_load)
+}
+
+data Correction is Json, Row {
+  id: Int,
+  reason: Text,
+  earlier_reading: AsText<Reading>,
+  corrected_by: Int,
+  corrected_at: Moment,
+}
+
+fn list_corrections(user: User, edit tx: Tx, id: Int, paging: Paging) -> Page<Correction> {
+  _ = error.found(tx.find<Load>(user.loads(), id))
+  tx.page<Correction>(user.corrections().where("load_id = {id}"), "id", paging.page())
+}
+
+type Reason = Text
+  where not it.is_blank() and it.char_count() <= 500, "must have 1 to 500 characters"
+
+// What's left out stays as it is.
+data Changes is Json {
+  reason: Reason,
+  farm_id: Int?,
+  delivered_on: Date?,
+  gross_pounds: Pounds?,
+  tare_pounds: Pounds?,
+  moisture: Percent?,
+  damage: Percent?,
+}
+
+fn Changes.applied_to(self, reading: Reading) -> Reading {
+  Reading {
+    farm_id: @farm_id else reading.farm_id,
+    delivered_on: @delivered_on else reading.delivered_on,
+    gross_pounds: @gross_pounds else reading.gross_pounds,
+    tare_pounds: @tare_pounds else reading.tare_pounds,
+    moisture: @moisture else reading.moisture,
+    damage: @damage else reading.damage,
+  }
+}
+
+// The load is applied afresh, by the tables, price and contracts that are now on record for its
+// day. So after one of those is mended, a correction that changes no reading brings the load into
+// line.
+fn correct_load(staff: Staff, edit tx: Tx, id: Int, changes: Changes) -> LoadView {
+  load = correctable_load(edit tx, staff, id)
+  reading = changes.applied_to(load.reading.value)
+  _ = reading.farm(edit tx, staff)
+  grade = reading.grade(edit tx)
+
+  restate(edit tx, staff, load, changes.reason, reading.divide(edit tx, staff, id, grade))
+  tx.save(staff.loads(), load, Load { ..copy load, reading: Flat(reading), grade: Flat(grade) })
+  loads.show_load(staff.user, edit tx, id)
+}
+
+data Voiding is Json { reason: Reason }
+
+fn void_load(staff: Staff, edit tx: Tx, id: Int, voiding: Voiding) -> LoadView {
+  load = correctable_load(edit tx, staff, id)
+  restate(edit tx, staff, load, voiding.reason, [])
+  tx.must_change("update {staff.loads()} set is_void = true, bushels = 0 where id = {id}")
+  loads.show_load(staff.user, edit tx, id)
+}
+
+fn correctable_load(edit tx: Tx, staff: Staff, id: Int) -> Load {
+  load = error.found(tx.find<Load>(staff.loads(), id))
+  if load.is_void { fail error.conflict("That load is void.", code: "load_void") }
+
+  is_settled = ledger.lines_of(edit tx, staff.user, id).any(line => line.settlement_id is not none)
+  if is_settled and staff.user.role is not :manager {
+    fail error.forbidden("Only a manager can correct a settled load.", code: "load_settled")
+  }
+
+  load
+}
+
+// Records the correction, with the lines that bring the load's portions to `wanted`.
+fn restate(edit tx: Tx, staff: Staff, load: Load, reason: Str, wanted: [Portion]) {
+  correction_id = row.required(tx.execute_one<Int>("""
+    insert into {staff.corrections()} (load_id, reason, earlier_reading, corrected_by)
+    values ({load.id}, {reason}, {AsText(load.reading.value)}, {staff.user.id})
+    returning id
+    """))
+  recorded =
+    ledger.lines_of(edit tx, staff.user, load.id.value).map(line => line.entry.value.portion())
+  ledger.post(
+    edit tx,
+    staff,
+    load.id.value,
+    restating.further_lines(recorded, wanted),
+    correction_id,
+  )
+}

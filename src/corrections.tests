@@ -1,0 +1,108 @@
+import keys
+import tasks
+import server/scenarios
+import server/test_db
+import ./scene {
+  Truck, add_operator, ann, as_seller, bo, body, correct, deliver, lines, manager, new_contract,
+  new_farm, new_seller, remaining, set_cash_price, settle, settled_lines, void, with_harvest,
+}
+
+with scenarios
+with Keys, keys.KeyChecks = scene.test_keys()
+
+// This makes the usual truck 900 bushels, and not 1,000.
+const lighter: Str = "'tare_pounds': 29600"
+
+test "a settled load is corrected in the next settlement, and the first stays as it was" {
+  with_harvest(() => {
+    _ = new_contract(ann, 500, 4.5, "2027-03-31")
+    _ = deliver(Truck {})
+    first = settle(ann)
+
+    expect correct(1, lighter).json_at("bushels") == "900.00"
+    expect manager().get("/settlements/1").body == first.body
+    expect settled_lines(1) == ["Ann #1 500.00 $2250.00", "Ann cash 100.00 $400.00"]
+    expect settle(ann).json_at("amount") == "-240.00"
+    expect settled_lines(2) == ["Ann cash -100.00 $-400.00", "Ann cash 40.00 $160.00"]
+
+    history = as_seller(ann).get("/loads/1/corrections")
+    expect history.int_at("items.0.earlier_reading.tare_pounds") == 24_000
+  })
+}
+
+test "bushels that a correction takes off a contract are owed again" {
+  with_harvest(() => {
+    id = new_contract(ann, 600, 4.5, "2027-03-31")
+    _ = deliver(Truck {})
+    _ = correct(1, lighter)
+    expect remaining(id) == "60.00"
+    expect lines(deliver(Truck { ticket: "T2" }))[0] == "Ann #1 60.00 $270.00"
+  })
+}
+
+test "a correction ignores later prices, and a seller's later choice for excess" {
+  with_harvest(() => {
+    before = lines(deliver(Truck { day: "2027-02-20" }))
+    set_cash_price("2027-02-21", 5)
+    _ = manager().put("/sellers/{bo}/excess", body("'excess': 'cash'"))
+    expect lines(correct(1, "'moisture': 14")) == before
+    expect lines(deliver(Truck { ticket: "T2" }))[1] == "Bo cash 400.00 $2000.00"
+  })
+}
+
+test "a correction picks up a full contract's mended price" {
+  with_harvest(() => {
+    id = new_contract(ann, 600, 45, "2027-03-31")
+    _ = deliver(Truck {})
+    _ = manager().patch("/contracts/{id}", body("'price': 4.5"))
+    corrected = manager().post("/loads/1/corrections", body("'reason': 'wrong price'"))
+    expect lines(corrected)[2..] == ["Ann #1 -600.00 $-27000.00", "Ann #1 600.00 $2700.00"]
+  })
+}
+
+test "a load that went to the wrong farm is moved to the right sellers" {
+  with_harvest(() => {
+    farm_id = new_farm(ann, new_seller("Cy"), 40)
+    _ = deliver(Truck {})
+    expect correct(1, "'farm_id': 9").text_at("code") == "unknown_farm"
+    expect lines(correct(1, "'farm_id': {farm_id}"))[2..]
+      == ["Bo storage -400.00 $0.00", "Cy storage 400.00 $0.00"]
+    expect as_seller(bo).get("/loads/1").status() == 404
+  })
+}
+
+test "voiding takes everything back once, and frees the ticket" {
+  with_harvest(() => {
+    id = new_contract(ann, 500, 4.5, "2027-03-31")
+    _ = deliver(Truck {})
+    _ = settle(ann)
+    _ = correct(1, lighter)
+    expect void(1).json_at("bushels") == "0.00"
+    expect void(1).status() == 409 and correct(1, lighter).status() == 409
+    expect settle(ann).json_at("amount") == "-2650.00" and remaining(id) == "500.00"
+    expect deliver(Truck {}).status() == 201
+  })
+}
+
+test "an operator can correct a load only until part of it is settled" {
+  with_harvest(() => {
+    operator = add_operator()
+    _ = deliver(Truck {}, operator)
+    expect correct(1, lighter, operator).status() == 200
+    _ = settle(bo)
+    expect correct(1, "'damage': 6", operator).status() == 403 and void(1, operator).status() == 403
+  })
+}
+
+test "two corrections that race with a settlement both count, once each" {
+  with_harvest(() => {
+    _ = deliver(Truck {})
+    changes = [lighter, "'damage': 6"]
+    statuses = tasks
+      .map_index(3, i => if i < 2 { correct(1, changes[i]) } else { settle(ann) })
+      .map(reply => reply.status())
+    expect statuses == [200, 200, 201]
+    _ = settle(ann)
+    expect test_db.rows("select sum(amount) from settlement") == [["2106.00"]]  // 540 at $3.90
+  })
+}
