@@ -20,6 +20,7 @@ import ./loads
 import ./postings
 import ./sellers
 import ./settlements
+import ./shortfalls
 
 fn add_routes(edit router: http.Router<Text>) {
   accounts.add_routes(edit router)
@@ -31,6 +32,7 @@ fn add_routes(edit router: http.Router<Text>) {
   ledger.add_routes(edit router)
   settlements.add_routes(edit router)
   corrections.add_routes(edit router)
+  shortfalls.add_routes(edit router)
   router.health("/healthz", () => true)
 }
 

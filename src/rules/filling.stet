@@ -48,8 +48,8 @@ pub fn fill(contracts: [OpenContract], seller_id: Int, day: Date, bushels: Bushe
   }
 
   queue = contracts
-    .filter(contract => contract.accepts(seller_id, day))
-    .sorted_by(contract => (contract.deadline.day_number(), contract.id))
+    .filter(contract => contract.seller_id == seller_id and contract.is_open_on(day))
+    .sorted_by(contract => contract.place_in_queue())
 
   var fills = List<Fill>(), left: Bushels = bushels
   for at, contract in queue {
@@ -67,6 +67,8 @@ pub fn fill(contracts: [OpenContract], seller_id: Int, day: Date, bushels: Bushe
   Filled { fills, excess: left }
 }
 
-fn OpenContract.accepts(self, seller_id: Int, day: Date) -> Bool {
-  @seller_id == seller_id and @opens_on <= day <= @deadline and @remaining > 0
+pub fn OpenContract.is_open_on(self, day: Date) -> Bool {
+  @opens_on <= day <= @deadline and @remaining > 0
 }
+
+pub fn OpenContract.place_in_queue(self) -> (Int, Int) { (@deadline.day_number(), @id) }
