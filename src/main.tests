@@ -1,0 +1,118 @@
+// Tests that cover every route, or the database beneath them all.
+import keys
+import sql
+import server/access_test { Customer }
+import server/request_search
+import server/scenarios
+import server/test_db
+import ./scene {
+  Truck, add_operator, ann, as_seller, bo, body, correct, deliver, lines, manager, new_contract,
+  new_farm, new_seller, remaining, settle, void, with_harvest,
+}
+
+with scenarios
+with Keys, keys.KeyChecks = scene.test_keys()
+
+fn with_elevator(scene: fn()) { with_harvest(scene) }
+
+fn set_up_seller(name: Str) -> Customer {
+  id = new_seller(name)
+  (seller, operator, farm_id) = (as_seller(id), add_operator(), new_farm(id, bo, 40))
+  contract_id = new_contract(id, 1000, 4.5, "2027-03-31")
+  _ = manager().patch("/contracts/{contract_id}", body("'bushels': 900"))
+
+  load_id = deliver(Truck { ticket: name, farm_id }).int_at("id")
+  _ = settle(id)
+  _ = correct(load_id, "'moisture': 18, 'gross_pounds': 79000")
+  _ = void(deliver(Truck { ticket: "{name}-2", farm_id }).int_at("id"))
+  for path in ["/tables/2027-03-01", "/cash-prices/2027-03-01"] { _ = seller.get(path) }
+
+  Customer {
+    people: [seller],
+    staff: [manager(), operator],
+    staff_only: [
+      "/accounts/*",
+      "/farms/*",
+      "/shortfalls",
+      "POST PATCH /*",
+      "PUT /tables/:day",
+      "PUT /cash-prices/:day",
+    ],
+    refused: [
+      (operator, "POST PUT PATCH DELETE /* except /loads/* /sellers/:id/excess"),
+      (operator, "/accounts/*"),
+      (operator, "/shortfalls"),
+    ],
+  }
+}
+
+test "each route keeps sellers apart, and operators to their own work" {
+  set_time_limit(10m)
+  access_test.run(with_elevator, set_up_seller, [
+    :shared("GET /tables/:day"),
+    :shared("GET /cash-prices/:day"),
+  ])
+}
+
+test "no request breaks a rule or gets a 500" (seed: request_search.Seed) {
+  set_time_limit(10m)
+  request_search.run(with_elevator, seed, set_up_seller)
+}
+
+test "whatever fails, a load and its correction are each applied once" {
+  set_time_limit(10m)
+  with_harvest(() => {
+    id = new_contract(ann, 1000, 4.5, "2027-03-31")
+    _ = simulate(() => deliver_and_correct())
+    expect deliver_and_correct() == [201, 200]
+    expect lines(manager().get("/lines?seller_id={ann}"), "items")
+      == ["Ann #1 600.00 $2700.00", "Ann #1 -600.00 $-2700.00", "Ann #1 558.00 $2399.40"]
+    expect manager().get("/loads/{load_id()}/corrections").int_at("items.size") == 1
+    expect remaining(id) == "442.00"
+  })
+}
+
+fn load_id() -> Int { manager().get("/loads").int_at("items.0.id") }
+
+// Returns the statuses that it got as far as.
+fn deliver_and_correct() -> List<Int> {
+  load = deliver(Truck {}, manager().with_header("idempotency-key", "load"))
+  if load.end is not :status(201) { return [] }
+  client = manager().with_header("idempotency-key", "correction")
+  if correct(load.int_at("id"), "'moisture': 18", client).end is :status(status) {
+    [201, status]
+  } else {
+    [201]
+  }
+}
+
+fn expect_refused(rule: Str, statement: sql.Statement) {
+  with db.Pool = db.new_pool(), Db = test_db.of_scene() {
+    db.transaction(tx => tx.execute(statement)) catch e {
+      expect "{e.detail()}".contains(rule)
+      return
+    }
+  }
+
+  panic("the database allowed it")
+}
+
+test "the database itself refuses a write that breaks a rule" {
+  with_harvest(() => {
+    _ = new_contract(ann, 1000, 4.5, "2027-03-31")
+    _ = new_contract(bo, 1000, 4.5, "2027-03-31")
+    _ = deliver(Truck {})
+    _ = settle(ann)
+    _ = deliver(Truck { ticket: "T2" })
+
+    expect_refused("portions_add_up", "update load set bushels = bushels + 0.01")
+    expect_refused("fills_own_contract", "update line set contract_id = 1 where seller_id = 2")
+    expect_refused("never_overfilled", "update contract set bushels = 500")
+    expect_refused("deliveries_add_up", "update contract set delivered = 0")
+    expect_refused("shares_add_up", "update farm_share set percent = 60")
+    expect_refused("line_changes_only_by_settling", "update line set price = 5 where id = 1")
+    expect_refused("line_changes_only_by_settling", "update line set amount = 1 where id = 2")
+    expect_refused("settlement_adds_up", "update line set settlement_id = 1 where id = 3")
+    expect_refused("settlement_is_final", "update settlement set sold_bushels = 1")
+  })
+}
