@@ -1,0 +1,159 @@
+#!/usr/bin/env python3
+# Runs a harvest through two copies of the built server, which share a database. It compares what
+# they pay with a plain model, has several scales work at once, and sends the largest inputs.
+import http.client
+import json
+import os
+import random
+import subprocess
+from collections import Counter
+from concurrent.futures import ThreadPoolExecutor
+from fractions import Fraction
+
+TOKEN = "an-admin-token-for-this-script"
+PORTS = [int(os.environ["PORT"]), int(os.environ["PORT"]) + 1]
+
+
+def call(method, path, body=None, port=PORTS[0]):
+    connection = http.client.HTTPConnection("127.0.0.1", port, timeout=60)
+    headers = {"Content-Type": "application/json", "Authorization": f"Bearer {TOKEN}"}
+    connection.request(method, path, None if body is None else json.dumps(body), headers)
+    reply = connection.getresponse()
+    text = reply.read()
+    connection.close()
+    assert reply.status < 300, (method, path, reply.status, text)
+    return json.loads(text, parse_float=Fraction) if text else None
+
+
+def all_lines(seller):
+    lines, after = [], ""
+    while after is not None:
+        page = call("GET", f"/lines?seller_id={seller}&after={after}")
+        lines, after = lines + page["items"], page.get("next")
+    return lines
+
+
+def october(day):
+    return f"2020-10-{day:02}"
+
+
+def add_seller(excess):
+    return call("POST", "/sellers", {"name": "A seller", "excess": excess})["id"]
+
+
+def add_farm(tenant, landlords):
+    shares = [{"seller_id": seller, "percent": percent} for seller, percent in landlords.items()]
+    return call("POST", "/farms", {"name": "A farm", "tenant_id": tenant, "landlords": shares})["id"]
+
+
+def add_contract(seller, bushels, price, opens_on, deadline):
+    terms = {"bushels": bushels, "price": price, "opens_on": opens_on, "deadline": deadline}
+    return call("POST", "/contracts", {"seller_id": seller, **terms})
+
+
+def deliver(ticket, farm, day, net, moisture=15, port=PORTS[0]):
+    reading = {"gross_pounds": net, "tare_pounds": 0, "moisture": moisture, "damage": 0}
+    return call("POST", "/loads", {"ticket": ticket, "farm_id": farm, "delivered_on": day, **reading}, port)
+
+
+def to_hundredths(number):
+    return Fraction(int(number * 100 + Fraction(1, 2)), 100)
+
+
+def settlements_match_a_model():
+    rng = random.Random(1)
+    tenant, landlord = add_seller("cash"), add_seller("storage")
+    farm = add_farm(tenant, {landlord: 33.3333})
+    contracts = []
+    for seller in [tenant, landlord] * 12:
+        first, last = sorted(october(rng.randint(1, 31)) for _ in range(2))
+        contracts.append(add_contract(seller, rng.randint(500, 5000), rng.randint(1600, 2000) / 400, first, last))
+
+    owed, stored = Counter(), Counter()
+    for number in range(150):
+        day, net, is_wet = october(rng.randint(1, 31)), rng.randint(20_000, 60_000), rng.random() < 0.5
+
+        # A load that's misread, settled and then corrected has to end up like any other.
+        is_misread = rng.random() < 0.2
+        load = deliver(f"model-{number}", farm, day, 41_111 if is_misread else net, 18 if is_wet else 15)
+        if is_misread:
+            call("POST", "/settlements", {"seller_id": tenant})
+            call("POST", f"/loads/{load['id']}/corrections", {"reason": "misread", "gross_pounds": net})
+
+        bushels = to_hundredths(Fraction(net, 56) * (Fraction("0.93") if is_wet else 1))
+        discount = Fraction("0.2") if is_wet else 0
+        tenants_part = to_hundredths(bushels * Fraction("0.666667"))
+        for seller, left in [(tenant, tenants_part), (landlord, bushels - tenants_part)]:
+            for contract in sorted(contracts, key=lambda contract: contract["deadline"]):
+                if contract["seller_id"] == seller and contract["opens_on"] <= day <= contract["deadline"]:
+                    taken = min(left, contract["remaining"])
+                    contract["remaining"] -= taken
+                    left -= taken
+                    owed[seller] += to_hundredths(taken * (contract["price"] - discount))
+            if seller == tenant:
+                owed[seller] += to_hundredths(left * (4 - discount))
+            else:
+                stored[seller] += left
+
+    for contract in contracts:
+        assert call("GET", f"/contracts/{contract['id']}")["remaining"] == contract["remaining"]
+    for seller in [tenant, landlord]:
+        call("POST", "/settlements", {"seller_id": seller})
+        settlements = call("GET", f"/settlements?seller_id={seller}")["items"]
+        assert sum(each["amount"] for each in settlements) == owed[seller]
+        assert sum(each["stored_bushels"] for each in settlements) == stored[seller]
+
+    # Every deadline is long past, so whatever remains is short.
+    short = {each["contract_id"]: each["likely_short"] for each in call("GET", "/shortfalls")["contracts"]}
+    assert short == {each["id"]: each["remaining"] for each in contracts if each["remaining"]}
+
+
+def four_scales_fill_contracts_in_order():
+    tenant = add_seller("cash")
+    farm = add_farm(tenant, {})
+    late, early = [add_contract(tenant, 30_500, 5, october(1), october(day))["id"] for day in [31, 20]]
+    with ThreadPoolExecutor(4) as scales:
+        list(scales.map(lambda n: deliver(f"race-{n}", farm, october(5), 56_000, port=PORTS[n % 2]), range(80)))
+
+    applied = Counter()
+    for line in all_lines(tenant):
+        applied[line.get("contract_id")] += line["bushels"]
+    assert list(applied.items()) == [(early, 30_500), (late, 30_500), (None, 19_000)], applied
+
+
+def the_largest_inputs_work():
+    rows = [{"up_to": n / 20} for n in range(1, 2001)]
+    call("PUT", "/tables/2020-11-01", {"moisture": rows, "damage": [{"up_to": 100}]})
+    sellers = [add_seller("cash") for _ in range(101)]
+    farm = add_farm(sellers[0], {seller: 0.9901 for seller in sellers[1:]})
+    for seller in sellers:
+        add_contract(seller, 0.01, 1000, "0001-01-01", "2020-11-01")
+        add_contract(seller, 100_000_000, 1000, "0001-01-01", "9999-12-31")
+
+    load = deliver("x" * 40, farm, "2020-11-01", 1_000_000, moisture=100)
+    assert len(load["lines"]) == 202
+    assert sum(line["bushels"] for line in load["lines"]) == load["bushels"] == Fraction("17857.14")
+    assert sum(line["amount"] for line in load["lines"]) == 17_857_140
+
+    voided = call("POST", f"/loads/{load['id']}/void", {"reason": "x" * 500})
+    assert sum(line["amount"] for line in voided["lines"]) == 0
+    assert call("GET", "/shortfalls")["contracts"][-1]["likely_short"] == 100_000_000
+
+
+servers = []
+try:
+    for port in PORTS:
+        settings = {**os.environ, "PORT": str(port), "ADMIN_TOKEN": TOKEN}
+        servers.append(subprocess.Popen([os.environ["PROGRAM"]], env=settings, stdout=subprocess.PIPE, text=True))
+        assert servers[-1].stdout.readline().startswith("ready"), "the server didn't start"
+
+    moisture = [{"up_to": 15}, {"up_to": 20, "shrink": 7, "discount": 0.2}]
+    call("PUT", f"/tables/{october(1)}", {"moisture": moisture, "damage": [{"up_to": 5}]})
+    call("PUT", f"/cash-prices/{october(1)}", {"price": 4})
+
+    settlements_match_a_model()
+    four_scales_fill_contracts_in_order()
+    the_largest_inputs_work()
+finally:
+    for server in servers:
+        server.kill()
