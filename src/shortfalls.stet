@@ -11,7 +11,10 @@ import ./rules/filling { OpenContract }
 import ./rules/forecast { Pace }
 import ./rules/units { Bushels, SignedBushels }
 
-pub fn add_routes(edit router: http.Router<Text>) { router.query("GET /shortfalls", show_report) }
+pub fn add_routes(edit router: http.Router<Text>) {
+  // A report on 20,000 unfilled contracts comes close to the usual limit on a request's CPU time.
+  router.with(http.Options { cpu: 5s }, group => group.query("GET /shortfalls", show_report))
+}
 
 // How many days the pace is averaged over, ending with today.
 type Days = Int where 1 <= it <= 366
