@@ -50,6 +50,11 @@ pub fn fill(contracts: [OpenContract], seller_id: Int, day: Date, bushels: Bushe
   queue = contracts
     .filter(contract => contract.seller_id == seller_id and contract.is_open_on(day))
     .sorted_by(contract => contract.place_in_queue())
+  prove every j in 0..queue.size {
+    every i in 0..j {
+      queue[i].deadline.day_number() <= queue[j].deadline.day_number()
+    }
+  }
 
   var fills = List<Fill>(), left: Bushels = bushels
   for at, contract in queue {
@@ -62,6 +67,10 @@ pub fn fill(contracts: [OpenContract], seller_id: Int, day: Date, bushels: Bushe
     taken = min(left, contract.remaining)
     fills.push(Fill { contract, bushels: taken })
     left -= taken
+  }
+
+  prove every i in 0..queue.size {
+    is_full(queue[i], fills) or (left == 0 and i >= fills.size - 1)
   }
 
   Filled { fills, excess: left }

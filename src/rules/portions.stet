@@ -65,6 +65,32 @@ spec fn is_on_own_contract(portion: Portion, market: Market) -> Bool {
   }
 }
 
+spec fn is_filled(contract: OpenContract, portions: [Portion]) -> Bool {
+  any portion in portions {
+    portion.destination is :contract(id, _)
+      and id == contract.id
+      and portion.bushels == contract.remaining
+  }
+}
+
+spec fn is_on_contract_due_by(portion: Portion, day: Date, market: Market) -> Bool {
+  portion.destination is :contract(id, _) and any contract in market.contracts {
+    contract.id == id and contract.deadline.day_number() <= day.day_number()
+  }
+}
+
+// While a seller has room on an eligible contract, their corn goes only to contracts that are due
+// at least as soon.
+spec fn is_in_deadline_order(portions: [Portion], market: Market) -> Bool {
+  every portion in portions {
+    every contract in market.contracts {
+      if filling.is_eligible(contract, portion.seller_id, market.day) {
+        is_filled(contract, portions) or is_on_contract_due_by(portion, contract.deadline, market)
+      }
+    }
+  }
+}
+
 spec fn hundredths_of(portions: [Portion], seller_id: Int) -> Int {
   portions.sum(portion => if portion.seller_id == seller_id { portion.bushels.units } else { 0 })
 }
@@ -85,6 +111,7 @@ pub fn divide(grade: Grade, shares: [Share], market: Market) -> List<Portion> {
     every portion in result { portion.bushels > 0 and is_on_own_contract(portion, market) }
   }
 
+  claim if succeeds { is_in_deadline_order(result, market) }
   claim if market.cash_price is not none or shares.all(share => share.excess is :storage) {
     succeeds
   }
