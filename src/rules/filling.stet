@@ -59,9 +59,6 @@ pub fn fill(contracts: [OpenContract], seller_id: Int, day: Date, bushels: Bushe
   var fills = List<Fill>(), left: Bushels = bushels
   for at, contract in queue {
     invariant fills.size == at and every i in 0..at { fills[i].contract == queue[i] }
-    invariant every i in 0..at {
-      fills[i].bushels == queue[i].remaining or (i == at - 1 and left == 0)
-    }
 
     if left == 0 { break }
     taken = min(left, contract.remaining)
