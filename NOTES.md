@@ -7,6 +7,14 @@ SPEC.md doesn't settle these. Each has the answer that the service gives today.
   and a load is rounded once, to a hundredth of a bushel, before it's divided.
 - **Which contracts are eligible?** The seller's own that aren't full, and whose delivery period
   includes the day of the load. A late load fills a contract only if the manager extends it.
+- **What becomes of stored corn?** It's counted for each seller, and earns and costs nothing here,
+  not even its load's discount. There's no way yet to sell it, withdraw it or put it on a contract.
+- **What does "likely to finish short" mean?** That bushels would remain at the deadline if, from
+  tomorrow, the seller delivered their daily average of the last 7 days. Crop size isn't known.
+- **Should correcting one load move others?** It doesn't. Room that it frees on a contract goes to
+  the next load, or to an earlier one if that's corrected too.
+- **May a settlement be negative?** Yes, after a correction. The seller then owes that amount, and
+  it isn't carried into the next one. The service moves no money, and deducts no fees or checkoff.
 
 ## Rules that must always hold
 1. No grain is lost or made up. A load's portions add up to its payable bushels exactly.
@@ -17,3 +25,28 @@ SPEC.md doesn't settle these. Each has the answer that the service gives today.
 5. A settlement never changes. A settled load is corrected only by further settlement lines.
 6. Nobody is paid twice. A ticket is recorded once, and each line is in at most one settlement.
 7. A seller sees no other seller's contracts or money.
+
+## Other rules
+- Corn that's past the last row of either table is refused, as is a load dated after today.
+- Damage shrinks the weight that's left after moisture. Their discounts are added together, and take
+  at most the whole price.
+- Bushels and each line's dollars are rounded to the nearest hundredth, with halves away from zero.
+- An odd hundredth of a bushel goes to the share that rounding cost the most, and in a tie to the
+  seller who was added first.
+- Of two contracts with one deadline, the one that was entered first is filled first.
+- A seller's excess is stored unless they choose cash. A load that needs a cash price is refused if
+  none was posted on or before its day.
+- A farm's shares never change, and the tenant always has one. For a new lease, add a farm and
+  retire the old one. A correction may still name a retired farm.
+- Amending a contract, or replacing a day's tables or price, changes no load that's been recorded.
+  A contract can't be cut below what's been delivered on it.
+- A correction applies the load afresh, by the tables, cash price and contracts that are now on
+  record for its day, even a contract entered since. It keeps each seller's choice of cash or storage
+  from when the load came in.
+- A correction reverses each changed portion whole and posts it again, whether or not it's settled.
+- Voiding a load is final, and frees its ticket. Tickets are compared without regard to case.
+- The shortfall report includes overdue contracts, and leaves out those that haven't opened.
+- A seller sees the weights and corrections of each load from a farm that they share in, but only
+  their own lines. Operators can read every seller's contracts, lines and settlements.
+- The limits are 1,000,000 pounds on the scale, 100,000,000 bushels in a contract, $1,000 a bushel,
+  100 landlords on a farm and 64 KiB in a request.

@@ -1,3 +1,97 @@
 # Corn Contracts and Loads
 
-A grain elevator's HTTP service, on Postgres. SPEC.md says what it's for.
+A grain elevator's HTTP service, on Postgres. Scale operators record truckloads. The service turns
+each into payable bushels by the elevator's tables, divides it between the tenant and any landlords,
+fills each seller's contracts, and stores or sells the rest. The manager settles with sellers, and
+sees which contracts are likely to finish short. NOTES.md has the finer rules and open questions.
+
+## Running it
+It needs a Postgres database, version 14 or later, and creates its own tables.
+
+    stet build
+    export ADMIN_TOKEN=$(openssl rand -hex 16)
+    DATABASE_URL=postgres://elevator@localhost/elevator TIME_ZONE=America/Chicago tmp/main &
+
+`ADMIN_TOKEN` signs in the first manager. `TIME_ZONE` says what day it is, and is UTC if unset.
+`HOST` and `PORT` default to 127.0.0.1 and 8080. Several copies can share a database.
+
+## A first load
+Ann rents a farm from Bo, who gets 40% of the crop. She has sold 500 bushels ahead at $4.50.
+
+    api() { curl -s -X "$1" "127.0.0.1:8080$2" -H "Authorization: Bearer $ADMIN_TOKEN" ${3:+--json "$3"}; echo; }
+
+    api PUT /tables/2026-09-01 '{
+      "moisture": [{"up_to": 15}, {"up_to": 20, "shrink": 7, "discount": 0.20}],
+      "damage": [{"up_to": 5}, {"up_to": 10, "discount": 0.10}]}'
+    api PUT /cash-prices/2026-10-05 '{"price": 4.00}'
+    api POST /sellers '{"name": "Ann", "excess": "cash"}'
+    api POST /sellers '{"name": "Bo", "excess": "storage"}'
+    api POST /farms '{"name": "Home", "tenant_id": 1, "landlords": [{"seller_id": 2, "percent": 40}]}'
+    api POST /contracts '{"seller_id": 1, "bushels": 500, "price": 4.50,
+      "opens_on": "2026-10-01", "deadline": "2026-10-31"}'
+    api POST /loads '{"ticket": "1001", "farm_id": 1, "delivered_on": "2026-10-05",
+      "gross_pounds": 80000, "tare_pounds": 24000, "moisture": 18, "damage": 2}'
+    api POST /settlements '{"seller_id": 1}'
+
+The truck held 1,000 bushels, which shrink by 7% to 930. Bo's 372 are stored. Of Ann's 558, 500 fill
+her contract and 58 are sold for cash, each at 20 cents off, so she's settled for $2,370.40. If the
+tare was misread, the correction comes in her next settlement, which is for -$212.04:
+
+    api POST /loads/1/corrections '{"reason": "Tare misread", "tare_pounds": 29600}'
+    api POST /settlements '{"seller_id": 1}'
+    api GET '/lines?settlement_id=2'
+
+## The API
+Send a bearer token, and JSON. An account is a `seller`'s, an `operator`'s or a `manager`'s, and
+"staff" is the last two. Where anyone may call, a seller reaches only their own records.
+
+| Route | Who | What it does |
+|-|-|-|
+| `GET`, `POST /accounts` | manager | Takes `name`, `role`, and a `seller_id` for a seller |
+| `POST`, `DELETE /accounts/:id/token` | manager | Issues a token in place of the last, or revokes it |
+| `POST /sellers` | manager | Adds a farmer or a landlord |
+| `GET /sellers`, `/sellers/:id/balance` | anyone | A balance is stored bushels and unsettled dollars |
+| `PUT /sellers/:id/excess` | anyone | Sets `excess` to `storage` or `cash`, for later loads |
+| `POST /farms`, `/farms/:id/retire` | manager | Adds a farm with its shares, or closes it to new loads |
+| `GET /farms`, `/farms/:id` | staff | One farm comes with its shares |
+| `PUT /tables/:day`, `/cash-prices/:day` | manager | Posts what stands from that day until the next posting |
+| `GET /tables/:day`, `/cash-prices/:day` | anyone | Shows what stands on that day |
+| `POST /contracts`, `PATCH /contracts/:id` | manager | Writes a contract, or amends its bushels, price or dates |
+| `GET /contracts`, `/contracts/:id` | anyone | Filters by `seller_id` |
+| `POST /loads` | staff | Records and applies a load |
+| `POST /loads/:id/corrections`, `/loads/:id/void` | staff, or once settled a manager | Takes a `reason`, and for a correction any fields to change but the ticket |
+| `GET /loads`, `/loads/:id`, `/loads/:id/corrections` | anyone | Filters by `farm_id` or `ticket`. One load comes with its lines |
+| `GET /lines` | anyone | Filters by `seller_id`, `contract_id`, `settlement_id` or `is_settled` |
+| `POST /settlements` | manager | Settles all of a seller's open lines |
+| `GET /settlements`, `/settlements/:id` | anyone | Shows totals. Filters by `seller_id` |
+| `GET /shortfalls` | manager | Lists contracts that will be short at each seller's pace over the last `days` (7) |
+| `GET /healthz` | no token | A readiness check |
+
+In a table, a reading takes the first row whose `up_to` reaches it. `shrink` is the percentage taken
+off the weight, and `discount` is dollars a bushel off the price. Lists come 200 at a time: pass a
+page's `next` as `after`. Send an `idempotency-key` header to make a write safe to retry.
+
+## What's proved, checked and tested
+**Proved,** of the calculations in src/rules/, for whatever shares, contracts and lines they're given:
+- A load's portions add up to its payable bushels exactly, and each seller gets their percentage to
+  within a hundredth of a bushel. Dividing a load is refused only if there's no cash price.
+- A portion goes on a contract only if that's the same seller's and is eligible, and at its price.
+  So a landlord's share never fills the tenant's contract.
+- While an eligible contract has room, none of that seller's corn goes to one that's due later, to
+  cash or to storage.
+- A portion's amount is its bushels times its price less its discount, to the nearest cent, and is
+  never negative for corn that's delivered.
+- With a correction's further lines, a load's bushels for each seller and destination, and its total
+  dollars, are just those of the corrected portions.
+- Looking up a reading finds the lowest row that reaches it. Apart from rounding, shrinking never
+  adds weight, and a shrink of zero takes none. The rest of grading is only tested.
+
+**Checked by the database at each commit:** a load's lines add up to its bushels, a line's contract
+is its seller's, no contract is overfilled, no two live loads have one ticket, and a settlement's
+amount is the sum of its lines. A settlement can't be changed, and nor can a line's load, seller,
+contract, bushels or money.
+
+**Only tested:** the SQL that feeds those calculations and saves their answers, the order of two
+contracts with one deadline, the choice of cash or storage, the shortfall report, who may see and
+do what, and behavior under races, retries and crashes. test/harvest.py compares the built server
+with a plain model.

@@ -1,5 +1,15 @@
 // A grain elevator's service for corn contracts and loads. Any number of copies can share the
-// database.
+// database. rules/ has the calculations, database.stet the tables, and access.stet who may do what.
+//
+// What enforces each rule in NOTES.md, with the database's names for its own:
+// 1. Portions add up: a claim on `portions.divide`, and portions_add_up.
+// 2. Deadline order: a claim on `portions.divide`, whose contracts are read serializably.
+// 3. Only one's own contracts: claims on `portions.divide`, and fills_own_contract.
+// 4. No overfilling: never_overfilled and deliveries_add_up.
+// 5. Settlements are final: settlement_is_final, settlement_adds_up, line_is_kept and
+//    line_changes_only_by_settling. Claims on `restating.further_lines` cover corrections.
+// 6. Nobody is paid twice: recorded_once, and a line's one settlement_id, which is set only once.
+// 7. Sellers are kept apart: access.stet narrows each table, and main.tests tries each route.
 
 import cores
 import keys
