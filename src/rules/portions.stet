@@ -65,6 +65,20 @@ spec fn is_on_own_contract(portion: Portion, market: Market) -> Bool {
   }
 }
 
+spec fn carries_discount(portion: Portion, discount: Discount) -> Bool {
+  sale = portion.destination.sale() else return true
+  sale.discount == if discount <= sale.price { discount } else { sale.price }
+}
+
+// The portion is this seller's, and if no contract took it, it went where they chose.
+spec fn follows_choice(portion: Portion, share: Share, market: Market) -> Bool {
+  portion.seller_id == share.seller_id and match portion.destination {
+    :contract(_, _) => true
+    :cash(sale) => share.excess is :cash and market.cash_price == some(sale.price)
+    :storage => share.excess is :storage
+  }
+}
+
 spec fn is_filled(contract: OpenContract, portions: [Portion]) -> Bool {
   any portion in portions {
     portion.destination is :contract(id, _)
@@ -91,6 +105,10 @@ spec fn is_in_deadline_order(portions: [Portion], market: Market) -> Bool {
   }
 }
 
+spec fn has_contract(seller_id: Int, market: Market) -> Bool {
+  any contract in market.contracts { contract.seller_id == seller_id }
+}
+
 spec fn hundredths_of(portions: [Portion], seller_id: Int) -> Int {
   portions.sum(portion => if portion.seller_id == seller_id { portion.bushels.units } else { 0 })
 }
@@ -109,6 +127,22 @@ pub fn divide(grade: Grade, shares: [Share], market: Market) -> List<Portion> {
 
   claim if succeeds {
     every portion in result { portion.bushels > 0 and is_on_own_contract(portion, market) }
+  }
+
+  claim if succeeds {
+    every portion in result {
+      carries_discount(portion, grade.discount)
+        and any share in shares { follows_choice(portion, share, market) }
+    }
+  }
+
+  // Nobody's corn is sold unless they signed a contract for it or asked for cash.
+  claim every share in shares {
+    if succeeds and share.excess is :storage and not has_contract(share.seller_id, market) {
+      every portion in result {
+        if portion.seller_id == share.seller_id { portion.destination is :storage }
+      }
+    }
   }
 
   claim if succeeds { is_in_deadline_order(result, market) }
@@ -153,9 +187,10 @@ fn apply_share(
 
   claim if succeeds {
     every portion in result {
-      portion.seller_id == share.seller_id
-        and portion.bushels > 0
+      portion.bushels > 0
         and is_on_own_contract(portion, market)
+        and follows_choice(portion, share, market)
+        and carries_discount(portion, discount)
     }
   }
 
