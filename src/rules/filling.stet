@@ -23,13 +23,25 @@ pub spec fn is_eligible(contract: OpenContract, seller_id: Int, day: Date) -> Bo
     and contract.opens_on.day_number() <= day.day_number() <= contract.deadline.day_number()
 }
 
+// Of two contracts with one deadline, the older comes first.
+pub spec fn is_no_later(first: OpenContract, second: OpenContract) -> Bool {
+  first.deadline.day_number() < second.deadline.day_number()
+    or (first.deadline.day_number() == second.deadline.day_number() and first.id <= second.id)
+}
+
+pub spec fn has_distinct_ids(contracts: [OpenContract]) -> Bool {
+  every i in 0..contracts.size {
+    every j in 0..i { contracts[i].id != contracts[j].id }
+  }
+}
+
 pub spec fn is_full(contract: OpenContract, fills: [Fill]) -> Bool {
   any each in fills {
     each.contract == contract and each.bushels == contract.remaining
   }
 }
 
-// `contracts` may be anyone's, in any order. Of two with one deadline, the older is filled first.
+// `contracts` may be anyone's, in any order.
 pub fn fill(contracts: [OpenContract], seller_id: Int, day: Date, bushels: Bushels) -> Filled {
   claim result.fills.sum(each => each.bushels.units) + result.excess.units == bushels.units
   claim every each in result.fills {
@@ -38,12 +50,16 @@ pub fn fill(contracts: [OpenContract], seller_id: Int, day: Date, bushels: Bushe
       and 0 < each.bushels <= each.contract.remaining
   }
 
+  claim if has_distinct_ids(contracts) {
+    every i in 0..result.fills.size {
+      every j in 0..i { result.fills[i].contract.id != result.fills[j].contract.id }
+    }
+  }
+
   // Nothing goes past an eligible contract that has room, to a later one or to the excess.
   claim every contract in contracts {
     if is_eligible(contract, seller_id, day) and not is_full(contract, result.fills) {
-      result.excess == 0 and every each in result.fills {
-        each.contract.deadline.day_number() <= contract.deadline.day_number()
-      }
+      result.excess == 0 and every each in result.fills { is_no_later(each.contract, contract) }
     }
   }
 
@@ -51,9 +67,7 @@ pub fn fill(contracts: [OpenContract], seller_id: Int, day: Date, bushels: Bushe
     .filter(contract => contract.seller_id == seller_id and contract.is_open_on(day))
     .sorted_by(contract => contract.place_in_queue())
   prove every j in 0..queue.size {
-    every i in 0..j {
-      queue[i].deadline.day_number() <= queue[j].deadline.day_number()
-    }
+    every i in 0..j { is_no_later(queue[i], queue[j]) }
   }
 
   var fills = List<Fill>(), left: Bushels = bushels

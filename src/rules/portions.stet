@@ -87,20 +87,32 @@ spec fn is_filled(contract: OpenContract, portions: [Portion]) -> Bool {
   }
 }
 
-spec fn is_on_contract_due_by(portion: Portion, day: Date, market: Market) -> Bool {
+spec fn is_on_contract_no_later(portion: Portion, limit: OpenContract, market: Market) -> Bool {
   portion.destination is :contract(id, _) and any contract in market.contracts {
-    contract.id == id and contract.deadline.day_number() <= day.day_number()
+    contract.id == id and filling.is_no_later(contract, limit)
   }
 }
 
-// While a seller has room on an eligible contract, their corn goes only to contracts that are due
-// at least as soon.
+// While a seller has room on an eligible contract, their corn goes only to that one or to those
+// that come before it.
 spec fn is_in_deadline_order(portions: [Portion], market: Market) -> Bool {
   every portion in portions {
     every contract in market.contracts {
       if filling.is_eligible(contract, portion.seller_id, market.day) {
-        is_filled(contract, portions) or is_on_contract_due_by(portion, contract.deadline, market)
+        is_filled(contract, portions) or is_on_contract_no_later(portion, contract, market)
       }
+    }
+  }
+}
+
+// No contract gets two portions, or one that's larger than the room that it has.
+spec fn overfills_nothing(portions: [Portion], market: Market) -> Bool {
+  every i, portion in portions {
+    if portion.destination is :contract(id, _) {
+      market.contracts.all(contract => contract.id != id or portion.bushels <= contract.remaining)
+        and every j in 0..i {
+          not (portions[j].destination is :contract(other_id, _) and other_id == id)
+        }
     }
   }
 }
@@ -146,6 +158,10 @@ pub fn divide(grade: Grade, shares: [Share], market: Market) -> List<Portion> {
   }
 
   claim if succeeds { is_in_deadline_order(result, market) }
+  claim if succeeds and filling.has_distinct_ids(market.contracts) {
+    overfills_nothing(result, market)
+  }
+
   claim if market.cash_price is not none or shares.all(share => share.excess is :storage) {
     succeeds
   }
@@ -192,6 +208,10 @@ fn apply_share(
         and follows_choice(portion, share, market)
         and carries_discount(portion, discount)
     }
+  }
+
+  claim if succeeds and filling.has_distinct_ids(market.contracts) {
+    overfills_nothing(result, market)
   }
 
   seller_id = share.seller_id
