@@ -7,7 +7,7 @@ import server/http
 import server/verbs { Verbs }
 import ./access { Staff, User }
 import ./api { Paging }
-import ./rules/portions { Destination, Portion, Sale }
+import ./rules/portions { Destination, Portion, Sale, cents_for }
 import ./rules/units { Price, SignedBushels, Usd }
 
 pub fn add_routes(edit router: http.Router<Text>) { router.query("GET /lines", list_lines) }
@@ -53,7 +53,21 @@ pub fn lines_of(edit tx: Tx, user: User, load_id: Int) -> List<Line> {
   tx.all<Line>("select * from {user.lines()} where load_id = {load_id} order by id")
 }
 
+spec fn describes(entry: Entry, portion: Portion) -> Bool {
+  columns = (entry.kind, entry.contract_id, entry.price, entry.discount)
+  entry.seller_id == portion.seller_id
+    and entry.bushels == portion.bushels
+    and match portion.destination {
+      :contract(id, sale) => columns == (:contract, id, sale.price, sale.discount)
+      :cash(sale) => columns == (:cash, none, sale.price, sale.discount)
+      :storage => columns == (:storage, none, none, none)
+    }
+}
+
 fn Entry.of(portion: Portion, load_id: Int, correction_id: Int?) -> Entry {
+  claim result.load_id == load_id and result.correction_id == correction_id
+  claim describes(result, portion) and result.amount.units == cents_for(portion)
+
   sale = portion.destination.sale()
   Entry {
     load_id,
@@ -73,6 +87,8 @@ fn Entry.of(portion: Portion, load_id: Int, correction_id: Int?) -> Entry {
 }
 
 pub fn Entry.portion(self) -> Portion {
+  claim describes(self, result)
+
   destination: Destination = match (@kind, @contract_id, @price, @discount) {
     (:contract, some(id), some(price), some(discount)) => :contract(id, Sale { price, discount })
     (:cash, none, some(price), some(discount)) => :cash(Sale { price, discount })

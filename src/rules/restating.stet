@@ -18,10 +18,18 @@ spec fn hundredths_to(lines: [Portion], seller_id: Int, destination: Destination
   })
 }
 
+spec fn cents_to(lines: [Portion], seller_id: Int) -> Int {
+  lines.sum(line => if line.seller_id == seller_id { cents_for(line) } else { 0 })
+}
+
 // `recorded` is all of the load's lines so far, including earlier reversals. A portion that's
 // already right gets no line. Reversals come first, since they make room on a contract.
 pub fn further_lines(recorded: [Portion], wanted: [Portion]) -> List<Portion> {
   claim recorded.sum(cents_for) + result.sum(cents_for) == wanted.sum(cents_for)
+  claim every seller_id: Int {
+    cents_to(recorded, seller_id) + cents_to(result, seller_id) == cents_to(wanted, seller_id)
+  }
+
   claim every seller_id: Int {
     every destination: Destination {
       hundredths_to(recorded, seller_id, destination)
