@@ -1,36 +1,12 @@
 #!/usr/bin/env python3
 # Runs a harvest through two copies of the built server, which share a database. It compares what
 # they pay with a plain model, has several scales work at once, and sends the largest inputs.
-import http.client
-import json
-import os
 import random
-import subprocess
 from collections import Counter
 from concurrent.futures import ThreadPoolExecutor
 from fractions import Fraction
 
-TOKEN = "an-admin-token-for-this-script"
-PORTS = [int(os.environ["PORT"]), int(os.environ["PORT"]) + 1]
-
-
-def call(method, path, body=None, port=PORTS[0]):
-    connection = http.client.HTTPConnection("127.0.0.1", port, timeout=60)
-    headers = {"Content-Type": "application/json", "Authorization": f"Bearer {TOKEN}"}
-    connection.request(method, path, None if body is None else json.dumps(body), headers)
-    reply = connection.getresponse()
-    text = reply.read()
-    connection.close()
-    assert reply.status < 300, (method, path, reply.status, text)
-    return json.loads(text, parse_float=Fraction) if text else None
-
-
-def all_lines(seller):
-    lines, after = [], ""
-    while after is not None:
-        page = call("GET", f"/lines?seller_id={seller}&after={after}")
-        lines, after = lines + page["items"], page.get("next")
-    return lines
+from served import PORTS, call, items, two_servers
 
 
 def october(day):
@@ -116,7 +92,7 @@ def four_scales_fill_contracts_in_order():
         list(scales.map(lambda n: deliver(f"race-{n}", farm, october(5), 56_000, port=PORTS[n % 2]), range(80)))
 
     applied = Counter()
-    for line in all_lines(tenant):
+    for line in items(f"/lines?seller_id={tenant}"):
         applied[line.get("contract_id")] += line["bushels"]
     assert list(applied.items()) == [(early, 30_500), (late, 30_500), (None, 19_000)], applied
 
@@ -140,13 +116,7 @@ def the_largest_inputs_work():
     assert call("GET", "/shortfalls")["contracts"][-1]["likely_short"] == 100_000_000
 
 
-servers = []
-try:
-    for port in PORTS:
-        settings = {**os.environ, "PORT": str(port), "ADMIN_TOKEN": TOKEN}
-        servers.append(subprocess.Popen([os.environ["PROGRAM"]], env=settings, stdout=subprocess.PIPE, text=True))
-        assert servers[-1].stdout.readline().startswith("ready"), "the server didn't start"
-
+with two_servers():
     moisture = [{"up_to": 15}, {"up_to": 20, "shrink": 7, "discount": 0.2}]
     call("PUT", f"/tables/{october(1)}", {"moisture": moisture, "damage": [{"up_to": 5}]})
     call("PUT", f"/cash-prices/{october(1)}", {"price": 4})
@@ -154,6 +124,3 @@ try:
     settlements_match_a_model()
     four_scales_fill_contracts_in_order()
     the_largest_inputs_work()
-finally:
-    for server in servers:
-        server.kill()
