@@ -196,5 +196,66 @@ pub Migrations is db.Schema {
           primary key (load_id, seller_id))
         """,
     ),
+    db.step(
+      "check_line_money",
+      """
+        alter table line
+          add constraint known_kind check (kind in ('contract', 'cash', 'storage')),
+          add constraint discount_within_price check (discount between 0 and price),
+          add constraint amount_follows_price
+            check (amount = round(bushels * coalesce(price - discount, 0), 2))
+        """,
+    ),
+    db_rules.always(
+      "settled_bushels_add_up",
+      "settlement",
+      """
+        sold_bushels = (
+          select coalesce(sum(bushels), 0) from line
+          where settlement_id = settlement.id and kind <> 'storage')
+        and stored_bushels = (
+          select coalesce(sum(bushels), 0) from line
+          where settlement_id = settlement.id and kind = 'storage')
+        """,
+    ),
+    db_rules.on_update("share_is_final", "farm_share", "false"),
+    db_rules.on_delete("share_is_kept", "farm_share", "false"),
+
+    // Each seller has their percentage to within a hundredth of a bushel, and nobody else has any.
+    // This is a plain trigger because it finds rows both by load and by farm, so db_rules would
+    // have all loads take turns to commit, which is seven times slower. It needs no lock of its
+    // own, since shares never change, and portions_add_up has one load's writers take turns.
+    db.step(
+      "sellers_get_their_shares",
+      """
+        create function check_shares() returns trigger language plpgsql as $$
+        declare checked load;
+        begin
+          if tg_table_name = 'load' then
+            select * into checked from load where id = new.id;
+          else
+            select * into checked from load where id = new.load_id;
+          end if;
+
+          if exists (
+            select from (select * from farm_share where farm_id = checked.farm_id) share
+            full join (
+              select seller_id, sum(bushels) as got from line
+              where load_id = checked.id group by seller_id
+            ) part using (seller_id)
+            where abs(coalesce(got, 0) - checked.bushels * coalesce(percent, 0) / 100) >= 0.01
+          ) then
+            raise check_violation using
+              message = 'the transaction would break the rule sellers_get_their_shares',
+              constraint = 'sellers_get_their_shares';
+          end if;
+          return null;
+        end $$;
+        create constraint trigger sellers_get_their_shares after insert on line
+          initially deferred for each row execute function check_shares();
+        create constraint trigger sellers_get_their_shares after update on load
+          initially deferred for each row execute function check_shares()
+        """,
+    ),
   ]
 }

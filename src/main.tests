@@ -1,10 +1,8 @@
-// Tests that cover every route, or the database beneath them all.
+// Tests that cover every route.
 import keys
-import sql
 import server/access_test { Customer }
 import server/request_search
 import server/scenarios
-import server/test_db
 import ./scene {
   Truck, add_operator, ann, as_seller, bo, body, correct, deliver, lines, manager, new_contract,
   new_farm, new_seller, remaining, settle, void, with_harvest,
@@ -84,35 +82,4 @@ fn deliver_and_correct() -> List<Int> {
   } else {
     [201]
   }
-}
-
-fn expect_refused(rule: Str, statement: sql.Statement) {
-  with db.Pool = db.new_pool(), Db = test_db.of_scene() {
-    db.transaction(tx => tx.execute(statement)) catch e {
-      expect "{e.detail()}".contains(rule)
-      return
-    }
-  }
-
-  panic("the database allowed it")
-}
-
-test "the database itself refuses a write that breaks a rule" {
-  with_harvest(() => {
-    _ = new_contract(ann, 1000, 4.5, "2027-03-31")
-    _ = new_contract(bo, 1000, 4.5, "2027-03-31")
-    _ = deliver(Truck {})
-    _ = settle(ann)
-    _ = deliver(Truck { ticket: "T2" })
-
-    expect_refused("portions_add_up", "update load set bushels = bushels + 0.01")
-    expect_refused("fills_own_contract", "update line set contract_id = 1 where seller_id = 2")
-    expect_refused("never_overfilled", "update contract set bushels = 500")
-    expect_refused("deliveries_add_up", "update contract set delivered = 0")
-    expect_refused("shares_add_up", "update farm_share set percent = 60")
-    expect_refused("line_changes_only_by_settling", "update line set price = 5 where id = 1")
-    expect_refused("line_changes_only_by_settling", "update line set amount = 1 where id = 2")
-    expect_refused("settlement_adds_up", "update line set settlement_id = 1 where id = 3")
-    expect_refused("settlement_is_final", "update settlement set sold_bushels = 1")
-  })
 }

@@ -1,0 +1,192 @@
+// Sends the database writes that no route should, to see that it refuses them by itself.
+import keys
+import sql
+import server/db { Db }
+import server/scenarios
+import server/test_db
+import ./rules/units { Price, SignedBushels, Usd }
+import ./scene {
+  Truck, ann, bo, deliver, new_contract, new_farm, new_seller, settle, settled_lines, with_harvest,
+}
+
+with scenarios
+with Keys, keys.KeyChecks = scene.test_keys()
+
+// Sends the statements in one transaction, and returns what the database said.
+fn outcome(statements: [sql.Statement]) -> Text {
+  with db.Pool = db.new_pool(), Db = test_db.of_scene() {
+    db.transaction(tx => {
+      for statement in statements { tx.execute(statement) }
+    }) catch e {
+      return "{e.detail()}"
+    }
+  }
+
+  "saved"
+}
+
+fn expect_refused(rule: Str, take statement: sql.Statement) {
+  expect outcome([statement]).contains(rule)
+}
+
+test "the database itself refuses a write that breaks a rule" {
+  with_harvest(() => {
+    _ = new_contract(ann, 1000, 4.5, "2027-03-31")
+    _ = new_contract(bo, 1000, 4.5, "2027-03-31")
+    _ = deliver(Truck {})
+    _ = settle(ann)
+    _ = deliver(Truck { ticket: "T2" })
+
+    expect_refused("portions_add_up", "update load set bushels = bushels + 0.01")
+    expect_refused("fills_own_contract", "update line set contract_id = 1 where seller_id = 2")
+    expect_refused("never_overfilled", "update contract set bushels = 500")
+    expect_refused("deliveries_add_up", "update contract set delivered = 0")
+    expect_refused("shares_add_up", "update farm_share set percent = 60")
+    expect_refused("amount_follows_price", "update line set price = 5 where id = 1")
+    expect_refused("amount_follows_price", "update line set amount = 1 where id = 2")
+    expect_refused(
+      "line_changes_only_by_settling",
+      "update line set price = price + 1, discount = 1 where id = 1",
+    )
+    expect_refused(
+      "line_changes_only_by_settling",
+      "update line set price = 5, amount = 5 * bushels where id = 2",
+    )
+    expect_refused("settlement_adds_up", "update line set settlement_id = 1 where id = 3")
+    expect_refused("settlement_is_final", "update settlement set sold_bushels = 1")
+  })
+}
+
+test "no line or settlement can be deleted, and no line can be paid again" {
+  with_harvest(() => {
+    // With the whole load gone, every sum would still be right.
+    _ = deliver(Truck {})
+    expect outcome(["delete from line", "delete from load_choice", "delete from load"])
+      .contains("line_is_kept")
+
+    _ = settle(ann)
+    expect_refused("pays_own_seller", "delete from settlement")
+    expect outcome([
+      "delete from line",
+      "delete from settlement",
+      "delete from load_choice",
+      "delete from load",
+    ]).contains("line_is_kept")
+    expect outcome(["update line set settlement_id = null where id = 1", "delete from settlement"])
+      .contains("line_changes_only_by_settling")
+
+    // A table that a rule reads can't be truncated at all, so that error names no rule.
+    expect outcome(["truncate load, settlement cascade"]) == "it failed"
+    expect settled_lines(1) == ["Ann cash 600.00 $2400.00"]
+  })
+}
+
+fn forge_settlement(sold: SignedBushels, stored: SignedBushels) -> Text {
+  outcome([
+    """
+      insert into settlement (
+        id, seller_id, line_count, sold_bushels, stored_bushels, amount, settled_by)
+      values (1, {bo}, 2, {sold}, {stored}, 450, 1)
+      """,
+    "update line set settlement_id = 1 where seller_id = {bo}",
+  ])
+}
+
+test "a settlement's bushels have to be those of its lines" {
+  with_harvest(() => {
+    _ = new_contract(bo, 100, 4.5, "2027-03-31")
+    _ = deliver(Truck {})
+    expect forge_settlement(100, 0).contains("settled_bushels_add_up")
+    expect forge_settlement(0, 300).contains("settled_bushels_add_up")
+    expect forge_settlement(300, 100).contains("settled_bushels_add_up")
+    expect forge_settlement(100, 300) == "saved"
+  })
+}
+
+data Forged {
+  seller_id: Int,
+  kind: Text,
+  contract_id: Int? = none,
+  bushels: SignedBushels,
+  price: Price? = none,
+  discount: Price? = none,
+  amount: Usd = 0,
+}
+
+fn stored(seller_id: Int, bushels: SignedBushels) -> Forged {
+  Forged { seller_id, kind: "storage", bushels }
+}
+
+fn cash(seller_id: Int, bushels: SignedBushels, price: Price = 4, discount: Price = 0) -> Forged {
+  amount = Usd.units(bushels.units).mul(price - discount, :half_up)
+    else panic("a test's numbers are small")
+  Forged { seller_id, kind: "cash", bushels, price, discount, amount }
+}
+
+fn on_contract(id: Int, seller_id: Int, bushels: SignedBushels, price: Price = 4.5) -> Forged {
+  Forged { ..cash(seller_id, bushels, price), kind: "contract", contract_id: id }
+}
+
+const forged_load = 99
+
+fn posting(lines: [Forged]) -> List<sql.Statement> {
+  var statements = List<sql.Statement>()
+  for line in lines {
+    statements.push("""
+      insert into line (load_id, seller_id, kind, contract_id, bushels, price, discount, amount)
+      values (
+        {forged_load}, {line.seller_id}, {line.kind}, {line.contract_id}, {line.bushels},
+        {line.price}, {line.discount}, {line.amount})
+      """)
+    statements.push(
+      "update contract set delivered = delivered + {line.bushels} where id = {line.contract_id}"
+    )
+  }
+
+  statements
+}
+
+// Tries to save 1,000 dry bushels from Ann and Bo's farm on March 1, with these lines.
+fn forge_load(lines: [Forged]) -> Text {
+  load: List<sql.Statement> = [
+    """
+      insert into load (
+        id, ticket, farm_id, delivered_on, gross_pounds, tare_pounds, moisture, damage,
+        bushels, discount, recorded_by)
+      values ({forged_load}, 'forged', 1, '2027-03-01', 56000, 0, 15, 0, 1000, 0, 1)
+      """,
+    "insert into load_choice select {forged_load}, id, excess from seller",
+  ]
+  outcome(load + posting(lines))
+}
+
+test "one seller's bushels can't be saved as another's" {
+  with_harvest(() => {
+    id = new_contract(ann, 5000, 4.5, "2027-03-31")
+    cy = new_seller("Cy")
+    rule = "sellers_get_their_shares"
+    expect forge_load([on_contract(id, ann, 1000)]).contains(rule)
+    expect forge_load([on_contract(id, ann, 600.01), stored(bo, 399.99)]).contains(rule)
+    expect forge_load([on_contract(id, ann, 600), stored(cy, 400)]).contains(rule)
+    expect forge_load([on_contract(id, ann, 600), stored(bo, 400)]) == "saved"
+
+    _ = new_farm(ann, cy, 40)
+    expect_refused(rule, "update load set farm_id = 2")
+    expect_refused("share_is_final", "update farm_share set percent = 50")
+    expect outcome([
+      "delete from farm_share where farm_id = 1 and seller_id = {bo}",
+      "insert into farm_share values (1, {cy}, 40)",
+    ]).contains("share_is_kept")
+  })
+}
+
+test "a line's amount has to follow from its bushels and price" {
+  with_harvest(() => {
+    (anns, bos) = (cash(ann, 600), stored(bo, 400))
+    expect forge_load([Forged { ..anns, amount: 2400.01 }, bos]).contains("amount_follows_price")
+    expect forge_load([anns, Forged { ..bos, amount: 0.01 }]).contains("amount_follows_price")
+    expect forge_load([cash(ann, 600, discount: 5), bos]).contains("discount_within_price")
+    expect forge_load([Forged { ..anns, kind: "gift" }, bos]).contains("known_kind")
+    expect forge_load([anns, bos]) == "saved"
+  })
+}
