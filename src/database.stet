@@ -257,5 +257,63 @@ pub Migrations is db.Schema {
           initially deferred for each row execute function check_shares()
         """,
     ),
+
+    // What's proved of dividing a load rests on the contracts, price and choices that a query hands
+    // over, so each new line is checked against the tables themselves. This too is a plain trigger
+    // for speed. It takes no locks, and relies on the server's transactions being serializable.
+    db.step(
+      "check_new_lines",
+      """
+        create function check_new_line() returns trigger language plpgsql as $$
+        declare
+          truck load;
+          filled contract;
+          broken text;
+        begin
+          select * into truck from load where id = new.load_id;
+          select * into filled from contract where id = new.contract_id;
+
+          if new.bushels < 0 then
+            if 0 > (
+              select sum(sign(bushels)) from line
+              where load_id = new.load_id and seller_id = new.seller_id
+                and (contract_id, abs(bushels), price, discount) is not distinct from
+                  (new.contract_id, -new.bushels, new.price, new.discount)
+            ) then
+              broken = 'reverses_a_whole_line';
+            end if;
+          elsif truck.delivered_on not between filled.opens_on and filled.deadline then
+            broken = 'contract_is_open';
+          elsif exists (
+            select from contract
+            where seller_id = new.seller_id and remaining > 0
+              and truck.delivered_on between opens_on and deadline
+              and (filled.id is null or (deadline, id) < (filled.deadline, filled.id))
+          ) then
+            broken = 'deadline_order';
+          elsif new.kind <> 'contract' and not exists (
+            select from load_choice
+            where load_id = new.load_id and seller_id = new.seller_id and excess = new.kind
+          ) then
+            broken = 'excess_goes_where_chosen';
+          elsif new.kind <> 'storage' and new.price is distinct from coalesce(filled.price, (
+            select price from cash_price where starts_on <= truck.delivered_on
+            order by starts_on desc limit 1
+          )) then
+            broken = 'sold_at_agreed_price';
+          elsif new.discount <> least(truck.discount, new.price) then
+            broken = 'carries_loads_discount';
+          end if;
+
+          if broken is not null then
+            raise check_violation using
+              message = 'the transaction would break the rule ' || broken, constraint = broken;
+          end if;
+          return null;
+        end $$;
+        create constraint trigger check_new_lines after insert on line
+          initially deferred for each row execute function check_new_line()
+        """,
+    ),
   ]
 }

@@ -6,7 +6,8 @@ import server/scenarios
 import server/test_db
 import ./rules/units { Price, SignedBushels, Usd }
 import ./scene {
-  Truck, ann, bo, deliver, new_contract, new_farm, new_seller, settle, settled_lines, with_harvest,
+  Truck, ann, bo, body, deliver, manager, new_contract, new_farm, new_seller, set_cash_price,
+  settle, settled_lines, with_harvest,
 }
 
 with scenarios
@@ -188,5 +189,61 @@ test "a line's amount has to follow from its bushels and price" {
     expect forge_load([cash(ann, 600, discount: 5), bos]).contains("discount_within_price")
     expect forge_load([Forged { ..anns, kind: "gift" }, bos]).contains("known_kind")
     expect forge_load([anns, bos]) == "saved"
+  })
+}
+
+test "a line can't pass over an eligible contract that has room" {
+  with_harvest(() => {
+    late = new_contract(ann, 1000, 4.5, "2027-03-31")
+    early = new_contract(ann, 100, 4.5, "2027-03-01")
+    tied = new_contract(ann, 1000, 4.5, "2027-03-31")
+    (first, bos) = (on_contract(early, ann, 100), stored(bo, 400))
+    rule = "deadline_order"
+    expect forge_load([cash(ann, 600), bos]).contains(rule)
+    expect forge_load([on_contract(late, ann, 600), bos]).contains(rule)
+    expect forge_load([on_contract(early, ann, 99.99), on_contract(late, ann, 500.01), bos])
+      .contains(rule)
+    expect forge_load([first, on_contract(tied, ann, 500), bos]).contains(rule)
+    expect forge_load([first, on_contract(late, ann, 500), bos]) == "saved"
+  })
+}
+
+test "a line can't go on a contract outside its period" {
+  with_harvest(() => {
+    closed = new_contract(ann, 1000, 4.5, "2027-02-28")
+    unopened = new_contract(ann, 1000, 4.5, "2027-03-31")
+    _ = manager().patch("/contracts/{unopened}", body("'opens_on': '2027-03-02'"))
+    bos = stored(bo, 400)
+    expect forge_load([on_contract(closed, ann, 600), bos]).contains("contract_is_open")
+    expect forge_load([on_contract(unopened, ann, 600), bos]).contains("contract_is_open")
+    expect forge_load([cash(ann, 600), bos]) == "saved"
+  })
+}
+
+test "a line has to follow its seller's choice, the price on record and its load's discount" {
+  with_harvest(() => {
+    id = new_contract(ann, 100, 4.5, "2027-03-31")
+    set_cash_price("2027-01-01", 3)
+    set_cash_price("2027-03-02", 5)
+    (filled, anns, bos) = (on_contract(id, ann, 100), cash(ann, 500), stored(bo, 400))
+    expect forge_load([filled, anns, cash(bo, 400)]).contains("excess_goes_where_chosen")
+    expect forge_load([filled, stored(ann, 500), bos]).contains("excess_goes_where_chosen")
+    expect forge_load([on_contract(id, ann, 100, 4), anns, bos]).contains("sold_at_agreed_price")
+    expect forge_load([filled, cash(ann, 500, 3), bos]).contains("sold_at_agreed_price")
+    expect forge_load([filled, cash(ann, 500, 5), bos]).contains("sold_at_agreed_price")
+    expect forge_load([filled, cash(ann, 500, discount: 0.1), bos])
+      .contains("carries_loads_discount")
+    expect forge_load([filled, anns, bos]) == "saved"
+  })
+}
+
+test "a line that takes bushels back has to reverse one that stands" {
+  with_harvest(() => {
+    (sold, back, rule) = (cash(ann, 600), cash(ann, -600), "reverses_a_whole_line")
+    expect forge_load([sold, stored(bo, 400)]) == "saved"
+    expect outcome(posting([cash(ann, -600, 5), sold])).contains(rule)
+    expect outcome(posting([cash(ann, -100), cash(ann, 50), cash(ann, 50)])).contains(rule)
+    expect outcome(posting([back, back, cash(ann, 1200)])).contains(rule)
+    expect outcome(posting([back, sold])) == "saved"
   })
 }
