@@ -6,7 +6,7 @@ from collections import Counter
 from concurrent.futures import ThreadPoolExecutor
 from fractions import Fraction
 
-from served import PORTS, call, items, two_servers
+from served import PORTS, Refused, call, items, two_servers
 
 
 def october(day):
@@ -97,6 +97,42 @@ def four_scales_fill_contracts_in_order():
     assert list(applied.items()) == [(early, 30_500), (late, 30_500), (None, 19_000)], applied
 
 
+def the_office_works_while_the_scales_do():
+    tenant, landlord = add_seller("cash"), add_seller("cash")
+    farm = add_farm(tenant, {landlord: 40})
+    contracts = [add_contract(tenant, 8000, 5, october(1), october(day))["id"] for day in [31, 20]]
+    loads = [deliver(f"early-{n}", farm, october(5), 56_000)["id"] for n in range(20)]
+
+    # The database checks each of these as it commits, so one that broke a rule would get a 500.
+    def work(n):
+        load, port = loads[n // 5], PORTS[n % 2]
+        deliver(f"busy-{n}", farm, october(5), 5600, port=port)
+        try:
+            if n % 5 == 0:
+                call("PATCH", f"/contracts/{contracts[n % 2]}", {"bushels": 8000 + 100 * n}, port)
+            elif n % 5 == 1:
+                call("POST", "/settlements", {"seller_id": tenant}, port)
+            elif n % 10 == 2:
+                call("POST", f"/loads/{load}/void", {"reason": "keyed twice"}, port)
+            else:
+                call("POST", f"/loads/{load}/corrections", {"reason": "misread", "gross_pounds": 28_000}, port)
+        except Refused as refusal:
+            assert str(refusal) in ["load_void", "nothing_to_settle", "already_delivered"], refusal
+
+    with ThreadPoolExecutor(4) as clerks:
+        list(clerks.map(work, range(100)))
+
+    # In any order, that leaves 100 loads of 100 bushels and 10 of 500. This one makes 16,000.
+    deliver("last", farm, october(5), 56_000)
+    for seller, share in [(tenant, 9600), (landlord, 6400)]:
+        call("POST", "/settlements", {"seller_id": seller})
+        settlements, lines = items(f"/settlements?seller_id={seller}"), items(f"/lines?seller_id={seller}")
+        assert sum(each["sold_bushels"] for each in settlements) == share
+        assert sum(each["line_count"] for each in settlements) == len(lines)
+        on_contract = sum(each["delivered"] for each in items(f"/contracts?seller_id={seller}"))
+        assert sum(each["amount"] for each in settlements) == 5 * on_contract + 4 * (share - on_contract)
+
+
 def the_largest_inputs_work():
     rows = [{"up_to": n / 20} for n in range(1, 2001)]
     call("PUT", "/tables/2020-11-01", {"moisture": rows, "damage": [{"up_to": 100}]})
@@ -123,4 +159,5 @@ with two_servers():
 
     settlements_match_a_model()
     four_scales_fill_contracts_in_order()
+    the_office_works_while_the_scales_do()
     the_largest_inputs_work()
