@@ -53,8 +53,9 @@ pub User is verbs.Caller<Text> {
   fn admit(take by: SignedIn<Text>, _given: (), edit tx: Tx) -> User { user_of(edit tx, by) }
 }
 
-// A scale operator or a manager.
-pub check Staff { pub user: User }
+// A scale operator or a manager. The library admits one by the role's number, and the `where` is a
+// second check at run time, in case that number is ever wrong.
+pub check Staff { pub user: User } where user.role is not :seller
 
 pub Staff is verbs.Caller<Text> {
   checks = ["staff"]
@@ -64,7 +65,7 @@ pub Staff is verbs.Caller<Text> {
   }
 }
 
-pub check Manager { pub user: User }
+pub check Manager { pub user: User } where user.role is :manager
 
 pub Manager is verbs.Caller<Text> {
   checks = ["staff", "manager"]
@@ -79,6 +80,10 @@ pub Manager is verbs.Caller<Text> {
 
 // All of a table's rows, to read or write.
 pub type All<T> = sql.Writable<T, sql.Everyone>
+
+fn of_seller<T: sql.Named>(rows: sql.Rows<T>, id: Int?) -> sql.Rows<T> {
+  rows.where("seller_id = {id}")
+}
 
 pub type Accounts {}
 
@@ -137,8 +142,12 @@ Contracts is tables.Shared {
 }
 
 pub fn User.contracts(self) -> sql.Rows<Contracts> {
+  claim if @role is :seller {
+    any of_seller<Contracts>(_, id) returned own { id == @seller_id and identical(result, own) }
+  }
+
   rows = Contracts.rows().read_only()
-  if @role is :seller { rows.where("seller_id = {@seller_id}") } else { rows }
+  if @role is :seller { of_seller(rows, @seller_id) } else { rows }
 }
 
 pub fn Staff.contracts(self) -> All<Contracts> { Contracts.rows() }
@@ -169,8 +178,12 @@ pub type Lines {}
 Lines is tables.Shared { name = "line" }
 
 pub fn User.lines(self) -> sql.Rows<Lines> {
+  claim if @role is :seller {
+    any of_seller<Lines>(_, id) returned own { id == @seller_id and identical(result, own) }
+  }
+
   rows = Lines.rows().read_only()
-  if @role is :seller { rows.where("seller_id = {@seller_id}") } else { rows }
+  if @role is :seller { of_seller(rows, @seller_id) } else { rows }
 }
 
 pub fn Staff.lines(self) -> All<Lines> { Lines.rows() }
@@ -180,8 +193,12 @@ pub type Settlements {}
 Settlements is tables.Shared { name = "settlement" }
 
 pub fn User.settlements(self) -> sql.Rows<Settlements> {
+  claim if @role is :seller {
+    any of_seller<Settlements>(_, id) returned own { id == @seller_id and identical(result, own) }
+  }
+
   rows = Settlements.rows().read_only()
-  if @role is :seller { rows.where("seller_id = {@seller_id}") } else { rows }
+  if @role is :seller { of_seller(rows, @seller_id) } else { rows }
 }
 
 pub fn Manager.settlements(self) -> All<Settlements> { Settlements.rows() }

@@ -4,8 +4,8 @@ import server/access_test { Customer }
 import server/request_search
 import server/scenarios
 import ./scene {
-  Truck, add_operator, ann, as_seller, bo, body, correct, deliver, lines, manager, new_contract,
-  new_farm, new_seller, remaining, settle, void, with_harvest,
+  Truck, add, add_operator, ann, as_seller, bo, body, correct, deliver, lines, manager,
+  new_contract, new_farm, new_seller, remaining, settle, void, with_harvest,
 }
 
 with scenarios
@@ -21,8 +21,11 @@ fn set_up_seller(name: Str) -> Customer {
 
   load_id = deliver(Truck { ticket: name, farm_id }).int_at("id")
   _ = settle(id)
-  _ = correct(load_id, "'moisture': 18, 'gross_pounds': 79000")
+  _ = correct(load_id, "'moisture': 18, 'gross_pounds': {79_000 + 100 * name.size}")
   _ = void(deliver(Truck { ticket: "{name}-2", farm_id }).int_at("id"))
+  _ = add("/accounts", "'name': 'office', 'role': 'manager'")
+  rows = `[{"up_to": 15}, {"up_to": 20, "shrink": 7}]`
+  _ = manager().put("/tables/2027-04-01", body("'moisture': {rows}, 'damage': {rows}"))
   for path in ["/tables/2027-03-01", "/cash-prices/2027-03-01"] { _ = seller.get(path) }
 
   Customer {
