@@ -15,6 +15,11 @@ SPEC.md doesn't settle these. Each has the answer that the service gives today.
   the next load, or to an earlier one if that's corrected too.
 - **May a settlement be negative?** Yes, after a correction. The seller then owes that amount, and
   it isn't carried into the next one. The service moves no money, and deducts no fees or checkoff.
+- **May a seller learn how many records others have?** They can, since ids count up across all
+  sellers. A gap in a seller's own ids shows how many contracts, lines or settlements were added for
+  others, and so how many lines a partner's share of a load made. It shows no terms or dollars.
+- **May a correction's reason be private?** It isn't. Everyone with a share in the load's farm can
+  read it, so staff shouldn't put one seller's prices in it.
 
 ## Rules that must always hold
 1. No grain is lost or made up. A load's portions add up to its payable bushels exactly.

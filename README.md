@@ -72,26 +72,56 @@ off the weight, and `discount` is dollars a bushel off the price. Lists come 200
 page's `next` as `after`. Send an `idempotency-key` header to make a write safe to retry.
 
 ## What's proved, checked and tested
-**Proved,** of the calculations in src/rules/, for whatever shares, contracts and lines they're given:
+**Proved,** of the calculations, for whatever tables, shares, contracts and lines they're given:
+- Each reading takes the first row of its table that reaches it, and corn is refused only if it's
+  past a table. Payable bushels are the net weight less both rows' shrinks, at 56 pounds a bushel,
+  to the nearest hundredth. The discount is the sum of the two rows' discounts.
+- More weight or less shrink never gives fewer bushels.
 - A load's portions add up to its payable bushels exactly, and each seller gets their percentage to
-  within a hundredth of a bushel. Dividing a load is refused only if there's no cash price.
+  within a hundredth of a bushel. Dividing a load is refused only if someone chose cash and there's
+  no cash price.
 - A portion goes on a contract only if that's the same seller's and is eligible, and at its price.
-  So a landlord's share never fills the tenant's contract.
-- While an eligible contract has room, none of that seller's corn goes to one that's due later, to
-  cash or to storage.
-- A portion's amount is its bushels times its price less its discount, to the nearest cent, and is
-  never negative for corn that's delivered.
-- With a correction's further lines, a load's bushels for each seller and destination, and its total
-  dollars, are just those of the corrected portions.
-- Looking up a reading finds the lowest row that reaches it. Apart from rounding, shrinking never
-  adds weight, and a shrink of zero takes none. The rest of grading is only tested.
+  So a landlord's share never fills the tenant's contract. A load puts no more on a contract than it
+  has room for, if no contract is listed twice.
+- While an eligible contract has room, none of that seller's corn goes to cash, to storage, or to a
+  contract that's due later, or is due the same day and was entered later.
+- What no contract takes goes where its seller chose, and a cash sale is at the cash price. So the
+  corn of a seller who chose storage and has no contract is never sold.
+- Each sale carries the load's discount, up to its whole price. Its amount is its bushels times its
+  price less that discount, to the nearest cent, and is never negative for corn that's delivered.
+- With a correction's further lines, each seller's dollars, and their bushels for each destination,
+  are just those of the corrected portions.
+- The line that's made for a portion has that portion's seller, destination, bushels, price,
+  discount and amount. A correction takes all but the amount from each earlier line unchanged.
 
-**Checked by the database at each commit:** a load's lines add up to its bushels, a line's contract
-is its seller's, no contract is overfilled, no two live loads have one ticket, and a settlement's
-amount is the sum of its lines. A settlement can't be changed, and nor can a line's load, seller,
-contract, bushels or money.
+Those proofs stop at the SQL. They don't show that a query finds the right tables, price, shares,
+choices or contracts, or that a route calls the calculation and saves its answer.
 
-**Only tested:** the SQL that feeds those calculations and saves their answers, the order of two
-contracts with one deadline, the choice of cash or storage, the shortfall report, who may see and
-do what, and behavior under races, retries and crashes. test/harvest.py compares the built server
-with a plain model.
+It's also proved that, for a seller, the three functions that hand out contracts, lines and
+settlements add the filter on that seller's id. That stops short of the replies. A proof can't see
+what a statement returns, so what a seller can learn is only tested.
+
+**Checked by the database at each commit:**
+- A load's lines add up to its bushels, and each seller's to their percentage, within a hundredth.
+  A farm's shares add up to 100, and can't be changed. No two live loads have one ticket.
+- A line's contract is its seller's, no contract is overfilled, and a line's amount follows from its
+  bushels, price and discount.
+- A new line passes over no eligible contract that has room. It's within its contract's period or
+  follows its seller's choice, is at the contract's price or the day's cash price, and carries its
+  load's discount. Or else it reverses a whole line. These are checked once, when the line is added,
+  and rely on serializable transactions, which are all that the server uses.
+- A settlement's amount, sold bushels and stored bushels are the sums of its lines. No settlement or
+  line can be deleted. A settlement can't be changed, and nor can a line's load, seller, contract,
+  bushels or money, or its settlement once it has one.
+
+**Checked on each request:** a caller who's let in as staff or as a manager has that role.
+
+**Only tested:**
+- Finding the day's tables, saving a load's grade and its sellers' choices, and who gets an odd
+  hundredth of a bushel. test/season.py takes 1,200 random steps on both the built server and a
+  plain model, with several farms, corrections, voids, amendments, settlements and new postings.
+- Who may see and do what. src/main.tests tries each route as the wrong caller. src/access.tests
+  changes one seller's terms, choice and money, and checks that no reply to another seller changes.
+  It keeps the number of earlier rows the same, since ids give that away (see NOTES.md).
+- Balances, the shortfall report, and behavior under races, retries and crashes. test/harvest.py
+  runs races and the largest inputs through two copies of the built server.

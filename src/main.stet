@@ -3,13 +3,16 @@
 //
 // What enforces each rule in NOTES.md, with the database's names for its own:
 // 1. Portions add up: a claim on `portions.divide`, and portions_add_up.
-// 2. Deadline order: a claim on `portions.divide`, whose contracts are read serializably.
-// 3. Only one's own contracts: claims on `portions.divide`, and fills_own_contract.
-// 4. No overfilling: never_overfilled and deliveries_add_up.
-// 5. Settlements are final: settlement_is_final, settlement_adds_up, line_is_kept and
-//    line_changes_only_by_settling. Claims on `restating.further_lines` cover corrections.
+// 2. Deadline order: a claim on `portions.divide`, and deadline_order in check_new_lines.
+// 3. Only one's own contracts: claims on `portions.divide`, fills_own_contract and
+//    sellers_get_their_shares.
+// 4. No overfilling: a claim on `portions.divide`, never_overfilled and deliveries_add_up.
+// 5. Settlements are final: settlement_is_final, settlement_adds_up, settled_bushels_add_up,
+//    line_is_kept and line_changes_only_by_settling. Claims on `restating.further_lines` cover
+//    corrections, as does reverses_a_whole_line in check_new_lines.
 // 6. Nobody is paid twice: recorded_once, and a line's one settlement_id, which is set only once.
-// 7. Sellers are kept apart: access.stet narrows each table, and main.tests tries each route.
+// 7. Sellers are kept apart: access.stet narrows each table, main.tests tries each route, and
+//    access.tests looks for any reply that depends on another seller's business.
 
 import cores
 import keys
