@@ -41,6 +41,7 @@ fn sign_in(name: Str, members: Str) -> TestClient {
 }
 
 pub fn add_operator() -> TestClient { sign_in("operator", "'role': 'operator'") }
+pub fn add_manager() -> TestClient { sign_in("second manager", "'role': 'manager'") }
 
 pub fn new_seller(name: Str) -> Int { add("/sellers", "'name': '{name}'") }
 
