@@ -1,7 +1,10 @@
 import keys
 import tasks
-import server/scenarios { anonymous, wait }
-import ./scene { add_manager, add_operator, body, manager, with_server }
+import server/scenarios { TestClient, anonymous, wait }
+import ./scene {
+  Truck, add_manager, add_operator, as_seller, bo, body, deliver, manager, with_harvest,
+  with_server,
+}
 
 with scenarios
 with Keys, keys.KeyChecks = scene.test_keys()
@@ -26,16 +29,44 @@ test "a token stops working once it's replaced or revoked" {
   })
 }
 
+// Sends the call's headers, has the manager replace or revoke account 2's token, and only then
+// finishes the call's body. Returns its status.
+fn status_if_held(client: TestClient, ending: Str, method: Str, path: Str, members: Str) -> Int {
+  (ended, held) = tasks.all(
+    () => {
+      wait(1s)
+      manager().call(ending, "/accounts/2/token", "")
+    },
+    () => client.with_slow_body(2s).call(method, path, body(members)),
+  )
+  expect ended.status() == if ending == "POST" { 201 } else { 204 }
+  held.status()
+}
+
 test "a dismissed manager can't get a new token from a request that they held open" {
   with_server(() => {
-    dismissed = add_manager().with_slow_body(2s)
-    (revoked, held) = tasks.all(
-      () => {
-        wait(1s)
-        manager().delete("/accounts/2/token")
-      },
-      () => dismissed.post("/accounts/2/token", body("")),
-    )
-    expect revoked.status() == 204 and held.status() == 401
+    expect status_if_held(add_manager(), "DELETE", "POST", "/accounts/2/token", "") == 401
+  })
+}
+
+test "no kind of caller is let in once their token has ended, even if their request had begun" {
+  with_harvest(() => {
+    _ = deliver(Truck {})
+    role = each(Role.all)
+    client = match role {
+      :seller => as_seller(bo)
+      :operator => add_operator()
+      :manager => add_manager()
+    }
+
+    // These take a User, a Staff and a Manager. Each role tries those that it may call.
+    (method, path, members) = [
+      ("PUT", "/sellers/2/excess", "'excess': 'cash'"),
+      ("POST", "/loads/1/void", "'reason': 'spite'"),
+      ("POST", "/settlements", "'seller_id': 1"),
+    ][each(0..=Int(role))]
+    before = (manager().get("/sellers").body, manager().get("/lines").body)
+    expect status_if_held(client, each("POST", "DELETE"), method, path, members) == 401
+    expect (manager().get("/sellers").body, manager().get("/lines").body) == before
   })
 }
