@@ -1,6 +1,7 @@
 // Who is calling, and which rows they may reach. A statement can only take a table from one of the
 // functions here, and each of those asks for the kind of caller who may have it.
 
+import error
 import json { Json }
 import keys
 import sql { Row }
@@ -19,58 +20,69 @@ pub Role is Json
 pub Role is Row
 
 // The first migration adds this account, which is a manager's.
-const admin_id: Str = "1"
+const admin_id = 1
 
 data Account is Row { id: Int, role: Role, seller_id: Int? }
 
-// The admin's token is a setting. Every other is stored, as its hash.
-pub fn sign_in(request: http.SignInRequest, admin_token: keys.Key) -> auth.SignIn<Text> {
+// Whose token a request came with. The admin's is a setting, and every other is stored as its hash.
+pub type Bearer { account_id: Int, token_hash: [u8; 32]? }
+
+fn Bearer.name(self) -> Text { "{@account_id}" }
+
+pub fn sign_in(request: http.SignInRequest, admin_token: keys.Key) -> auth.SignIn<Bearer> {
   proof = auth.verify_key("ADMIN_TOKEN", request.bearer(), admin_token) catch e {
     return auth.key_unavailable(e)
   }
 
   if proof is not none {
-    return auth.by_proof_lookup(proof, _ => :found(copy admin_id, Int(Role.manager)))
+    admin = Bearer { account_id: admin_id, token_hash: none }
+    return auth.by_proof_lookup_with_id(proof, _ => :found(admin, Int(Role.manager)), Bearer.name)
   }
 
-  auth.by_hash(request.bearer(), hash => {
-    owner = Accounts.whole().find_by_token<Account>("token_hash", hash) else return :unknown
-    :found("{owner.id}", Int(owner.role))
-  })
+  auth.by_hash_with_id(request.bearer(), hash => find_bearer(hash), Bearer.name)
+}
+
+fn find_bearer(token_hash: [u8; 32]) -> auth.LookupResult<Bearer> {
+  owner = Accounts.whole().find_by_token<Account>("token_hash", token_hash) else return :unknown
+  :found(Bearer { account_id: owner.id, token_hash }, Int(owner.role))
 }
 
 // Anyone who has an account.
 pub check User { pub id: Int, pub role: Role, seller_id: Int? }
 
-fn user_of(edit tx: Tx, by: SignedIn<Text>) -> User {
-  id = by.id.to_int() else panic("sign_in gives an account's id")
-  account = tx.find<Account>(Accounts.rows(), id) else panic("no account is ever deleted")
-  User { id, role: account.role, seller_id: account.seller_id }
+// `sign_in` ran when the request's headers came, and the caller chooses when its body does. So the
+// token is checked again here, in the request's own transaction.
+fn user_of(edit tx: Tx, by: SignedIn<Bearer>) -> User {
+  var accounts = Accounts.rows()
+  if by.id.token_hash is some(hash) { accounts = accounts.where("token_hash = {hash}") }
+  account =
+    tx.find<Account>(accounts, by.id.account_id) else fail error.new(401, code: "token_ended")
+  User { id: account.id, role: account.role, seller_id: account.seller_id }
 }
 
-pub User is verbs.Caller<Text> {
+pub User is verbs.Caller<Bearer> {
   checks = ["account"]
-  fn admit(take by: SignedIn<Text>, _given: (), edit tx: Tx) -> User { user_of(edit tx, by) }
+  fn admit(take by: SignedIn<Bearer>, _given: (), edit tx: Tx) -> User { user_of(edit tx, by) }
 }
 
 // A scale operator or a manager. The library admits one by the role's number, and the `where` is a
 // second check at run time, in case that number is ever wrong.
 pub check Staff { pub user: User } where user.role is not :seller
 
-pub Staff is verbs.Caller<Text> {
+pub Staff is verbs.Caller<Bearer> {
   checks = ["staff"]
   role = Int(Role.operator)
-  fn admit(take by: SignedIn<Text>, _given: (), edit tx: Tx) -> Staff {
+  fn admit(take by: SignedIn<Bearer>, _given: (), edit tx: Tx) -> Staff {
     Staff { user: user_of(edit tx, by) }
   }
 }
 
 pub check Manager { pub user: User } where user.role is :manager
 
-pub Manager is verbs.Caller<Text> {
+pub Manager is verbs.Caller<Bearer> {
   checks = ["staff", "manager"]
   role = Int(Role.manager)
-  fn admit(take by: SignedIn<Text>, _given: (), edit tx: Tx) -> Manager {
+  fn admit(take by: SignedIn<Bearer>, _given: (), edit tx: Tx) -> Manager {
     Manager { user: user_of(edit tx, by) }
   }
 }

@@ -7,11 +7,11 @@ import server/db { Page, Tx }
 import server/http { Created }
 import server/row
 import server/verbs { Verbs }
-import ./access { Manager, Role }
+import ./access { Bearer, Manager, Role }
 import ./api { Added, Name, Paging }
 import ./sellers
 
-pub fn add_routes(edit router: http.Router<Text>) {
+pub fn add_routes(edit router: http.Router<Bearer>) {
   router.query("GET /accounts", list_accounts)
   router.change("POST /accounts", add_account)
 

@@ -8,12 +8,12 @@ import server/db { Page, Tx }
 import server/http { Created }
 import server/row
 import server/verbs { Verbs }
-import ./access { Manager, User }
+import ./access { Bearer, Manager, User }
 import ./api { BySeller, Paging }
 import ./rules/units { Bid, Bushels }
 import ./sellers
 
-pub fn add_routes(edit router: http.Router<Text>) {
+pub fn add_routes(edit router: http.Router<Bearer>) {
   router.query("GET /contracts", list_contracts)
   router.query("GET /contracts/:id", show_contract)
   router.change("POST /contracts", add_contract)

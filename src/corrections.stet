@@ -8,7 +8,7 @@ import server/db { Page, Tx }
 import server/http
 import server/row
 import server/verbs { Verbs }
-import ./access { Staff, User }
+import ./access { Bearer, Staff, User }
 import ./api { Paging }
 import ./ledger
 import ./loads { Load, LoadView, Reading }
@@ -16,7 +16,7 @@ import ./rules/portions { Portion }
 import ./rules/restating
 import ./rules/units { Percent, Pounds }
 
-pub fn add_routes(edit router: http.Router<Text>) {
+pub fn add_routes(edit router: http.Router<Bearer>) {
   router.query("GET /loads/:id/corrections", list_corrections)
   router.change("POST /loads/:id/corrections", correct_load)
   router.change("POST /loads/:id/void", void_load)

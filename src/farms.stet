@@ -8,12 +8,12 @@ import server/db { Page, Tx }
 import server/http { Created }
 import server/row
 import server/verbs { Verbs }
-import ./access { Manager, Staff }
+import ./access { Bearer, Manager, Staff }
 import ./api { Added, Name, Paging }
 import ./rules/units { Percent, whole }
 import ./sellers
 
-pub fn add_routes(edit router: http.Router<Text>) {
+pub fn add_routes(edit router: http.Router<Bearer>) {
   router.query("GET /farms", list_farms)
   router.query("GET /farms/:id", show_farm)
   router.change("POST /farms", add_farm)

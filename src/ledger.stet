@@ -5,12 +5,12 @@ import sql { Row }
 import server/db { Page, Tx }
 import server/http
 import server/verbs { Verbs }
-import ./access { Staff, User }
+import ./access { Bearer, Staff, User }
 import ./api { Paging }
 import ./rules/portions { Destination, Portion, Sale, cents_for }
 import ./rules/units { Price, SignedBushels, Usd }
 
-pub fn add_routes(edit router: http.Router<Text>) { router.query("GET /lines", list_lines) }
+pub fn add_routes(edit router: http.Router<Bearer>) { router.query("GET /lines", list_lines) }
 
 pub type Kind = contract | cash | storage
 

@@ -8,7 +8,7 @@ import server/db { Page, Tx }
 import server/http { Created }
 import server/row_ids { Id }
 import server/verbs { Verbs }
-import ./access { Loads, Staff, User }
+import ./access { Bearer, Loads, Staff, User }
 import ./api { Paging }
 import ./calendar
 import ./farms { Farm }
@@ -19,7 +19,7 @@ import ./rules/grading { Grade }
 import ./rules/portions { Market, Portion, Share }
 import ./rules/units { Percent, Pounds }
 
-pub fn add_routes(edit router: http.Router<Text>) {
+pub fn add_routes(edit router: http.Router<Bearer>) {
   router.query("GET /loads", list_loads)
   router.query("GET /loads/:id", show_load)
   router.change("POST /loads", record_load)

@@ -21,7 +21,7 @@ import system
 import server/config
 import server/db { Db }
 import server/http
-import ./access
+import ./access { Bearer }
 import ./accounts
 import ./calendar
 import ./contracts
@@ -35,7 +35,7 @@ import ./sellers
 import ./settlements
 import ./shortfalls
 
-fn add_routes(edit router: http.Router<Text>) {
+fn add_routes(edit router: http.Router<Bearer>) {
   accounts.add_routes(edit router)
   sellers.add_routes(edit router)
   farms.add_routes(edit router)

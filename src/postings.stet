@@ -5,11 +5,11 @@ import time { Date }
 import server/db { Tx }
 import server/http
 import server/verbs { Verbs }
-import ./access { Manager, User }
+import ./access { Bearer, Manager, User }
 import ./rules/grading { Tables }
 import ./rules/units { Bid }
 
-pub fn add_routes(edit router: http.Router<Text>) {
+pub fn add_routes(edit router: http.Router<Bearer>) {
   router.query("GET /tables/:day", show_tables)
   router.change("PUT /tables/:day", post_tables)
   router.query("GET /cash-prices/:day", show_cash_price)

@@ -6,11 +6,11 @@ import server/db { Page, Tx }
 import server/http { Created }
 import server/row
 import server/verbs { Verbs }
-import ./access { Manager, User }
+import ./access { Bearer, Manager, User }
 import ./api { Added, Name, Paging }
 import ./rules/portions { Excess }
 
-pub fn add_routes(edit router: http.Router<Text>) {
+pub fn add_routes(edit router: http.Router<Bearer>) {
   router.query("GET /sellers", list_sellers)
   router.change("POST /sellers", add_seller)
   router.change("PUT /sellers/:id/excess", choose_excess)

@@ -5,12 +5,12 @@ import sql { Row }
 import server/db { Page, Tx }
 import server/http { Created }
 import server/verbs { Verbs }
-import ./access { Manager, User }
+import ./access { Bearer, Manager, User }
 import ./api { BySeller, Paging }
 import ./rules/units { SignedBushels, Usd }
 import ./sellers
 
-pub fn add_routes(edit router: http.Router<Text>) {
+pub fn add_routes(edit router: http.Router<Bearer>) {
   router.query("GET /settlements", list_settlements)
   router.query("GET /settlements/:id", show_settlement)
   router.change("POST /settlements", add_settlement)

@@ -5,13 +5,13 @@ import time { Date }
 import server/db { Tx }
 import server/http
 import server/verbs { Verbs }
-import ./access { Manager }
+import ./access { Bearer, Manager }
 import ./calendar
 import ./rules/filling { OpenContract }
 import ./rules/forecast { Pace }
 import ./rules/units { Bushels, SignedBushels }
 
-pub fn add_routes(edit router: http.Router<Text>) {
+pub fn add_routes(edit router: http.Router<Bearer>) {
   // A report on 20,000 unfilled contracts comes close to the usual limit on a request's CPU time.
   router.with(http.Options { cpu: 5s }, group => group.query("GET /shortfalls", show_report))
 }
