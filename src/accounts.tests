@@ -70,3 +70,9 @@ test "no kind of caller is let in once their token has ended, even if their requ
     expect (manager().get("/sellers").body, manager().get("/lines").body) == before
   })
 }
+
+test "revoking ADMIN_TOKEN is refused, since only its setting can change it" {
+  with_server(() => {
+    expect add_manager().delete("/accounts/1/token").status() == 409
+  })
+}
