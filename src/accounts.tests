@@ -76,3 +76,17 @@ test "revoking ADMIN_TOKEN is refused, since only its setting can change it" {
     expect add_manager().delete("/accounts/1/token").status() == 409
   })
 }
+
+test "an account's token ends just when the reply says so, whichever account it is" {
+  with_harvest(() => {
+    clients = [manager(), add_manager(), add_operator(), as_seller(bo)]
+    at = each(0..clients.size)
+    reply = manager().call(each("POST", "DELETE"), "/accounts/{at + 1}/token", "")
+    is_done = reply.status() < 300
+    for i, client in clients {
+      expect client.get("/sellers").status() == if is_done and i == at { 401 } else { 200 }
+    }
+
+    expect is_done == (at > 0)  // The first has ADMIN_TOKEN.
+  })
+}
