@@ -20,7 +20,7 @@ pub Role is Json
 pub Role is Row
 
 // The first migration adds this account, which is a manager's.
-const admin_id = 1
+pub const admin_id = 1
 
 data Account is Row { id: Int, role: Role, seller_id: Int? }
 

@@ -41,13 +41,22 @@ fn add_account(manager: Manager, edit tx: Tx, new: NewAccount) -> Created<Added>
     """)))
 }
 
-// The account's last token stops working.
 fn replace_token(manager: Manager, edit tx: Tx, id: Int) -> http.Response {
   token = auth.new_token()
-  tx.must_change("update {manager.accounts()} set token_hash = {token.hash} where id = {id}")
+  set_token(edit tx, manager, id, token.hash)
   http.json_with_token(201, "token", token)
 }
 
-fn revoke_token(manager: Manager, edit tx: Tx, id: Int) {
-  tx.must_change("update {manager.accounts()} set token_hash = null where id = {id}")
+fn revoke_token(manager: Manager, edit tx: Tx, id: Int) { set_token(edit tx, manager, id, none) }
+
+// The account's last token stops working.
+fn set_token(edit tx: Tx, manager: Manager, id: Int, hash: [u8; 32]?) {
+  if id == access.admin_id {
+    fail error.conflict(
+      "To change that token, restart with a new ADMIN_TOKEN.",
+      code: "admin_token",
+    )
+  }
+
+  tx.must_change("update {manager.accounts()} set token_hash = {hash} where id = {id}")
 }

@@ -315,5 +315,15 @@ pub Migrations is db.Schema {
           initially deferred for each row execute function check_new_line()
         """,
     ),
+
+    // The admin's only token is ADMIN_TOKEN, and no route could revoke another.
+    db.step(
+      "admin_has_no_stored_token",
+      """
+        update account set token_hash = null where id = 1;
+        alter table account
+          add constraint admin_has_no_stored_token check (id <> 1 or token_hash is null)
+        """,
+    ),
   ]
 }

@@ -55,6 +55,7 @@ test "the database itself refuses a write that breaks a rule" {
     )
     expect_refused("settlement_adds_up", "update line set settlement_id = 1 where id = 3")
     expect_refused("settlement_is_final", "update settlement set sold_bushels = 1")
+    expect_refused("admin_has_no_stored_token", "update account set token_hash = 'x'")
   })
 }
 

@@ -1,6 +1,7 @@
 // Helpers for tests that run the real server beside an empty database. The clock starts on
 // 2027-03-01.
 import keys { FakeKeys }
+import sql
 import server/db { Schema }
 import server/scenarios { Reply, TestClient, as_user }
 import server/test_db
@@ -19,10 +20,15 @@ pub fn with_server(settings: [Str] = [], scene: fn()) {
   test_db.run(main.main, database.Migrations.steps, settings: settings, scene)
 }
 
+// Starts the server on a database that has these rows, and has run only the first few migrations.
+pub fn with_upgrade(steps_run: Size, inserts: [sql.Sql], scene: fn()) {
+  test_db.run(main.main, database.Migrations.steps[..steps_run], inserts: inserts, scene)
+}
+
 // Lets a test write a JSON object with single quotes, and without its outer braces.
 pub fn body(members: Str) -> Text { "\{{members.replace("'", "\"")}}" }
 
-fn with_token(name: Str, token: Str) -> TestClient {
+pub fn with_token(name: Str, token: Str) -> TestClient {
   as_user(name).with_header("authorization", "Bearer {token}")
 }
 
