@@ -71,6 +71,16 @@ test "a load that went to the wrong farm is moved to the right sellers" {
   })
 }
 
+test "a moved load follows the choice that its new seller had when it came in" {
+  with_harvest(() => {
+    cy = new_seller("Cy")
+    farm_id = new_farm(ann, cy, 40)
+    _ = deliver(Truck {})
+    _ = manager().put("/sellers/{cy}/excess", body("'excess': 'cash'"))
+    expect lines(correct(1, "'farm_id': {farm_id}"))[3..] == ["Cy storage 400.00 $0.00"]
+  })
+}
+
 test "voiding takes everything back once, and frees the ticket" {
   with_harvest(() => {
     id = new_contract(ann, 500, 4.5, "2027-03-31")
