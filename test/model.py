@@ -51,7 +51,7 @@ class Load:
     ticket: str
     reading: dict = field(default_factory=dict)
     bushels: Fraction = 0
-    choices: dict = field(default_factory=dict)
+    choices: dict = field(default_factory=dict)  # everyone's, from when it came in
     portions: list = field(default_factory=list)  # where its corn is now
     lines: list = field(default_factory=list)  # all that was ever posted
     is_void: bool = False
@@ -74,7 +74,7 @@ class Elevator:
         grade = self.grade(reading)
         if any(load.ticket.lower() == ticket.lower() and not load.is_void for load in self.loads):
             raise Refused("duplicate_ticket")
-        load = Load(ticket)
+        load = Load(ticket, choices=dict(self.excess))
         self.apply(load, reading, *grade)
         self.loads.append(load)
         return load

@@ -114,6 +114,7 @@ def add_farm():
 
 
 def change_lease():
+    add_seller()
     id = rng.choice(list(model.farms))
     call("POST", f"/farms/{id}/retire")
     model.retired_farms.add(id)
