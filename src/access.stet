@@ -224,7 +224,7 @@ pub fn User.corrections(self) -> sql.Rows<Corrections> {
 
 pub fn Staff.corrections(self) -> All<Corrections> { Corrections.rows() }
 
-// What each seller had chosen for their excess when a load came in.
+// What each of a load's sellers had chosen for their excess when it came in.
 pub type LoadChoices {}
 
 LoadChoices is tables.Shared {
@@ -233,3 +233,9 @@ LoadChoices is tables.Shared {
 }
 
 pub fn Staff.load_choices(self) -> All<LoadChoices> { LoadChoices.rows() }
+
+// The database adds to this whenever a seller is added, or chooses again.
+pub type ChoiceHistory {}
+ChoiceHistory is tables.Shared { name = "choice_history" }
+
+pub fn Staff.choice_history(self) -> sql.Rows<ChoiceHistory> { ChoiceHistory.rows().read_only() }

@@ -5,6 +5,7 @@ import server/test_db
 import ./scene {
   Truck, add_operator, ann, as_seller, bo, body, correct, deliver, lines, manager, new_contract,
   new_farm, new_seller, remaining, set_cash_price, settle, settled_lines, void, with_harvest,
+  with_upgrade,
 }
 
 with scenarios
@@ -78,6 +79,23 @@ test "a moved load follows the choice that its new seller had when it came in" {
     _ = deliver(Truck {})
     _ = manager().put("/sellers/{cy}/excess", body("'excess': 'cash'"))
     expect lines(correct(1, "'farm_id': {farm_id}"))[3..] == ["Cy storage 400.00 $0.00"]
+  })
+}
+
+test "a load that's moved to a seller who was added since follows their present choice" {
+  with_harvest(() => {
+    _ = deliver(Truck {})
+    cy = new_seller("Cy")
+    _ = deliver(Truck { ticket: "T2" })
+    _ = manager().put("/sellers/{cy}/excess", body("'excess': 'cash'"))
+    expect lines(correct(1, "'farm_id': {new_farm(ann, cy, 40)}"))[3..]
+      == ["Cy cash 400.00 $1600.00"]
+  })
+}
+
+test "an upgrade takes each seller's choice to have stood for all earlier loads" {
+  with_upgrade(steps_run: 25, ["insert into seller values (1, 'Ann', 'cash')"], () => {
+    expect test_db.rows("select * from choice_history") == [["1", "0", "cash"]]
   })
 }
 

@@ -325,5 +325,26 @@ pub Migrations is db.Schema {
           add constraint admin_has_no_stored_token check (id <> 1 or token_hash is null)
         """,
     ),
+
+    // Each of a seller's choices stands for the loads after `after_load_id`, until their next.
+    db.step(
+      "create_choice_history",
+      """
+        create table choice_history (
+          seller_id bigint not null references seller,
+          after_load_id bigint not null,
+          excess text not null,
+          primary key (seller_id, after_load_id));
+        create function keep_choice() returns trigger language plpgsql as $$
+        begin
+          insert into choice_history select new.id, coalesce(max(id), 0), new.excess from load
+          on conflict (seller_id, after_load_id) do update set excess = excluded.excess;
+          return null;
+        end $$;
+        create trigger keep_choice after insert or update of excess on seller
+          for each row execute function keep_choice();
+        insert into choice_history select id, 0, excess from seller
+        """,
+    ),
   ]
 }

@@ -140,10 +140,16 @@ pub fn Reading.divide(
 
 // Each seller's choice for their excess is kept with the load the first time. Otherwise a
 // correction could sell stored corn, or undo a sale, because they had since changed their mind.
+// A seller who was added after the load came in had no choice then, so their present one is used.
 fn shares_with_choices(edit tx: Tx, staff: Staff, load_id: Int, farm_id: Int) -> List<Share> {
   tx.execute("""
     insert into {staff.load_choices()} (load_id, seller_id, excess)
-    select {load_id}, id, excess from {staff.user.sellers()}
+    select {load_id}, id, coalesce((
+      select choice_history.excess from {staff.choice_history()}
+      where seller_id = seller.id and after_load_id < {load_id}
+      order by after_load_id desc limit 1
+    ), excess)
+    from {staff.user.sellers()}
     where id in (select seller_id from {staff.shares()} where farm_id = {farm_id})
     on conflict do nothing
     """)
