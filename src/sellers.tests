@@ -28,3 +28,16 @@ test "a seller's account names a real seller, and no other account names one" {
     }
   })
 }
+
+test "a seller can't fill the database with idempotency keys" {
+  with_server(() => {
+    ann = as_seller(new_seller("Ann"))
+    statuses = List.filled_by(120, i => {
+      ann.with_header("idempotency-key", "{i}")
+        .put("/sellers/1/excess", body("'excess': 'cash'"))
+        .status()
+    })
+
+    expect statuses.count(status => status == 204) == 100
+  })
+}
