@@ -1,5 +1,5 @@
 import keys
-import server/scenarios
+import server/scenarios { wait }
 import ./scene { add_operator, as_seller, body, manager, new_seller, with_server }
 
 with scenarios
@@ -39,5 +39,21 @@ test "a seller can't fill the database with idempotency keys" {
     })
 
     expect statuses.count(status => status == 204) == 100
+  })
+}
+
+test "a seller gets 100 writes an hour, and that holds up no read and nobody else" {
+  with_server(() => {
+    (ann, bo) = (as_seller(new_seller("Ann")), as_seller(new_seller("Bo")))
+    (client, allowed) = [(ann, 100), (add_operator(), 102), (manager(), 102)][each(0..3)]
+    choice = body("'excess': 'cash'")
+    for i in 0..102 {
+      expect client.put("/sellers/1/excess", choice).status() == if i < allowed { 204 } else { 429 }
+    }
+
+    expect client.get("/sellers").status() == 200
+    expect bo.put("/sellers/2/excess", choice).status() == 204
+    wait(61m)
+    expect client.put("/sellers/1/excess", choice).status() == 204
   })
 }
