@@ -8,6 +8,7 @@ import sql { Row }
 import server/auth
 import server/db { Tx }
 import server/http { SignedIn }
+import server/rate
 import server/row_ids
 import server/tables
 import server/verbs
@@ -60,8 +61,17 @@ fn user_of(edit tx: Tx, by: SignedIn<Bearer>) -> User {
   User { id: account.id, role: account.role, seller_id: account.seller_id }
 }
 
+// A write may store an idempotency key for a day, so without a limit a seller could fill the disk.
+const seller_writes = rate.Rate { name: "seller_writes", n: 100, per: 1h }
+
 pub User is verbs.Caller<Bearer> {
   checks = ["account"]
+
+  fn enter(by: SignedIn<Bearer>, request: http.Request) {
+    is_read = request.method == "GET" or request.method == "HEAD"
+    if by.role == Int(Role.seller) and not is_read { rate.enforce(seller_writes, by.id.name()) }
+  }
+
   fn admit(take by: SignedIn<Bearer>, _given: (), edit tx: Tx) -> User { user_of(edit tx, by) }
 }
 
