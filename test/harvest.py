@@ -107,6 +107,7 @@ def the_office_works_while_the_scales_do():
     def work(n):
         load, port = loads[n // 5], PORTS[n % 2]
         deliver(f"busy-{n}", farm, october(5), 5600, port=port)
+        call("PUT", f"/sellers/{landlord}/excess", {"excess": "cash"}, port)
         try:
             if n % 5 == 0:
                 call("PATCH", f"/contracts/{contracts[n % 2]}", {"bushels": 8000 + 100 * n}, port)
