@@ -12,7 +12,8 @@ It needs a Postgres database, version 14 or later, and creates its own tables.
     export ADMIN_TOKEN=$(openssl rand -hex 16)
     DATABASE_URL=postgres://elevator@localhost/elevator TIME_ZONE=America/Chicago tmp/main &
 
-`ADMIN_TOKEN` signs in the first manager. `TIME_ZONE` says what day it is, and is UTC if unset.
+`ADMIN_TOKEN` signs in the first manager. The API can't replace or revoke it, so to do that, restart
+each copy with a new one. `TIME_ZONE` says what day it is, and is UTC if unset.
 `HOST` and `PORT` default to 127.0.0.1 and 8080. Several copies can share a database.
 
 ## A first load
@@ -65,11 +66,12 @@ Send a bearer token, and JSON. An account is a `seller`'s, an `operator`'s or a 
 | `POST /settlements` | manager | Settles all of a seller's open lines |
 | `GET /settlements`, `/settlements/:id` | anyone | Shows totals. Filters by `seller_id` |
 | `GET /shortfalls` | manager | Lists contracts that will be short at each seller's pace over the last `days` (7) |
-| `GET /healthz` | no token | A readiness check |
+| `GET /healthz` | no token | Says that the server is up. It doesn't ask the database |
 
 In a table, a reading takes the first row whose `up_to` reaches it. `shrink` is the percentage taken
 off the weight, and `discount` is dollars a bushel off the price. Lists come 200 at a time: pass a
-page's `next` as `after`. Send an `idempotency-key` header to make a write safe to retry.
+page's `next` as `after`. Send an `idempotency-key` header to make a write safe to retry. Each copy
+of the server takes 100 writes an hour from a seller's account, and answers any more with 429.
 
 ## What's proved, checked and tested
 **Proved,** of the calculations, for whatever tables, shares, contracts and lines they're given:
@@ -98,8 +100,8 @@ Those proofs stop at the SQL. They don't show that a query finds the right table
 choices or contracts, or that a route calls the calculation and saves its answer.
 
 It's also proved that, for a seller, the three functions that hand out contracts, lines and
-settlements add the filter on that seller's id. That stops short of the replies. A proof can't see
-what a statement returns, so what a seller can learn is only tested.
+settlements return what one filtering function gives for that seller's id. A proof can't see what a
+statement returns, so that the filter is right, and what a seller can learn, are only tested.
 
 **Checked by the database at each commit:**
 - A load's lines add up to its bushels, and each seller's to their percentage, within a hundredth.
@@ -114,12 +116,15 @@ what a statement returns, so what a seller can learn is only tested.
   line can be deleted. A settlement can't be changed, and nor can a line's load, seller, contract,
   bushels or money, or its settlement once it has one.
 
-**Checked on each request:** a caller who's let in as staff or as a manager has that role.
+**Checked on each request:** a caller who's let in as staff or as a manager has that role, and a
+token that the API issued is still its account's when the request's transaction begins.
 
 **Only tested:**
 - Finding the day's tables, saving a load's grade and its sellers' choices, and who gets an odd
   hundredth of a bushel. test/season.py takes 1,200 random steps on both the built server and a
   plain model, with several farms, corrections, voids, amendments, settlements and new postings.
+- That a load needs no cash price if contracts take all that would be sold, and that a correction
+  leaves a right portion alone and posts its reversals first.
 - Who may see and do what. src/main.tests tries each route as the wrong caller. src/access.tests
   changes one seller's terms, choice and money, and checks that no reply to another seller changes.
   It keeps the number of earlier rows the same, since ids give that away (see NOTES.md).

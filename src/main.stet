@@ -13,6 +13,7 @@
 // 6. Nobody is paid twice: recorded_once, and a line's one settlement_id, which is set only once.
 // 7. Sellers are kept apart: access.stet narrows each table, main.tests tries each route, and
 //    access.tests looks for any reply that depends on another seller's business.
+// 8. Ended tokens stay ended: `access.user_of` admits every caller, as package.stet makes sure.
 
 import cores
 import keys
