@@ -3,37 +3,10 @@
 ## Open questions
 SPEC.md doesn't settle these. Each has the answer that the service gives today.
 
-- **Is "adjusted weight" the same as "payable bushels"?** It's taken to be. A bushel is 56 pounds,
-  and a load is rounded once, to a hundredth of a bushel, before it's divided.
-- **Which contracts are eligible?** The seller's own that aren't full, and whose delivery period
-  includes the day of the load. A late load fills a contract only if the manager extends it.
-- **What becomes of stored corn?** It's counted for each seller, and earns and costs nothing here,
-  not even its load's discount. There's no way yet to sell it, withdraw it or put it on a contract.
-- **What does "likely to finish short" mean?** That bushels would remain at the deadline if, from
-  tomorrow, the seller delivered their daily average of the last 7 days. Crop size isn't known.
-  Someone who began hauling today is credited with a seventh of their pace, and a contract that
-  opens tomorrow isn't reported, however large it is.
-- **Should correcting one load move others?** It doesn't. Room that it frees on a contract goes to
-  the next load, or to an earlier one if that's corrected too. So voiding a load that was keyed
-  twice can leave the earliest contract overdue, while the next truck stays on a later contract or
-  sold for cash. Correcting that truck, with just a reason, moves it. Doing so unasked would reopen
-  its sales.
 - **Should a correction use contracts as they are now, or as they were at the scale?** As they are
   now, even if the new reading changes no bushels. So a contract that was entered since, for a
   period that includes the load's day, takes corn that had been stored or sold. And if a contract's
   period was moved past that day, the load comes off it, and loses its price.
-- **How much may an operator decide?** They can change any seller's choice of cash or storage, and
-  date a load on any earlier day that has tables, which picks its price and contracts.
-- **May a settlement be negative?** Yes, after a correction. The seller then owes that amount, and
-  it isn't carried into the next one. The service moves no money, and deducts no fees or checkoff.
-- **May a seller learn how many records others have?** They can, since ids count up across all
-  sellers. A gap in a seller's own ids shows how many contracts, lines or settlements were added for
-  others, and so how many lines a partner's share of a load made. Two lines mean that the partner
-  has just filled a contract. It shows no terms or dollars.
-- **May a correction's reason be private?** It isn't. Everyone with a share in the load's farm can
-  read it, so staff shouldn't put one seller's prices in it. If a load is moved, the new farm's
-  sellers can read all of its reasons, and the old farm's see only their reversed lines, and not
-  why.
 
 ## Rules that must always hold
 1. No grain is lost or made up. A load's portions add up to its payable bushels exactly.
@@ -45,8 +18,17 @@ SPEC.md doesn't settle these. Each has the answer that the service gives today.
 6. Nobody is paid twice. A ticket is recorded once, and each line is in at most one settlement.
 7. A seller sees no other seller's contracts or money.
 8. A token that's been revoked or replaced lets no request in, even one that had begun to arrive.
+9. A load is listed as waiting exactly when some of its corn has passed over an eligible contract
+   that now has room.
+10. A seller reads a correction only if they shared in the load just before or just after it.
 
 ## Other rules
+- "Adjusted weight" is payable bushels. A bushel is 56 pounds, and a load is rounded once, to a
+  hundredth of a bushel, before it's divided.
+- A contract is eligible for its own seller's corn if its delivery period includes the load's day.
+  A late load fills a contract only if the manager extends it.
+- Stored corn is counted for each seller, and earns and costs nothing here, not even its load's
+  discount. No route sells or withdraws it.
 - Corn that's past the last row of either table is refused, as is a load dated after today.
 - Damage shrinks the weight that's left after moisture. Their discounts are added together, and take
   at most the whole price.
@@ -65,9 +47,24 @@ SPEC.md doesn't settle these. Each has the answer that the service gives today.
   storage from when the load came in, even on another farm. A seller who was added since gets their
   present one.
 - A correction reverses each changed portion whole and posts it again, whether or not it's settled.
+- Correcting or voiding one load never moves another. Room that it frees goes to the next load
+  that's recorded or corrected, so a waiting load has no hold on it.
+- A load waits only for room that no load has taken, itself included. Raising a contract's bushels
+  makes such room too. A settled load can be waiting, and a void one can't.
 - Voiding a load is final, and frees its ticket. Tickets are compared without regard to case.
-- The shortfall report includes overdue contracts, and leaves out those that haven't opened.
-- A seller sees the weights and corrections of each load from a farm that they share in, but only
-  their own lines. Operators can read every seller's contracts, lines and settlements.
+- A negative settlement is a bill, and isn't carried into the next. A manager who wants it netted
+  waits to settle. The service moves no money, and deducts no fees or checkoff.
+- A contract is likely to finish short if bushels would remain at its deadline were its seller to
+  deliver, from tomorrow, their daily average of the last 7 days. Someone who began hauling today is
+  credited with a seventh of their pace.
+- The shortfall report includes overdue contracts, and leaves out those that haven't opened, however
+  large they are.
+- A seller sees the weights of each load from a farm that they share in, but only their own lines.
+  They can read reasons, by rule 10, so staff shouldn't put one seller's prices in one.
+- Operators can read every seller's contracts, lines and settlements. They can change any seller's
+  choice of cash or storage, and date a load on any earlier day that has tables.
+- Ids count up across all sellers. So a gap in a seller's own shows how many records were added for
+  others, and can show that a partner has just filled a contract. It shows no terms or dollars.
+- A seller's account gets 100 writes an hour from each copy of the server.
 - The limits are 1,000,000 pounds on the scale, 100,000,000 bushels in a contract, $1,000 a bushel,
   100 landlords on a farm and 64 KiB in a request.
