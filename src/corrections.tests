@@ -5,7 +5,7 @@ import server/test_db
 import ./scene {
   Truck, add_operator, ann, as_seller, bo, body, correct, deliver, lines, manager, new_contract,
   new_farm, new_seller, remaining, set_cash_price, settle, settled_lines, void, with_harvest,
-  with_upgrade,
+  with_upgrade, with_october, october_contract, october_truck, amend,
 }
 
 with scenarios
@@ -132,5 +132,37 @@ test "two corrections that race with a settlement both count, once each" {
     expect statuses == [200, 200, 201]
     _ = settle(ann)
     expect test_db.rows("select sum(amount) from settlement") == [["2106.00"]]  // 540 at $3.90
+  })
+}
+
+test "a contract that was entered after a load takes none of it in a correction" {
+  with_october(() => {
+    _ = october_contract(ann, 1000, 5)
+    october_truck()
+    expect settle(ann).json_at("amount") == "5000.00"
+    _ = october_contract(ann, 1000, 3, due: 20)
+    expect lines(correct(1, "'damage': 1")) == ["Ann #1 1000.00 $5000.00"]
+    expect settle(ann).status() == 409
+  })
+}
+
+test "a correction keeps the price and period that a contract had at the scale" {
+  with_october(() => {
+    id = october_contract(ann, 1000, 5)
+    october_truck()
+    amend(id, "'price': 5.5, 'opens_on': '2026-11-01', 'deadline': '2026-11-30'")
+    expect lines(correct(1, "'tare_pounds': 18400", add_operator()))
+      == ["Ann #1 1000.00 $5000.00", "Ann cash 100.00 $400.00"]
+  })
+}
+
+test "a load that's moved sees its new seller's contracts as they stood at the scale" {
+  with_october(() => {
+    id = october_contract(bo, 400, 5)
+    october_truck()
+    amend(id, "'price': 6")
+    _ = october_contract(bo, 1000, 4.5)
+    expect lines(correct(1, "'farm_id': {bo}"))[1..]
+      == ["Ann cash -1000.00 $-4000.00", "Bo #1 400.00 $2000.00", "Bo cash 600.00 $2400.00"]
   })
 }

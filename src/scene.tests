@@ -74,6 +74,14 @@ pub fn remaining(contract_id: Int) -> Text {
   manager().get("/contracts/{contract_id}").json_at("remaining")
 }
 
+// These are README.md's.
+fn post_tables(day: Str) {
+  moisture = `[{"up_to": 15}, {"up_to": 20, "shrink": 7, "discount": 0.20}]`
+  damage = `[{"up_to": 5}, {"up_to": 10, "discount": 0.10}]`
+  tables = body("'moisture': {moisture}, 'damage': {damage}")
+  expect manager().put("/tables/{day}", tables).status() == 204
+}
+
 pub const ann = 1
 pub const bo = 2
 
@@ -81,10 +89,7 @@ pub const bo = 2
 // his.
 pub fn with_harvest(settings: [Str] = [], scene: fn()) {
   with_server(settings, () => {
-    moisture = `[{"up_to": 15}, {"up_to": 20, "shrink": 7, "discount": 0.20}]`
-    damage = `[{"up_to": 5}, {"up_to": 10, "discount": 0.10}]`
-    tables = body("'moisture': {moisture}, 'damage': {damage}")
-    expect manager().put("/tables/2027-01-01", tables).status() == 204
+    post_tables("2027-01-01")
     set_cash_price("2027-02-01", 4)
     expect add("/sellers", "'name': 'Ann', 'excess': 'cash'") == ann
     expect new_seller("Bo") == bo
@@ -136,4 +141,33 @@ pub fn correct(load_id: Int, members: Str, client: TestClient = manager()) -> Re
 
 pub fn void(load_id: Int, client: TestClient = manager()) -> Reply {
   client.post("/loads/{load_id}/void", body("'reason': 'keyed twice'"))
+}
+
+// Ann and Bo each farm alone, on a farm with the same id as they have, and sell their excess at $4.
+pub fn with_october(scene: fn()) {
+  with_server(() => {
+    post_tables("2026-09-01")
+    set_cash_price("2026-09-01", 4)
+    for (id, name) in [(ann, "Ann"), (bo, "Bo")] {
+      expect add("/sellers", "'name': '{name}', 'excess': 'cash'") == id
+      expect add("/farms", "'name': 'Home', 'tenant_id': {id}") == id
+    }
+
+    scene()
+  })
+}
+
+// It opens on October 1.
+pub fn october_contract(seller_id: Int, bushels: Bushels, price: Price, due: Int = 31) -> Int {
+  period = "'opens_on': '2026-10-01', 'deadline': '2026-10-{due.zero_pad(2)}'"
+  add("/contracts", "'seller_id': {seller_id}, 'bushels': {bushels}, 'price': {price}, {period}")
+}
+
+// Records 1,000 bushels on October 5.
+pub fn october_truck(ticket: Str = "T1", farm_id: Int = ann) {
+  expect deliver(Truck { ticket, farm_id, day: "2026-10-05" }).status() == 201
+}
+
+pub fn amend(contract_id: Int, members: Str) {
+  expect manager().patch("/contracts/{contract_id}", body(members)).status() == 200
 }
