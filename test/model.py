@@ -1,6 +1,7 @@
 # A plain model of the elevator, written from SPEC.md and NOTES.md in exact fractions. Its methods
 # take what the API does, and raise Refused where the API should refuse.
 from collections import Counter, namedtuple
+from copy import deepcopy
 from dataclasses import dataclass, field
 from fractions import Fraction
 
@@ -52,6 +53,7 @@ class Load:
     reading: dict = field(default_factory=dict)
     bushels: Fraction = 0
     choices: dict = field(default_factory=dict)  # everyone's, from when it came in
+    contracts: dict = field(default_factory=dict)  # everyone's, as this load sees them
     portions: list = field(default_factory=list)  # where its corn is now
     lines: list = field(default_factory=list)  # all that was ever posted
     is_void: bool = False
@@ -74,7 +76,7 @@ class Elevator:
         grade = self.grade(reading)
         if any(load.ticket.lower() == ticket.lower() and not load.is_void for load in self.loads):
             raise Refused("duplicate_ticket")
-        load = Load(ticket, choices=dict(self.excess))
+        load = Load(ticket, choices=dict(self.excess), contracts=deepcopy(self.contracts))
         self.apply(load, reading, *grade)
         self.loads.append(load)
         return load
@@ -117,13 +119,13 @@ class Elevator:
     def apply(self, load, reading, bushels, discount):
         day, shares = reading["delivered_on"], self.farms[reading["farm_id"]]
         choices = {seller: self.excess[seller] for seller in shares} | load.choices
-        queue = sorted(self.contracts.items(), key=lambda each: (each[1]["deadline"], each[0]))
+        queue = sorted(load.contracts.items(), key=lambda each: (each[1]["deadline"], each[0]))
 
         portions = []
         for seller, left in split(bushels, shares).items():
             for id, terms in queue:
                 if left and terms["seller_id"] == seller and terms["opens_on"] <= day <= terms["deadline"]:
-                    taken = min(left, terms["bushels"] - self.delivered(id, apart_from=load))
+                    taken = min(left, self.contracts[id]["bushels"] - self.delivered(id, apart_from=load))
                     if taken:
                         portions.append(sale(seller, "contract", id, taken, terms["price"], discount))
                         left -= taken
