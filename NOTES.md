@@ -1,12 +1,7 @@
 # Notes
 
 ## Open questions
-SPEC.md doesn't settle these. Each has the answer that the service gives today.
-
-- **Should a correction use contracts as they are now, or as they were at the scale?** As they are
-  now, even if the new reading changes no bushels. So a contract that was entered since, for a
-  period that includes the load's day, takes corn that had been stored or sold. And if a contract's
-  period was moved past that day, the load comes off it, and loses its price.
+There are none.
 
 ## Rules that must always hold
 1. No grain is lost or made up. A load's portions add up to its payable bushels exactly.
@@ -21,6 +16,8 @@ SPEC.md doesn't settle these. Each has the answer that the service gives today.
 9. A load is listed as waiting exactly when some of its corn has passed over an eligible contract
    that now has room.
 10. A seller reads a correction only if they shared in the load just before or just after it.
+11. Unless a manager asks for it, no contract entered after a load, and no later change to a
+    contract's price or dates, alters where that load goes or what it earns.
 
 ## Other rules
 - "Adjusted weight" is payable bushels. A bushel is 56 pounds, and a load is rounded once, to a
@@ -42,10 +39,12 @@ SPEC.md doesn't settle these. Each has the answer that the service gives today.
   retire the old one. A correction may still name a retired farm.
 - Amending a contract, or replacing a day's tables or price, changes no load that's been recorded.
   A contract can't be cut below what's been delivered on it.
-- A correction applies the load afresh, by the tables, cash price and contracts that are now on
-  record for its day, even a contract entered since. It keeps each seller's choice of cash or
-  storage from when the load came in, even on another farm. A seller who was added since gets their
-  present one.
+- A correction applies the load afresh, by the tables and cash price that are now on record for its
+  day. It keeps each seller's choice of cash or storage from when the load came in, even on another
+  farm. A seller who was added since gets their present one.
+- A correction sees the contracts that there were when the load was recorded, with the prices and
+  periods that they had then, even if it changes the day or the farm. Only room is today's: a
+  contract's present bushels, less what other loads have on it.
 - A correction reverses each changed portion whole and posts it again, whether or not it's settled.
 - Correcting or voiding one load never moves another. Room that it frees goes to the next load
   that's recorded or corrected, so a waiting load has no hold on it.

@@ -42,6 +42,14 @@ tare was misread, the correction comes in her next settlement, which is for -$21
     api POST /settlements '{"seller_id": 1}'
     api GET '/lines?settlement_id=2'
 
+## Corrections and contracts
+A correction sees contracts as they stood when its load was recorded, apart from their room. One
+that was entered since takes none of the load, and a later price or period doesn't apply to it.
+
+Earlier builds kept no history of contracts, so **a load from before the upgrade sees them as they
+stood at the upgrade.** Correcting it can still pick up a contract that was entered or amended
+between its recording and the upgrade.
+
 ## The API
 Send a bearer token, and JSON. An account is a `seller`'s, an `operator`'s or a `manager`'s, and
 "staff" is the last two. Where anyone may call, a seller reaches only their own records.

@@ -175,6 +175,14 @@ pub fn User.contracts(self) -> sql.Rows<Contracts> {
 pub fn Staff.contracts(self) -> All<Contracts> { Contracts.rows() }
 pub fn Manager.contracts(self) -> All<Contracts> { Contracts.rows() }
 
+// The database adds to this whenever a contract is entered or amended.
+pub type ContractHistory {}
+ContractHistory is tables.Shared { name = "contract_history" }
+
+pub fn Staff.contract_history(self) -> sql.Rows<ContractHistory> {
+  ContractHistory.rows().read_only()
+}
+
 pub type Loads {}
 
 Loads is tables.Shared {

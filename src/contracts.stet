@@ -8,8 +8,9 @@ import server/db { Page, Tx }
 import server/http { Created }
 import server/row
 import server/verbs { Verbs }
-import ./access { Bearer, Manager, User }
+import ./access { Bearer, Manager, Staff, User }
 import ./api { BySeller, Paging }
+import ./rules/filling { OpenContract }
 import ./rules/units { Bid, Bushels }
 import ./sellers
 
@@ -74,4 +75,19 @@ fn amend_contract(manager: Manager, edit tx: Tx, id: Int, patch: http.Patch<Term
     returning *
     """)
     else fail error.conflict("More than that has been delivered.", code: "already_delivered")
+}
+
+pub data SeenContract is Row { load_id: Int, contract: OpenContract }
+
+// Pairs each load with every contract that it sees, so narrow these to a load and its sellers. The
+// price and period are those of the load's contracts_version, and what remains is today's.
+pub fn seen_by_loads(staff: Staff) -> sql.Rows<SeenContract> {
+  """
+    select load.id as load_id, contract.id, seller_id, remaining, seen.*
+    from {staff.loads()}, {staff.contracts()}, lateral (
+      select price, opens_on, deadline from {staff.contract_history()}
+      where contract_id = contract.id and version <= load.contracts_version
+      order by version desc limit 1
+    ) seen
+    """
 }

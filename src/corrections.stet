@@ -60,9 +60,9 @@ fn Changes.applied_to(self, reading: Reading) -> Reading {
   }
 }
 
-// The load is applied afresh, by the tables, price and contracts that are now on record for its
-// day. So after one of those is mended, a correction that changes no reading brings the load into
-// line.
+// The load is applied afresh, by the tables and cash price that are now on record for its day. So
+// after one of those is mended, a correction that changes no reading brings the load into line.
+// Contracts are as the load last saw them.
 fn correct_load(staff: Staff, edit tx: Tx, id: Int, changes: Changes) -> LoadView {
   load = correctable_load(edit tx, staff, id)
   reading = changes.applied_to(load.reading.value)

@@ -1,4 +1,5 @@
 import keys
+import sql
 import tasks
 import server/scenarios
 import server/test_db
@@ -51,13 +52,13 @@ test "a correction ignores later prices, and a seller's later choice for excess"
   })
 }
 
-test "a correction picks up a full contract's mended price" {
+test "a correction ignores a full contract's mended price" {
   with_harvest(() => {
     id = new_contract(ann, 600, 45, "2027-03-31")
     _ = deliver(Truck {})
     _ = manager().patch("/contracts/{id}", body("'price': 4.5"))
     corrected = manager().post("/loads/1/corrections", body("'reason': 'wrong price'"))
-    expect lines(corrected)[2..] == ["Ann #1 -600.00 $-27000.00", "Ann #1 600.00 $2700.00"]
+    expect lines(corrected).size == 2
   })
 }
 
@@ -164,5 +165,73 @@ test "a load that's moved sees its new seller's contracts as they stood at the s
     _ = october_contract(bo, 1000, 4.5)
     expect lines(correct(1, "'farm_id': {bo}"))[1..]
       == ["Ann cash -1000.00 $-4000.00", "Bo #1 400.00 $2000.00", "Bo cash 600.00 $2400.00"]
+  })
+}
+
+test "a correction to another day goes by the periods and the order from the scale" {
+  with_october(() => {
+    _ = october_contract(ann, 1000, 5, due: 10)
+    (last, next) = (october_contract(ann, 1000, 3), october_contract(ann, 400, 4.5, due: 20))
+    october_truck()
+    amend(1, "'deadline': '2026-10-15'")
+    amend(last, "'deadline': '2026-10-16'")
+    amend(next, "'opens_on': '2026-10-18'")
+    expect lines(correct(1, "'delivered_on': '2026-10-15'"))[1..]
+      == ["Ann #1 -1000.00 $-5000.00", "Ann #3 400.00 $1800.00", "Ann #2 600.00 $1800.00"]
+  })
+}
+
+test "a correction has the room that a contract has today" {
+  with_october(() => {
+    id = october_contract(ann, 400, 5)
+    october_truck()
+    amend(id, "'bushels': 1700, 'price': 6")
+    october_truck("T2")
+    expect lines(correct(1, "'damage': 1"))[4..]
+      == ["Ann #1 700.00 $3500.00", "Ann cash 300.00 $1200.00"]
+  })
+}
+
+test "a load that races with changes to contracts keeps just those that it saw" {
+  with_october(() => {
+    id = october_contract(ann, 100, 5)
+    first = each(0..4)
+    _ = tasks.map_index(4, i => match (first + i) % 4 {
+      0 => amend(id, "'price': 6")
+      1 => { _ = october_contract(ann, 100, 3, due: 20) }
+      2 => { _ = october_contract(bo, 100, 3) }
+      else => october_truck()
+    })
+
+    load_id = manager().get("/loads").int_at("items.0.id")  // A conflict uses up an id.
+    at_the_scale = lines(manager().get("/loads/{load_id}"))
+    expect lines(correct(load_id, "'damage': 1")) == at_the_scale
+  })
+}
+
+// Ann and Bo each farm alone. Her truck put 400 bushels on a contract at $5, which is now at $6.
+const old_rows: sql.Sql = """
+  do $$ begin
+  insert into posted_tables
+  values ('2026-09-01', '\{"moisture": [\{"up_to": 15}], "damage": [\{"up_to": 5}]}');
+  insert into cash_price values ('2026-09-01', 4);
+  insert into seller (name, excess) values ('Ann', 'cash'), ('Bo', 'cash');
+  insert into farm (name, tenant_id) values ('Home', 1), ('Home', 2);
+  insert into farm_share values (1, 1, 100), (2, 2, 100);
+  insert into contract values (default, 1, 400, 5, '2026-10-01', '2026-10-31', 400);
+  insert into load values (default, 'T1', 1, '2026-10-05', 80000, 24000, 15, 0, 1000, 0, 1);
+  insert into load_choice values (1, 1, 'cash');
+  insert into line values
+    (default, 1, 1, 'contract', 1, 400, 5, 0, 2000), (default, 1, 1, 'cash', null, 600, 4, 0, 2400);
+  end $$;
+  update contract set price = 6
+  """
+
+test "a load from before the upgrade sees contracts as they stood at the upgrade" {
+  with_upgrade(steps_run: 26, [old_rows], () => {
+    amend(1, "'price': 7")
+    _ = october_contract(ann, 1000, 3, due: 20)
+    expect lines(correct(1, "'damage': 1"))[2..]
+      == ["Ann #1 -400.00 $-2000.00", "Ann #1 400.00 $2400.00"]
   })
 }

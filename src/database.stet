@@ -346,5 +346,108 @@ pub Migrations is db.Schema {
         insert into choice_history select id, 0, excess from seller
         """,
     ),
+
+    // Entering or amending any contract makes a new version of them all, and a load sees the one
+    // that it's marked with. The counter is a row and not a sequence or a clock, so that versions
+    // are committed in order, and none can turn up behind one that a load has already seen.
+    db.step(
+      "create_contract_history",
+      """
+        create table contracts_version (latest bigint not null);
+        insert into contracts_version values (0);
+        create table contract_history (
+          contract_id bigint not null references contract,
+          version bigint not null,
+          price numeric(8, 4) not null,
+          opens_on date not null,
+          deadline date not null,
+          primary key (contract_id, version));
+        create function keep_terms() returns trigger language plpgsql as $$
+        declare version bigint;
+        begin
+          update contracts_version set latest = latest + 1 returning latest into version;
+          insert into contract_history
+          values (new.id, version, new.price, new.opens_on, new.deadline);
+          return null;
+        end $$;
+        create trigger keep_terms after insert or update of price, opens_on, deadline on contract
+          for each row execute function keep_terms();
+        insert into contract_history select id, 0, price, opens_on, deadline from contract
+        """,
+    ),
+
+    // The loads that are already there get the version at the upgrade.
+    db.step(
+      "add_load_contracts_version",
+      """
+        create function latest_contracts_version() returns bigint language sql stable
+          as 'select latest from contracts_version';
+        alter table load
+          add column contracts_version bigint not null default latest_contracts_version()
+        """,
+    ),
+
+    // This replaces the function in check_new_lines. Only a contract's room is now today's.
+    db.step(
+      "check_new_lines_by_contract_history",
+      """
+        create or replace function check_new_line() returns trigger language plpgsql as $$
+        declare
+          truck load;
+          filled contract_history;
+          broken text;
+        begin
+          select * into truck from load where id = new.load_id;
+          select * into filled from contract_history
+          where contract_id = new.contract_id and version <= truck.contracts_version
+          order by version desc limit 1;
+
+          if new.bushels < 0 then
+            if 0 > (
+              select sum(sign(bushels)) from line
+              where load_id = new.load_id and seller_id = new.seller_id
+                and (contract_id, abs(bushels), price, discount) is not distinct from
+                  (new.contract_id, -new.bushels, new.price, new.discount)
+            ) then
+              broken = 'reverses_a_whole_line';
+            end if;
+          elsif new.contract_id is distinct from filled.contract_id then
+            broken = 'contract_was_entered';
+          elsif truck.delivered_on not between filled.opens_on and filled.deadline then
+            broken = 'contract_is_open';
+          elsif exists (
+            select from contract, lateral (
+              select * from contract_history
+              where contract_id = contract.id and version <= truck.contracts_version
+              order by version desc limit 1
+            ) seen
+            where seller_id = new.seller_id and remaining > 0
+              and truck.delivered_on between seen.opens_on and seen.deadline
+              and (new.contract_id is null
+                or (seen.deadline, id) < (filled.deadline, new.contract_id))
+          ) then
+            broken = 'deadline_order';
+          elsif new.kind <> 'contract' and not exists (
+            select from load_choice
+            where load_id = new.load_id and seller_id = new.seller_id and excess = new.kind
+          ) then
+            broken = 'excess_goes_where_chosen';
+          elsif new.kind <> 'storage' and new.price is distinct from coalesce(filled.price, (
+            select price from cash_price where starts_on <= truck.delivered_on
+            order by starts_on desc limit 1
+          )) then
+            broken = 'sold_at_agreed_price';
+          elsif new.discount <> least(truck.discount, new.price) then
+            broken = 'carries_loads_discount';
+          end if;
+
+          if broken is not null then
+            raise check_violation using
+              message = 'the transaction would break the rule ' || broken, constraint = broken;
+          end if;
+          return null;
+        end $$
+        """,
+    ),
   ]
 }

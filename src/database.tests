@@ -6,7 +6,7 @@ import server/scenarios
 import server/test_db
 import ./rules/units { Price, SignedBushels, Usd }
 import ./scene {
-  Truck, ann, bo, body, deliver, manager, new_contract, new_farm, new_seller, set_cash_price,
+  Truck, amend, ann, bo, body, deliver, manager, new_contract, new_farm, new_seller, set_cash_price,
   settle, settled_lines, with_harvest,
 }
 
@@ -245,6 +245,28 @@ test "a line that takes bushels back has to reverse one that stands" {
     expect outcome(posting([cash(ann, -600, 5), sold])).contains(rule)
     expect outcome(posting([cash(ann, -100), cash(ann, 50), cash(ann, 50)])).contains(rule)
     expect outcome(posting([back, back, cash(ann, 1200)])).contains(rule)
+    expect outcome(posting([back, sold])) == "saved"
+  })
+}
+
+test "a further line has to follow the contracts as its load saw them" {
+  with_harvest(() => {
+    first = new_contract(ann, 1000, 4.5, "2027-03-15")
+    second = new_contract(ann, 1000, 4.5, "2027-03-31")
+    (sold, back) = (on_contract(first, ann, 600), on_contract(first, ann, -600))
+    expect forge_load([sold, stored(bo, 400)]) == "saved"
+
+    amend(first, "'price': 5, 'opens_on': '2027-04-01', 'deadline': '2027-04-30'")
+    since = new_contract(ann, 1000, 4.5, "2027-03-01")
+    for (line, rule) in [
+      (on_contract(since, ann, 600), "contract_was_entered"),
+      (on_contract(first, ann, 600, 5), "sold_at_agreed_price"),
+      (on_contract(second, ann, 600), "deadline_order"),
+      (cash(ann, 600), "deadline_order"),
+    ] {
+      expect outcome(posting([back, line])).contains(rule)
+    }
+
     expect outcome(posting([back, sold])) == "saved"
   })
 }

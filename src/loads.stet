@@ -11,6 +11,7 @@ import server/verbs { Verbs }
 import ./access { Bearer, Loads, Staff, User }
 import ./api { Paging }
 import ./calendar
+import ./contracts { seen_by_loads }
 import ./farms { Farm }
 import ./ledger { Line }
 import ./postings
@@ -124,11 +125,11 @@ pub fn Reading.divide(
   // What a load that's being corrected already has on a contract counts as room for it.
   contracts = tx.all<OpenContract>("""
     select id, seller_id, opens_on, deadline, price, remaining + coalesce(own, 0) as remaining
-    from {staff.contracts()} left join (
+    from {seen_by_loads(staff)} seen left join (
       select contract_id, sum(bushels) as own from {staff.lines()}
       where load_id = {load_id} group by contract_id
     ) applied on contract_id = id
-    where seller_id = any({shares.map(share => share.seller_id)})
+    where load_id = {load_id} and seller_id = any({shares.map(share => share.seller_id)})
       and (remaining > 0 or own > 0) and deadline >= {@delivered_on}
     """)
   cash_price = postings.cash_price_on(edit tx, @delivered_on)

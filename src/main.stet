@@ -14,6 +14,7 @@
 // 7. Sellers are kept apart: access.stet narrows each table, main.tests tries each route, and
 //    access.tests looks for any reply that depends on another seller's business.
 // 8. Ended tokens stay ended: `access.user_of` admits every caller, as package.stet makes sure.
+// 11. The bargain is kept: each load's contracts_version, which check_new_lines holds its lines to.
 
 import cores
 import keys
