@@ -23,7 +23,8 @@ There are none.
 - "Adjusted weight" is payable bushels. A bushel is 56 pounds, and a load is rounded once, to a
   hundredth of a bushel, before it's divided.
 - A contract is eligible for its own seller's corn if its delivery period includes the load's day.
-  A late load fills a contract only if the manager extends it.
+  A late load fills a contract only if the manager extends it first, or afterward corrects the load
+  with `use_current_contracts`.
 - Stored corn is counted for each seller, and earns and costs nothing here, not even its load's
   discount. No route sells or withdraws it.
 - Corn that's past the last row of either table is refused, as is a load dated after today.
@@ -45,6 +46,8 @@ There are none.
 - A correction sees the contracts that there were when the load was recorded, with the prices and
   periods that they had then, even if it changes the day or the farm. Only room is today's: a
   contract's present bushels, less what other loads have on it.
+- A manager's `use_current_contracts` moves that moment up to their correction, even one that adds
+  no line, but not one that's refused.
 - A correction reverses each changed portion whole and posts it again, whether or not it's settled.
 - Correcting or voiding one load never moves another. Room that it frees goes to the next load
   that's recorded or corrected, so a waiting load has no hold on it.

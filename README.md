@@ -46,6 +46,10 @@ tare was misread, the correction comes in her next settlement, which is for -$21
 A correction sees contracts as they stood when its load was recorded, apart from their room. One
 that was entered since takes none of the load, and a later price or period doesn't apply to it.
 
+If a contract was keyed late or wrongly, a manager can add `"use_current_contracts": true` to a
+correction. That one sees contracts as they now stand, and the load's later corrections see them as
+of that moment. An operator who sends it gets 403.
+
 Earlier builds kept no history of contracts, so **a load from before the upgrade sees them as they
 stood at the upgrade.** Correcting it can still pick up a contract that was entered or amended
 between its recording and the upgrade.

@@ -47,6 +47,7 @@ data Changes is Json {
   tare_pounds: Pounds?,
   moisture: Percent?,
   damage: Percent?,
+  use_current_contracts: Bool = false,
 }
 
 fn Changes.applied_to(self, reading: Reading) -> Reading {
@@ -62,16 +63,31 @@ fn Changes.applied_to(self, reading: Reading) -> Reading {
 
 // The load is applied afresh, by the tables and cash price that are now on record for its day. So
 // after one of those is mended, a correction that changes no reading brings the load into line.
-// Contracts are as the load last saw them.
+// Contracts are as the load last saw them, unless a manager asks for the current ones.
 fn correct_load(staff: Staff, edit tx: Tx, id: Int, changes: Changes) -> LoadView {
+  claim before adopt_current_contracts(_, _, load_id) {
+    changes.use_current_contracts and staff.user.role is :manager and load_id == id
+  }
+
+  if changes.use_current_contracts and staff.user.role is not :manager {
+    fail error.forbidden("Only a manager can use the current contracts.", code: "manager_only")
+  }
+
   load = correctable_load(edit tx, staff, id)
   reading = changes.applied_to(load.reading.value)
   _ = reading.farm(edit tx, staff)
   grade = reading.grade(edit tx)
 
+  if changes.use_current_contracts { adopt_current_contracts(edit tx, staff, id) }
   restate(edit tx, staff, load, changes.reason, reading.divide(edit tx, staff, id, grade))
   tx.save(staff.loads(), load, Load { ..copy load, reading: Flat(reading), grade: Flat(grade) })
   loads.show_load(staff.user, edit tx, id)
+}
+
+fn adopt_current_contracts(edit tx: Tx, staff: Staff, id: Int) {
+  tx.must_change(
+    "update {staff.loads()} set contracts_version = latest_contracts_version() where id = {id}"
+  )
 }
 
 data Voiding is Json { reason: Reason }

@@ -15,6 +15,8 @@ with Keys, keys.KeyChecks = scene.test_keys()
 // This makes the usual truck 900 bushels, and not 1,000.
 const lighter: Str = "'tare_pounds': 29600"
 
+const use_current: Str = "'use_current_contracts': true"
+
 test "a settled load is corrected in the next settlement, and the first stays as it was" {
   with_harvest(() => {
     _ = new_contract(ann, 500, 4.5, "2027-03-31")
@@ -52,13 +54,16 @@ test "a correction ignores later prices, and a seller's later choice for excess"
   })
 }
 
-test "a correction ignores a full contract's mended price" {
+test "a correction picks up a full contract's mended price only if a manager asks" {
   with_harvest(() => {
     id = new_contract(ann, 600, 45, "2027-03-31")
     _ = deliver(Truck {})
     _ = manager().patch("/contracts/{id}", body("'price': 4.5"))
     corrected = manager().post("/loads/1/corrections", body("'reason': 'wrong price'"))
     expect lines(corrected).size == 2
+    expect lines(correct(1, "'use_current_contracts': false")).size == 2
+    expect lines(correct(1, use_current))[2..]
+      == ["Ann #1 -600.00 $-27000.00", "Ann #1 600.00 $2700.00"]
   })
 }
 
@@ -152,7 +157,12 @@ test "a correction keeps the price and period that a contract had at the scale" 
     id = october_contract(ann, 1000, 5)
     october_truck()
     amend(id, "'price': 5.5, 'opens_on': '2026-11-01', 'deadline': '2026-11-30'")
-    expect lines(correct(1, "'tare_pounds': 18400", add_operator()))
+
+    operator = add_operator()
+    expect correct(1, use_current, operator).status() == 403
+    expect operator.get("/loads/1/corrections").int_at("items.size") == 0
+    expect correct(1, "'use_current_contracts': false", operator).status() == 200
+    expect lines(correct(1, "'tare_pounds': 18400", operator))
       == ["Ann #1 1000.00 $5000.00", "Ann cash 100.00 $400.00"]
   })
 }
@@ -165,6 +175,22 @@ test "a load that's moved sees its new seller's contracts as they stood at the s
     _ = october_contract(bo, 1000, 4.5)
     expect lines(correct(1, "'farm_id': {bo}"))[1..]
       == ["Ann cash -1000.00 $-4000.00", "Bo #1 400.00 $2000.00", "Bo cash 600.00 $2400.00"]
+  })
+}
+
+test "once a manager has used the current contracts, later corrections see them as of then" {
+  with_october(() => {
+    _ = october_contract(ann, 1000, 5)
+    october_truck()
+    _ = settle(ann)
+    id = october_contract(ann, 1000, 3, due: 20)
+    expect lines(correct(1, use_current))[1..]
+      == ["Ann #1 -1000.00 $-5000.00", "Ann #2 1000.00 $3000.00"]
+
+    amend(id, "'price': 3.5")
+    expect correct(1, "{use_current}, 'moisture': 21").text_at("code") == "too_wet"
+    expect lines(correct(1, lighter))[3..]
+      == ["Ann #2 -1000.00 $-3000.00", "Ann #2 900.00 $2700.00"]
   })
 }
 

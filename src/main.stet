@@ -15,6 +15,7 @@
 //    access.tests looks for any reply that depends on another seller's business.
 // 8. Ended tokens stay ended: `access.user_of` admits every caller, as package.stet makes sure.
 // 11. The bargain is kept: each load's contracts_version, which check_new_lines holds its lines to.
+//     A claim on `corrections.correct_load` says who can move it up.
 
 import cores
 import keys

@@ -76,16 +76,17 @@ class Elevator:
         grade = self.grade(reading)
         if any(load.ticket.lower() == ticket.lower() and not load.is_void for load in self.loads):
             raise Refused("duplicate_ticket")
-        load = Load(ticket, choices=dict(self.excess), contracts=deepcopy(self.contracts))
-        self.apply(load, reading, *grade)
+        load = Load(ticket, choices=dict(self.excess))
+        self.apply(load, reading, deepcopy(self.contracts), *grade)
         self.loads.append(load)
         return load
 
-    def correct(self, load, changes):
+    def correct(self, load, changes, use_current_contracts):
         if load.is_void:
             raise Refused("load_void")
         reading = {**load.reading, **changes}
-        self.apply(load, reading, *self.grade(reading))
+        contracts = deepcopy(self.contracts) if use_current_contracts else load.contracts
+        self.apply(load, reading, contracts, *self.grade(reading))
         return load
 
     def void(self, load):
@@ -116,10 +117,10 @@ class Elevator:
             bushels -= bushels * row["shrink"] / 100
         return rounded(bushels), wet["discount"] + damaged["discount"]
 
-    def apply(self, load, reading, bushels, discount):
+    def apply(self, load, reading, contracts, bushels, discount):
         day, shares = reading["delivered_on"], self.farms[reading["farm_id"]]
         choices = {seller: self.excess[seller] for seller in shares} | load.choices
-        queue = sorted(load.contracts.items(), key=lambda each: (each[1]["deadline"], each[0]))
+        queue = sorted(contracts.items(), key=lambda each: (each[1]["deadline"], each[0]))
 
         portions = []
         for seller, left in split(bushels, shares).items():
@@ -135,7 +136,7 @@ class Elevator:
             elif left:
                 portions.append(Line(seller, "storage", None, left, None, None, 0))
 
-        load.reading, load.bushels, load.choices = reading, bushels, choices
+        load.reading, load.bushels, load.choices, load.contracts = reading, bushels, choices, contracts
         self.post(load, portions)
 
     def post(self, load, portions):

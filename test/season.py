@@ -83,7 +83,9 @@ def record():
 
 def correct():
     id, changes = rng.choice(list(loads)), some_of(any_reading())
-    change_load(lambda: model.correct(loads[id], changes), f"/loads/{id}/corrections", {"reason": "misread", **changes})
+    use_current = rng.random() < 0.25
+    body = {"reason": "misread", "use_current_contracts": use_current, **changes}
+    change_load(lambda: model.correct(loads[id], changes, use_current), f"/loads/{id}/corrections", body)
 
 
 def void():
