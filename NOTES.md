@@ -1,7 +1,10 @@
 # Notes
 
 ## Open questions
-There are none.
+- **Is a load waiting if it's on a contract that's no longer eligible for it?** That only happens if
+  the contract's period was moved off the load's day before the upgrade. The two contracts' deadlines
+  still decide: it's listed if an eligible one with room comes before the one that it's on. Any
+  correction takes it off that one, whether or not it's listed.
 
 ## Rules that must always hold
 1. No grain is lost or made up. A load's portions add up to its payable bushels exactly.

@@ -50,6 +50,10 @@ If a contract was keyed late or wrongly, a manager can add `"use_current_contrac
 correction. That one sees contracts as they now stand, and the load's later corrections see them as
 of that moment. An operator who sends it gets 403.
 
+Correcting or voiding one load never moves another, so look at `GET /waiting-loads` before you
+settle. A load is waiting if a contract that's eligible for it has room, while that seller's corn
+in it is stored, sold for cash or on a later contract. Correcting it, with just a reason, moves it.
+
 Earlier builds kept no history of contracts, so **a load from before the upgrade sees them as they
 stood at the upgrade.** Correcting it can still pick up a contract that was entered or amended
 between its recording and the upgrade.
@@ -74,6 +78,7 @@ Send a bearer token, and JSON. An account is a `seller`'s, an `operator`'s or a 
 | `POST /loads` | staff | Records and applies a load |
 | `POST /loads/:id/corrections`, `/loads/:id/void` | staff, or once settled a manager | Takes a `reason`, and for a correction any fields to change but the ticket |
 | `GET /loads`, `/loads/:id`, `/loads/:id/corrections` | anyone | Filters by `farm_id` or `ticket`. One load comes with its lines |
+| `GET /waiting-loads` | staff | Lists loads whose corn passed over a contract that now has room. Filters by `seller_id` |
 | `GET /lines` | anyone | Filters by `seller_id`, `contract_id`, `settlement_id` or `is_settled` |
 | `POST /settlements` | manager | Settles all of a seller's open lines |
 | `GET /settlements`, `/settlements/:id` | anyone | Shows totals. Filters by `seller_id` |

@@ -14,6 +14,7 @@
 // 7. Sellers are kept apart: access.stet narrows each table, main.tests tries each route, and
 //    access.tests looks for any reply that depends on another seller's business.
 // 8. Ended tokens stay ended: `access.user_of` admits every caller, as package.stet makes sure.
+// 9. Waiting loads: one query in waiting.stet, which test/season.py compares with the model.
 // 11. The bargain is kept: each load's contracts_version, which check_new_lines holds its lines to.
 //     A claim on `corrections.correct_load` says who can move it up.
 
@@ -37,6 +38,7 @@ import ./postings
 import ./sellers
 import ./settlements
 import ./shortfalls
+import ./waiting
 
 fn add_routes(edit router: http.Router<Bearer>) {
   accounts.add_routes(edit router)
@@ -48,6 +50,7 @@ fn add_routes(edit router: http.Router<Bearer>) {
   ledger.add_routes(edit router)
   settlements.add_routes(edit router)
   corrections.add_routes(edit router)
+  waiting.add_routes(edit router)
   shortfalls.add_routes(edit router)
   router.health("/healthz", () => true)
 }

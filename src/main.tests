@@ -35,6 +35,7 @@ fn set_up_seller(name: Str) -> Customer {
       "/accounts/*",
       "/farms/*",
       "/shortfalls",
+      "/waiting-loads",
       "POST PATCH /*",
       "PUT /tables/:day",
       "PUT /cash-prices/:day",

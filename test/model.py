@@ -70,6 +70,17 @@ class Elevator:
         portions = (each for load in self.loads if load is not apart_from for each in load.portions)
         return sum(each.bushels for each in portions if each.contract_id == contract_id)
 
+    def waiting_sellers(self, load):
+        day, sellers = load.reading["delivered_on"], set()
+        queue = sorted(load.contracts, key=lambda id: (load.contracts[id]["deadline"], id)) + [None]
+        for portion in load.portions:
+            for id in queue[: queue.index(portion.contract_id)]:
+                terms = load.contracts[id]
+                if terms["seller_id"] == portion.seller_id and terms["opens_on"] <= day <= terms["deadline"]:
+                    if self.delivered(id) < self.contracts[id]["bushels"]:
+                        sellers.add(portion.seller_id)
+        return sellers
+
     def record(self, ticket, reading):
         if reading["farm_id"] in self.retired_farms:
             raise Refused("farm_retired")

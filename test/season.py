@@ -88,6 +88,16 @@ def correct():
     change_load(lambda: model.correct(loads[id], changes, use_current), f"/loads/{id}/corrections", body)
 
 
+def move_a_waiting_load():
+    if rows := items("/waiting-loads"):
+        id = rng.choice(rows)["id"]
+        before = Counter(loads[id].portions)
+        change_load(lambda: model.correct(loads[id], {}, False), f"/loads/{id}/corrections", {"reason": "waiting"})
+        assert Counter(loads[id].portions) != before
+        assert id not in [row["id"] for row in items("/waiting-loads")]
+        seen["moved"] += 1
+
+
 def void():
     id = rng.choice(list(loads))
     change_load(lambda: model.void(loads[id]), f"/loads/{id}/void", {"reason": "keyed twice"})
@@ -187,9 +197,17 @@ def check_what_a_seller_sees(seller):
         assert as_lines(row for row in rows if row.get("settlement_id") == reply["id"]) == Counter(lines)
 
 
+def check_waiting_loads():
+    waiting = {id: model.waiting_sellers(load) for id, load in loads.items()}
+    rows = items("/loads")
+    assert items("/waiting-loads") == [row for row in rows if waiting[row["id"]]]
+    for seller in tokens:
+        assert items(f"/waiting-loads?seller_id={seller}") == [row for row in rows if seller in waiting[row["id"]]]
+
+
 STEPS = {
     record: 30, correct: 22, void: 4, add_contract: 12, amend: 10, settle: 12,
-    choose_excess: 3, post_tables: 3, post_cash_price: 3, change_lease: 0.5,
+    choose_excess: 3, post_tables: 3, post_cash_price: 3, change_lease: 0.5, move_a_waiting_load: 2,
 }  # fmt: skip
 
 with two_servers():
@@ -205,9 +223,11 @@ with two_servers():
             step()
         for seller in tokens:
             check_what_a_seller_sees(seller)
+        check_waiting_loads()
 
-# The season has to have reached each refusal, and posted and reversed each kind of line.
+# The season has to have reached each refusal, posted and reversed each kind of line, and moved a
+# waiting load.
 refusals = """farm_retired duplicate_ticket load_void already_delivered nothing_to_settle
     no_tables no_cash_price too_wet too_damaged""".split()
 kinds = [(kind, is_posted) for kind in ["contract", "cash", "storage"] for is_posted in [True, False]]
-assert set(seen) == {*refusals, *kinds}, seen
+assert set(seen) == {*refusals, *kinds, "moved"}, seen

@@ -1,0 +1,93 @@
+import keys
+import server/scenarios
+import ./scene {
+  add_operator, amend, ann, as_seller, bo, body, correct, lines, manager, new_farm, new_seller,
+  october_contract, october_truck, settle, void, with_october,
+}
+
+with scenarios
+with Keys, keys.KeyChecks = scene.test_keys()
+
+fn waiting(query: Str = "") -> List<Int> {
+  page = manager().get("/waiting-loads?{query}")
+  List.filled_by(page.int_at("items.size"), i => page.int_at("items.{i}.id"))
+}
+
+fn reapply(load_id: Int) -> List<Text> {
+  lines(manager().post("/loads/{load_id}/corrections", body("'reason': 'room was freed'")))
+}
+
+test "a void leaves later loads waiting, each until it's corrected" {
+  with_october(() => {
+    _ = october_contract(ann, 1000, 5, due: 20)
+    _ = october_contract(ann, 500, 4.5)
+    for ticket in ["T1", "T2", "T3"] { october_truck(ticket) }
+    expect waiting() == []
+
+    _ = void(1)
+    expect waiting() == [2, 3]
+    expect lines(manager().get("/loads/2"))
+      == ["Ann #2 500.00 $2250.00", "Ann cash 500.00 $2000.00"]
+    expect lines(manager().get("/loads/3")) == ["Ann cash 1000.00 $4000.00"]
+
+    expect reapply(2)[4..] == ["Ann #1 1000.00 $5000.00"]
+    expect waiting() == [3]
+    expect reapply(3)[2..] == ["Ann #2 500.00 $2250.00", "Ann cash 500.00 $2000.00"]
+    expect waiting() == []
+    expect as_seller(ann).get("/waiting-loads?seller_id={ann}").status() == 403
+  })
+}
+
+test "a load doesn't wait for a contract that was entered, extended or brought forward since" {
+  with_october(() => {
+    _ = october_contract(ann, 1000, 5, due: 25)
+    (closed, later) = (october_contract(ann, 1000, 5, due: 4), october_contract(ann, 1000, 5))
+    october_truck()
+    _ = october_contract(ann, 1000, 3, due: 20)
+    for id in [closed, later] { amend(id, "'deadline': '2026-10-10'") }
+    expect waiting() == []
+  })
+}
+
+test "a settled load waits for an earlier contract, even one that's been put off since" {
+  with_october(() => {
+    first = october_contract(ann, 100, 5, due: each(5, 31))
+    _ = october_contract(ann, 5000, 4.5)
+    october_truck()
+    _ = settle(ann)
+    amend(first, "'bushels': 100.01, 'opens_on': '2026-11-01', 'deadline': '2026-11-30'")
+    expect waiting() == [1]
+
+    _ = correct(1, "'use_current_contracts': true")
+    expect waiting() == []
+  })
+}
+
+test "a load is listed once, and for just the sellers whose own corn is waiting" {
+  with_october(() => {
+    cy = new_seller("Cy")  // Cy stores their excess.
+    (anns, cys) = (october_contract(ann, 100, 5), october_contract(cy, 100, 5))
+    _ = october_contract(bo, 100, 5)
+    october_truck(farm_id: new_farm(ann, cy, 40))
+
+    amend(cys, "'bushels': 200")
+    expect [ann, bo, cy].filter(id => waiting("seller_id={id}") == [1]) == [cy]
+    amend(anns, "'bushels': 200")
+    expect [ann, bo, cy].filter(id => waiting("seller_id={id}") == [1]) == [ann, cy]
+    expect waiting() == [1]
+  })
+}
+
+test "waiting loads come in the same pages as all loads" {
+  with_october(() => {
+    id = october_contract(ann, 100, 5)
+    for ticket in ["T1", "T2", "T3"] { october_truck(ticket) }
+    amend(id, "'bushels': 200")
+
+    operator = add_operator()
+    next = operator.get("/waiting-loads?limit=2").text_at("next")
+    for query in ["limit=2", "after={next}"] {
+      expect operator.get("/waiting-loads?{query}").body == operator.get("/loads?{query}").body
+    }
+  })
+}
