@@ -56,7 +56,8 @@ in it is stored, sold for cash or on a later contract. Correcting it, with just 
 
 Earlier builds kept no history of contracts, so **a load from before the upgrade sees them as they
 stood at the upgrade.** Correcting it can still pick up a contract that was entered or amended
-between its recording and the upgrade.
+between its recording and the upgrade. Stop the old copies before you upgrade, since afterward they
+can't correct or void a load, and won't start again.
 
 ## The API
 Send a bearer token, and JSON. An account is a `seller`'s, an `operator`'s or a `manager`'s, and
@@ -77,7 +78,8 @@ Send a bearer token, and JSON. An account is a `seller`'s, an `operator`'s or a 
 | `GET /contracts`, `/contracts/:id` | anyone | Filters by `seller_id` |
 | `POST /loads` | staff | Records and applies a load |
 | `POST /loads/:id/corrections`, `/loads/:id/void` | staff, or once settled a manager | Takes a `reason`, and for a correction any fields to change but the ticket |
-| `GET /loads`, `/loads/:id`, `/loads/:id/corrections` | anyone | Filters by `farm_id` or `ticket`. One load comes with its lines |
+| `GET /loads`, `/loads/:id` | anyone | Filters by `farm_id` or `ticket`. One load comes with its lines |
+| `GET /loads/:id/corrections` | anyone | A seller gets those where they shared in the load just before or just after |
 | `GET /waiting-loads` | staff | Lists loads whose corn passed over a contract that now has room. Filters by `seller_id` |
 | `GET /lines` | anyone | Filters by `seller_id`, `contract_id`, `settlement_id` or `is_settled` |
 | `POST /settlements` | manager | Settles all of a seller's open lines |

@@ -236,8 +236,15 @@ pub fn Manager.settlements(self) -> All<Settlements> { Settlements.rows() }
 pub type Corrections {}
 Corrections is tables.Shared { name = "correction" }
 
+// A seller sees a correction if they shared in the load's farm just before it or just after it.
 pub fn User.corrections(self) -> sql.Rows<Corrections> {
-  Corrections.rows().read_only().where("load_id in (select id from {@loads()})")
+  rows = Corrections.rows().read_only()
+  if @role is not :seller { return rows }
+  rows.where("""
+    exists (
+      select 1 from {Shares.rows()} where seller_id = {@seller_id}
+        and farm_id in ((correction.earlier_reading->>'farm_id')::bigint, correction.later_farm_id))
+    """)
 }
 
 pub fn Staff.corrections(self) -> All<Corrections> { Corrections.rows() }

@@ -31,8 +31,14 @@ data Correction is Json, Row {
 }
 
 fn list_corrections(user: User, edit tx: Tx, id: Int, paging: Paging) -> Page<Correction> {
-  _ = error.found(tx.find<Load>(user.loads(), id))
-  tx.page<Correction>(user.corrections().where("load_id = {id}"), "id", paging.page())
+  rows = user.corrections().where("load_id = {id}")
+
+  // A seller who used to share in the load has at least the correction that took it from them.
+  if tx.one<Int>("select id from {rows} limit 1") is none {
+    _ = error.found(tx.find<Load>(user.loads(), id))
+  }
+
+  tx.page<Correction>(rows, "id", paging.page())
 }
 
 type Reason = Text
@@ -79,7 +85,8 @@ fn correct_load(staff: Staff, edit tx: Tx, id: Int, changes: Changes) -> LoadVie
   grade = reading.grade(edit tx)
 
   if changes.use_current_contracts { adopt_current_contracts(edit tx, staff, id) }
-  restate(edit tx, staff, load, changes.reason, reading.divide(edit tx, staff, id, grade))
+  wanted = reading.divide(edit tx, staff, id, grade)
+  restate(edit tx, staff, load, changes.reason, reading.farm_id, wanted)
   tx.save(staff.loads(), load, Load { ..copy load, reading: Flat(reading), grade: Flat(grade) })
   loads.show_load(staff.user, edit tx, id)
 }
@@ -94,7 +101,7 @@ data Voiding is Json { reason: Reason }
 
 fn void_load(staff: Staff, edit tx: Tx, id: Int, voiding: Voiding) -> LoadView {
   load = correctable_load(edit tx, staff, id)
-  restate(edit tx, staff, load, voiding.reason, [])
+  restate(edit tx, staff, load, voiding.reason, load.reading.value.farm_id, [])
   tx.must_change("update {staff.loads()} set is_void = true, bushels = 0 where id = {id}")
   loads.show_load(staff.user, edit tx, id)
 }
@@ -112,10 +119,18 @@ fn correctable_load(edit tx: Tx, staff: Staff, id: Int) -> Load {
 }
 
 // Records the correction, with the lines that bring the load's portions to `wanted`.
-fn restate(edit tx: Tx, staff: Staff, load: Load, reason: Str, wanted: [Portion]) {
+fn restate(
+  edit tx: Tx,
+  staff: Staff,
+  load: Load,
+  reason: Str,
+  later_farm_id: Int,
+  wanted: [Portion],
+) {
   correction_id = row.required(tx.execute_one<Int>("""
-    insert into {staff.corrections()} (load_id, reason, earlier_reading, corrected_by)
-    values ({load.id}, {reason}, {AsText(load.reading.value)}, {staff.user.id})
+    insert into {staff.corrections()}
+      (load_id, reason, earlier_reading, later_farm_id, corrected_by)
+    values ({load.id}, {reason}, {AsText(load.reading.value)}, {later_farm_id}, {staff.user.id})
     returning id
     """))
   recorded =

@@ -1,7 +1,7 @@
 import keys
 import sql
 import tasks
-import server/scenarios
+import server/scenarios { TestClient }
 import server/test_db
 import ./scene {
   Truck, add_operator, ann, as_seller, bo, body, correct, deliver, lines, manager, new_contract,
@@ -259,5 +259,72 @@ test "a load from before the upgrade sees contracts as they stood at the upgrade
     _ = october_contract(ann, 1000, 3, due: 20)
     expect lines(correct(1, "'damage': 1"))[2..]
       == ["Ann #1 -400.00 $-2000.00", "Ann #1 400.00 $2400.00"]
+  })
+}
+
+fn move_load(farm_id: Int, reason: Str) {
+  changes = body("'reason': '{reason}', 'farm_id': {farm_id}")
+  expect manager().post("/loads/1/corrections", changes).status() == 200
+}
+
+fn reasons(client: TestClient) -> List<Text> {
+  page = client.get("/loads/1/corrections")
+  List.filled_by(page.int_at("items.size"), i => page.text_at("items.{i}.reason"))
+}
+
+test "a seller reads just the corrections that began or ended on a farm of theirs" {
+  with_october(() => {
+    (as_ann, as_bo) = (as_seller(ann), as_seller(bo))
+    october_truck()
+    expect reasons(as_ann) == [] and as_bo.get("/loads/1/corrections").status() == 404
+
+    for (farm_id, reason) in [(ann, "one"), (bo, "two"), (bo, "three")] {
+      move_load(farm_id, reason)
+    }
+
+    expect reasons(as_ann) == ["one", "two"] and reasons(as_bo) == ["two", "three"]
+    expect reasons(add_operator()) == ["one", "two", "three"]
+    expect as_seller(new_seller("Cy")).get("/loads/1/corrections").status() == 404
+    expect as_ann.get("/loads/1").status() == 404
+
+    move_load(ann, "four")
+    _ = void(1)
+    expect reasons(as_ann) == ["one", "two", "four", "keyed twice"]
+    expect reasons(as_bo) == ["two", "three", "four"]
+  })
+}
+
+test "a correction that races with a move is read by the sellers of the farm that it found" {
+  with_october(() => {
+    october_truck()
+    mover = each(0, 1)
+    _ = tasks.map_index(2, i => {
+      if i == mover {
+        move_load(bo, "moved")
+      } else {
+        expect correct(1, "'damage': 0").status() == 200
+      }
+    })
+
+    at = reasons(manager()).find("misread") else panic("it was answered with 200")
+    found = manager().get("/loads/1/corrections").int_at("items.{at}.earlier_reading.farm_id")
+    for id in [ann, bo] {
+      seen = reasons(as_seller(id))
+      expect seen.has("moved") and seen.has("misread") == (id == found)
+    }
+  })
+}
+
+test "an upgrade finds whom each earlier correction concerns" {
+  // The load went from Ann's farm to Bo's, and back.
+  corrections: sql.Sql = """
+    insert into correction (load_id, reason, earlier_reading, corrected_by)
+    select 1, reason, to_jsonb(reading) || jsonb_build_object('farm_id', farm_id), 1
+    from (values ('one', 1), ('two', 1), ('three', 2), ('four', 2)) given (reason, farm_id),
+      (select delivered_on, gross_pounds, tare_pounds, moisture, damage from load) reading
+    """
+  with_upgrade(steps_run: 26, [old_rows, corrections], () => {
+    expect reasons(as_seller(ann)) == ["one", "two", "four"]
+    expect reasons(as_seller(bo)) == ["two", "three", "four"]
   })
 }

@@ -449,5 +449,22 @@ pub Migrations is db.Schema {
         end $$
         """,
     ),
+
+    // The farm that a correction left its load on. It's stored, and not found from the next
+    // correction, because two that race can get their ids in the other order. An older build
+    // wouldn't fill it in, and would show every reason to a load's new sellers.
+    db.step(
+      "add_correction_later_farm",
+      """
+        alter table correction add column later_farm_id bigint references farm;
+        update correction set later_farm_id = coalesce(
+          (
+            select (earlier_reading->>'farm_id')::bigint from correction next
+            where next.load_id = correction.load_id and next.id > correction.id
+            order by next.id limit 1),
+          (select farm_id from load where load.id = correction.load_id));
+        alter table correction alter column later_farm_id set not null
+        """,
+    ).block_rollback(),
   ]
 }

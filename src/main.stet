@@ -15,6 +15,7 @@
 //    access.tests looks for any reply that depends on another seller's business.
 // 8. Ended tokens stay ended: `access.user_of` admits every caller, as package.stet makes sure.
 // 9. Waiting loads: one query in waiting.stet, which test/season.py compares with the model.
+// 10. Who reads a correction: `access.User.corrections`, which test/season.py also compares.
 // 11. The bargain is kept: each load's contracts_version, which check_new_lines holds its lines to.
 //     A claim on `corrections.correct_load` says who can move it up.
 

@@ -56,6 +56,8 @@ class Load:
     contracts: dict = field(default_factory=dict)  # everyone's, as this load sees them
     portions: list = field(default_factory=list)  # where its corn is now
     lines: list = field(default_factory=list)  # all that was ever posted
+    reasons: list = field(default_factory=list)  # each with the sellers who may read it
+    sellers: set = field(default_factory=set)  # all who ever shared in it
     is_void: bool = False
 
 
@@ -92,19 +94,22 @@ class Elevator:
         self.loads.append(load)
         return load
 
-    def correct(self, load, changes, use_current_contracts):
+    def correct(self, load, reason, changes, use_current_contracts):
         if load.is_void:
             raise Refused("load_void")
         reading = {**load.reading, **changes}
         contracts = deepcopy(self.contracts) if use_current_contracts else load.contracts
+        sellers = {*self.farms[load.reading["farm_id"]], *self.farms[reading["farm_id"]]}
         self.apply(load, reading, contracts, *self.grade(reading))
+        load.reasons.append((reason, sellers))
         return load
 
-    def void(self, load):
+    def void(self, load, reason):
         if load.is_void:
             raise Refused("load_void")
         self.post(load, [])
         load.is_void, load.bushels = True, 0
+        load.reasons.append((reason, set(self.farms[load.reading["farm_id"]])))
         return load
 
     def amend(self, contract_id, changes):
@@ -148,6 +153,7 @@ class Elevator:
                 portions.append(Line(seller, "storage", None, left, None, None, 0))
 
         load.reading, load.bushels, load.choices, load.contracts = reading, bushels, choices, contracts
+        load.sellers.update(shares)
         self.post(load, portions)
 
     def post(self, load, portions):

@@ -7,7 +7,7 @@ from collections import Counter
 from fractions import Fraction
 
 from model import Elevator, Line, stored
-from served import Refused, call, items, two_servers
+from served import NotFound, Refused, call, items, two_servers
 
 rng = random.Random(int(os.environ.get("SEED", 1)))
 model = Elevator()
@@ -81,18 +81,21 @@ def record():
     change_load(lambda: model.record(ticket, reading), "/loads", {"ticket": ticket, **reading})
 
 
+def correct_load(id, changes, use_current=False):
+    reason = f"correction {len(loads[id].reasons)}"
+    body = {"reason": reason, "use_current_contracts": use_current, **changes}
+    change_load(lambda: model.correct(loads[id], reason, changes, use_current), f"/loads/{id}/corrections", body)
+
+
 def correct():
-    id, changes = rng.choice(list(loads)), some_of(any_reading())
-    use_current = rng.random() < 0.25
-    body = {"reason": "misread", "use_current_contracts": use_current, **changes}
-    change_load(lambda: model.correct(loads[id], changes, use_current), f"/loads/{id}/corrections", body)
+    correct_load(rng.choice(list(loads)), some_of(any_reading()), use_current=rng.random() < 0.25)
 
 
 def move_a_waiting_load():
     if rows := items("/waiting-loads"):
         id = rng.choice(rows)["id"]
         before = Counter(loads[id].portions)
-        change_load(lambda: model.correct(loads[id], {}, False), f"/loads/{id}/corrections", {"reason": "waiting"})
+        correct_load(id, {})
         assert Counter(loads[id].portions) != before
         assert id not in [row["id"] for row in items("/waiting-loads")]
         seen["moved"] += 1
@@ -100,7 +103,7 @@ def move_a_waiting_load():
 
 def void():
     id = rng.choice(list(loads))
-    change_load(lambda: model.void(loads[id]), f"/loads/{id}/void", {"reason": "keyed twice"})
+    change_load(lambda: model.void(loads[id], "keyed twice"), f"/loads/{id}/void", {"reason": "keyed twice"})
 
 
 def add_seller():
@@ -205,6 +208,16 @@ def check_waiting_loads():
         assert items(f"/waiting-loads?seller_id={seller}") == [row for row in rows if seller in waiting[row["id"]]]
 
 
+def check_reasons(id, load):
+    for seller, token in tokens.items():
+        try:
+            reasons = [row["reason"] for row in items(f"/loads/{id}/corrections", token)]
+        except NotFound:
+            reasons = None
+        own = [reason for reason, sellers in load.reasons if seller in sellers]
+        assert reasons == (own if seller in load.sellers else None), (id, seller, reasons)
+
+
 STEPS = {
     record: 30, correct: 22, void: 4, add_contract: 12, amend: 10, settle: 12,
     choose_excess: 3, post_tables: 3, post_cash_price: 3, change_lease: 0.5, move_a_waiting_load: 2,
@@ -224,6 +237,9 @@ with two_servers():
         for seller in tokens:
             check_what_a_seller_sees(seller)
         check_waiting_loads()
+
+    for id, load in loads.items():
+        check_reasons(id, load)
 
 # The season has to have reached each refusal, posted and reversed each kind of line, and moved a
 # waiting load.

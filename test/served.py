@@ -28,6 +28,10 @@ class Refused(Exception):
     """Its one argument is the error's code."""
 
 
+class NotFound(Exception):
+    pass
+
+
 def call(method, path, body=None, port=PORTS[0], token=ADMIN_TOKEN):
     connection = http.client.HTTPConnection("127.0.0.1", port, timeout=60)
     headers = {"Content-Type": "application/json", "Authorization": f"Bearer {token}"}
@@ -37,6 +41,8 @@ def call(method, path, body=None, port=PORTS[0], token=ADMIN_TOKEN):
     connection.close()
     if reply.status in (409, 422):
         raise Refused(json.loads(text)["code"])
+    if reply.status == 404:
+        raise NotFound(method, path)
     assert reply.status < 300, (method, path, reply.status, text)
     return json.loads(text, parse_float=Fraction) if text else None
 
