@@ -134,19 +134,47 @@ def the_office_works_while_the_scales_do():
         assert sum(each["amount"] for each in settlements) == 5 * on_contract + 4 * (share - on_contract)
 
 
+def loads_keep_the_terms_that_they_raced_with():
+    sellers = [add_seller("cash") for _ in range(3)]
+    farm = add_farm(sellers[0], {seller: 25 for seller in sellers[1:]})
+    contracts = [add_contract(seller, 1_000_000, 5, october(1), october(31))["id"] for seller in sellers]
+
+    def work(n):
+        if n % 10 == 0:
+            add_contract(sellers[n % 3], 700, 3, october(1), october(20))
+        call("PATCH", f"/contracts/{contracts[n % 3]}", {"price": Fraction(500 + n, 100)}, PORTS[n % 2])
+        return deliver(f"terms-{n}", farm, october(5), 56_000, port=PORTS[n % 2])
+
+    with ThreadPoolExecutor(4) as clerks:
+        loads = list(clerks.map(work, range(100)))
+
+    assert not [load for load in items("/waiting-loads") if load["farm_id"] == farm]
+    for load in loads:
+        assert call("POST", f"/loads/{load['id']}/corrections", {"reason": "checked"}) == load
+
+
 def the_largest_inputs_work():
     rows = [{"up_to": n / 20} for n in range(1, 2001)]
     call("PUT", "/tables/2020-11-01", {"moisture": rows, "damage": [{"up_to": 100}]})
     sellers = [add_seller("cash") for _ in range(101)]
     farm = add_farm(sellers[0], {seller: 0.9901 for seller in sellers[1:]})
+    firsts = [add_contract(seller, 0.01, 1000, "0001-01-01", "2020-11-01")["id"] for seller in sellers]
     for seller in sellers:
-        add_contract(seller, 0.01, 1000, "0001-01-01", "2020-11-01")
         add_contract(seller, 100_000_000, 1000, "0001-01-01", "9999-12-31")
 
     load = deliver("x" * 40, farm, "2020-11-01", 1_000_000, moisture=100)
     assert len(load["lines"]) == 202
     assert sum(line["bushels"] for line in load["lines"]) == load["bushels"] == Fraction("17857.14")
     assert sum(line["amount"] for line in load["lines"]) == 17_857_140
+
+    for id in firsts:
+        call("PATCH", f"/contracts/{id}", {"bushels": 100_000_000, "price": 500})
+    assert items(f"/waiting-loads?seller_id={sellers[-1]}")[0]["id"] == load["id"]
+    for use_current, amount in [(False, 17_857_140), (True, 8_928_570)]:
+        changes = {"reason": "x" * 500, "use_current_contracts": use_current}
+        corrected = call("POST", f"/loads/{load['id']}/corrections", changes)
+        assert sum(line["amount"] for line in corrected["lines"]) == amount
+        assert load["id"] not in [each["id"] for each in items("/waiting-loads")]
 
     voided = call("POST", f"/loads/{load['id']}/void", {"reason": "x" * 500})
     assert sum(line["amount"] for line in voided["lines"]) == 0
@@ -161,4 +189,5 @@ with two_servers():
     settlements_match_a_model()
     four_scales_fill_contracts_in_order()
     the_office_works_while_the_scales_do()
+    loads_keep_the_terms_that_they_raced_with()
     the_largest_inputs_work()
