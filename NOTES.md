@@ -2,8 +2,8 @@
 
 ## Open questions
 - **Is a load waiting if it's on a contract that's no longer eligible for it?** That only happens if
-  the contract's period was moved off the load's day before the upgrade. The two contracts' deadlines
-  still decide: it's listed if an eligible one with room comes before the one that it's on. Any
+  the contract's period was moved off the load's day before the upgrade. Deadlines still decide:
+  it's listed if an eligible contract with room comes before the one that it's on. Any
   correction takes it off that one, whether or not it's listed.
 
 ## Rules that must always hold

@@ -122,6 +122,9 @@ It's also proved that, for a seller, the three functions that hand out contracts
 settlements return what one filtering function gives for that seller's id. A proof can't see what a
 statement returns, so that the filter is right, and what a seller can learn, are only tested.
 
+And it's proved that a correction calls the function that gives its load the current contracts only
+if a manager asked. That nothing else changes which contracts a load sees is only tested.
+
 **Checked by the database at each commit:**
 - A load's lines add up to its bushels, and each seller's to their percentage, within a hundredth.
   A farm's shares add up to 100, and can't be changed. No two live loads have one ticket.
@@ -129,8 +132,9 @@ statement returns, so that the filter is right, and what a seller can learn, are
   bushels, price and discount.
 - A new line passes over no eligible contract that has room. It's within its contract's period or
   follows its seller's choice, is at the contract's price or the day's cash price, and carries its
-  load's discount. Or else it reverses a whole line. These are checked once, when the line is added,
-  and rely on serializable transactions, which are all that the server uses.
+  load's discount. Or else it reverses a whole line. The contracts are as its load sees them, with
+  today's room. These are checked once, when the line is added, and rely on serializable
+  transactions, which are all that the server uses.
 - A settlement's amount, sold bushels and stored bushels are the sums of its lines. No settlement or
   line can be deleted. A settlement can't be changed, and nor can a line's load, seller, contract,
   bushels or money, or its settlement once it has one.
@@ -142,6 +146,8 @@ token that the API issued is still its account's when the request's transaction 
 - Finding the day's tables, saving a load's grade and its sellers' choices, and who gets an odd
   hundredth of a bushel. test/season.py takes 1,200 random steps on both the built server and a
   plain model, with several farms, corrections, voids, amendments, settlements and new postings.
+- That a load sees contracts as of the right moment, which loads are waiting, and who reads each
+  correction. The same season compares all three with the model.
 - That a load needs no cash price if contracts take all that would be sold, and that a correction
   leaves a right portion alone and posts its reversals first.
 - Who may see and do what. src/main.tests tries each route as the wrong caller. src/access.tests
