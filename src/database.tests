@@ -1,13 +1,14 @@
 // Sends the database writes that no route should, to see that it refuses them by itself.
 import keys
 import sql
+import tasks
 import server/db { Db }
 import server/scenarios
 import server/test_db
 import ./rules/units { Price, SignedBushels, Usd }
 import ./scene {
-  Truck, amend, ann, bo, body, deliver, manager, new_contract, new_farm, new_seller, set_cash_price,
-  settle, settled_lines, with_harvest,
+  Truck, amend, ann, bo, body, correct, deliver, lines, manager, new_contract, new_farm, new_seller,
+  set_cash_price, settle, settled_lines, with_harvest,
 }
 
 with scenarios
@@ -268,5 +269,32 @@ test "a further line has to follow the contracts as its load saw them" {
     }
 
     expect outcome(posting([back, sold])) == "saved"
+  })
+}
+
+fn extend_slowly(id: Int) {
+  with db.Pool = db.new_pool(), Db = test_db.of_scene() {
+    db.transaction(tx => {
+      tx.execute("update contract set deadline = '2027-03-31' where id = {id}")
+
+      // A transaction can't sleep, so these round trips keep it open while other requests finish.
+      for _ in 0..200 { _ = tx.one<Int>("select 1") }
+    })
+  }
+}
+
+test "an amendment that's slow to commit can't turn up behind a load that didn't see it" {
+  with_harvest(() => {
+    anns = new_contract(ann, 100, 3, "2027-02-28")
+    cys = new_contract(new_seller("Cy"), 100, 3, "2027-02-28")
+    _ = tasks.map_index(2, i => {
+      if i == 0 { return extend_slowly(anns) }
+      amend(cys, "'price': 5")
+      expect deliver(Truck {}).status() == 201
+    })
+
+    load_id = manager().get("/loads").int_at("items.0.id")
+    recorded = lines(manager().get("/loads/{load_id}"))
+    expect lines(correct(load_id, "'damage': 1")) == recorded
   })
 }
