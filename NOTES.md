@@ -4,7 +4,7 @@
 - **Is a load waiting if it's on a contract that's no longer eligible for it?** That only happens if
   the contract's period was moved off the load's day before the upgrade. Deadlines still decide:
   it's listed if an eligible contract with room comes before the one that it's on. Any
-  correction takes it off that one, whether or not it's listed.
+  correction that keeps its day takes it off that one, whether or not it's listed.
 
 ## Rules that must always hold
 1. No grain is lost or made up. A load's portions add up to its payable bushels exactly.
