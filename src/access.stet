@@ -156,6 +156,12 @@ CashPrices is tables.Shared { name = "cash_price" }
 pub fn cash_prices() -> sql.Rows<CashPrices> { CashPrices.rows().read_only() }
 pub fn Manager.cash_prices(self) -> All<CashPrices> { CashPrices.rows() }
 
+pub type StorageRates {}
+StorageRates is tables.Shared { name = "storage_rate" }
+
+pub fn storage_rates() -> sql.Rows<StorageRates> { StorageRates.rows().read_only() }
+pub fn Manager.storage_rates(self) -> All<StorageRates> { StorageRates.rows() }
+
 pub type Contracts {}
 
 Contracts is tables.Shared {

@@ -466,5 +466,14 @@ pub Migrations is db.Schema {
         alter table correction alter column later_farm_id set not null
         """,
     ).block_rollback(),
+    db.step(
+      "create_storage_rate",
+      """
+        create table storage_rate (
+          starts_on date primary key,
+          per_day numeric(5, 4) not null check (per_day between 0 and 1),
+          free_days integer not null check (free_days between 0 and 365))
+        """,
+    ),
   ]
 }

@@ -5,7 +5,7 @@ import server/request_search
 import server/scenarios
 import ./scene {
   Truck, add, add_operator, ann, as_seller, bo, body, correct, deliver, lines, manager,
-  new_contract, new_farm, new_seller, remaining, settle, void, with_harvest,
+  new_contract, new_farm, new_seller, remaining, set_storage_rate, settle, void, with_harvest,
 }
 
 with scenarios
@@ -26,7 +26,8 @@ fn set_up_seller(name: Str) -> Customer {
   _ = add("/accounts", "'name': 'office', 'role': 'manager'")
   rows = `[{"up_to": 15}, {"up_to": 20, "shrink": 7}]`
   _ = manager().put("/tables/2027-04-01", body("'moisture': {rows}, 'damage': {rows}"))
-  for path in ["/tables/2027-03-01", "/cash-prices/2027-03-01"] { _ = seller.get(path) }
+  set_storage_rate("2027-02-01", 0.002, 10)
+  for path in ["tables", "cash-prices", "storage-rates"] { _ = seller.get("/{path}/2027-03-01") }
 
   Customer {
     people: [seller],
@@ -39,6 +40,7 @@ fn set_up_seller(name: Str) -> Customer {
       "POST PATCH /*",
       "PUT /tables/:day",
       "PUT /cash-prices/:day",
+      "PUT /storage-rates/:day",
     ],
     refused: [
       (operator, "POST PUT PATCH DELETE /* except /loads/* /sellers/:id/excess"),
@@ -53,6 +55,7 @@ test "each route keeps sellers apart, and operators to their own work" {
   access_test.run(with_elevator, set_up_seller, [
     :shared("GET /tables/:day"),
     :shared("GET /cash-prices/:day"),
+    :shared("GET /storage-rates/:day"),
   ])
 }
 

@@ -1,4 +1,5 @@
-// The tables and cash prices that the manager posts. Each stands from its day until the next.
+// The tables, cash prices and storage rates that the manager posts. Each stands from its day until
+// the next.
 import error
 import json { AsText, Json }
 import time { Date }
@@ -6,6 +7,7 @@ import server/db { Tx }
 import server/http
 import server/verbs { Verbs }
 import ./access { Bearer, Manager, User }
+import ./rules/charging { Rate }
 import ./rules/grading { Tables }
 import ./rules/units { Bid }
 
@@ -14,6 +16,8 @@ pub fn add_routes(edit router: http.Router<Bearer>) {
   router.change("PUT /tables/:day", post_tables)
   router.query("GET /cash-prices/:day", show_cash_price)
   router.change("PUT /cash-prices/:day", post_cash_price)
+  router.query("GET /storage-rates/:day", show_storage_rate)
+  router.change("PUT /storage-rates/:day", post_storage_rate)
 }
 
 pub fn tables_on(edit tx: Tx, day: Date) -> Tables? {
@@ -50,5 +54,20 @@ fn post_cash_price(manager: Manager, edit tx: Tx, day: Date, new: CashPrice) {
   tx.execute("""
     insert into {manager.cash_prices()} (starts_on, price) values ({day}, {new.price})
     on conflict (starts_on) do update set price = excluded.price
+    """)
+}
+
+fn show_storage_rate(_: User, edit tx: Tx, day: Date) -> Rate {
+  error.found(tx.one<Rate>("""
+    select * from {access.storage_rates()} where starts_on <= {day}
+    order by starts_on desc limit 1
+    """))
+}
+
+fn post_storage_rate(manager: Manager, edit tx: Tx, day: Date, rate: Rate) {
+  tx.execute("""
+    insert into {manager.storage_rates()} (starts_on, per_day, free_days)
+    values ({day}, {rate.per_day}, {rate.free_days})
+    on conflict (starts_on) do update set per_day = excluded.per_day, free_days = excluded.free_days
     """)
 }

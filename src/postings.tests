@@ -1,6 +1,6 @@
 import keys
 import server/scenarios
-import ./scene { body, manager, set_cash_price, with_server }
+import ./scene { body, manager, set_cash_price, set_storage_rate, with_server }
 
 with scenarios
 with Keys, keys.KeyChecks = scene.test_keys()
@@ -36,6 +36,32 @@ test "a table that's empty, out of order or out of range is refused" {
   with_server(() => {
     for rows in ["", `{"up_to": 16}, {"up_to": 15}`, `{"up_to": 15, "shrink": 101}`] {
       expect put_tables("2027-02-01", rows) == 400
+    }
+  })
+}
+
+test "a storage rate stands until the next, and can be replaced" {
+  with_server(() => {
+    set_storage_rate("2027-02-10", 1, 365)
+    set_storage_rate("2027-02-01", 0, 0)
+    set_storage_rate("2027-02-10", 0.0025, 10)
+    expect manager().get("/storage-rates/2027-01-31").status() == 404
+    expect manager().get("/storage-rates/2027-02-09").body == `{"per_day":0.0000,"free_days":0}`
+    expect manager().get("/storage-rates/2027-02-10").body == `{"per_day":0.0025,"free_days":10}`
+  })
+}
+
+test "a storage rate that's out of range is refused" {
+  with_server(() => {
+    for (per_day, free_days) in [
+      ("1.0001", 0),
+      ("-0.0001", 0),
+      ("0.00001", 0),
+      ("0", 366),
+      ("0", -1),
+    ] {
+      rate = body("'per_day': {per_day}, 'free_days': {free_days}")
+      expect manager().put("/storage-rates/2027-02-01", rate).status() == 400
     }
   })
 }

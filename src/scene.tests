@@ -64,6 +64,11 @@ pub fn set_cash_price(day: Str, price: Price) {
   expect manager().put("/cash-prices/{day}", body("'price': {price}")).status() == 204
 }
 
+pub fn set_storage_rate(day: Str, per_day: Price, free_days: Int) {
+  rate = body("'per_day': {per_day}, 'free_days': {free_days}")
+  expect manager().put("/storage-rates/{day}", rate).status() == 204
+}
+
 // It opens on February 1.
 pub fn new_contract(seller_id: Int, bushels: Bushels, price: Price, deadline: Str) -> Int {
   period = "'opens_on': '2027-02-01', 'deadline': '{deadline}'"
