@@ -191,7 +191,7 @@ pub fn divide(grade: Grade, shares: [Share], market: Market) -> List<Portion> {
   portions
 }
 
-fn apply_share(
+pub fn apply_share(
   share: Share,
   bushels: Bushels,
   discount: Discount,
