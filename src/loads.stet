@@ -155,7 +155,7 @@ fn shares_with_choices(edit tx: Tx, staff: Staff, load_id: Int, farm_id: Int) ->
     on conflict do nothing
     """)
   tx.all<Share>("""
-    select seller_id, percent, excess
+    select seller_id, percent, excess, 0::numeric as sold
     from {staff.shares()} join {staff.load_choices()} using (seller_id)
     where farm_id = {farm_id} and load_id = {load_id} order by seller_id
     """)

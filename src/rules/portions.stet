@@ -11,7 +11,8 @@ pub type Excess = storage | cash
 pub Excess is Json
 pub Excess is Row
 
-pub data Share is Row { seller_id: Int, percent: Percent, excess: Excess }
+// `sold` is what the seller has already sold out of storage from this load.
+pub data Share is Row { seller_id: Int, percent: Percent, excess: Excess, sold: Bushels = 0 }
 
 // A discount can take all of the price, but a seller never pays to deliver corn.
 pub data Sale { price: Price, discount: Price } where discount <= price
@@ -52,6 +53,9 @@ pub fn Portion.proceeds(self) -> Usd {
 pub data Market { day: Date, contracts: List<OpenContract>, cash_price: Price? }
 
 pub data NoCashPrice {}
+
+// A seller's share would be less than they've sold.
+pub data AlreadySold {}
 
 spec fn is_on_own_contract(portion: Portion, market: Market) -> Bool {
   if portion.destination is :contract(id, sale) {
@@ -126,7 +130,7 @@ spec fn hundredths_of(portions: [Portion], seller_id: Int) -> Int {
 }
 
 // A hundredth of a bushel that can't be split goes to the share that rounding cost the most, and in
-// a tie to the one that's listed first.
+// a tie to the one that's listed first. Bushels that have been sold get no portion.
 pub fn divide(grade: Grade, shares: [Share], market: Market) -> List<Portion> {
   require shares.sum(share => share.percent.units) == whole.units
   require every i in 0..shares.size {
@@ -134,7 +138,8 @@ pub fn divide(grade: Grade, shares: [Share], market: Market) -> List<Portion> {
   }
 
   claim if succeeds {
-    result.sum(portion => portion.bushels.units) == grade.bushels.units
+    result.sum(portion => portion.bushels.units) + shares.sum(share => share.sold.units)
+      == grade.bushels.units
   }
 
   claim if succeeds {
@@ -163,14 +168,16 @@ pub fn divide(grade: Grade, shares: [Share], market: Market) -> List<Portion> {
   }
 
   claim if market.cash_price is not none or shares.all(share => share.excess is :storage) {
-    succeeds
+    succeeds or any share in shares {
+      share.sold.units * 1_000_000 > grade.bushels.units * share.percent.units
+    }
   }
 
   // Each seller gets their percentage, to within a hundredth of a bushel.
   claim if succeeds {
     every share in shares {
       (
-        hundredths_of(result, share.seller_id) * 1_000_000
+        (hundredths_of(result, share.seller_id) + share.sold.units) * 1_000_000
           - grade.bushels.units * share.percent.units
       ).abs() < 1_000_000
     }
@@ -178,14 +185,18 @@ pub fn divide(grade: Grade, shares: [Share], market: Market) -> List<Portion> {
 
   amounts = SignedBushels(grade.bushels).split_by_weights(shares.map(share => share.percent.units))
     else panic("the shares add up to 100%")
+  for at, share in shares {
+    if amounts[at] < share.sold { fail AlreadySold {} }
+  }
 
   var portions = List<Portion>()
   for at, share in shares {
     invariant every i in 0..shares.size {
-      hundredths_of(portions, shares[i].seller_id) == if i < at { amounts[i].units } else { 0 }
+      hundredths_of(portions, shares[i].seller_id)
+        == if i < at { amounts[i].units - shares[i].sold.units } else { 0 }
     }
 
-    portions.append(apply_share(share, amounts[at], grade.discount, market))
+    portions.append(apply_share(share, amounts[at] - share.sold, grade.discount, market))
   }
 
   portions

@@ -64,3 +64,18 @@ test "proceeds are rounded to the cent, and a discount can't make them negative"
   expect portion(tenant, :cash(Sale(1, 1.5)), 100).proceeds() == 0
   expect portion(tenant, :storage, 100).proceeds() == 0
 }
+
+fn once_landlord_has_sold(sold: Bushels) -> List<Portion> {
+  shares = [sixty_forty[0], Share { ..sixty_forty[1], sold }]
+  divide(load, shares, market([contract(1, landlord, 100, 15)]))
+    .filter(each => each.seller_id == landlord)
+}
+
+test "only what's unsold of a share is applied, and it can't be less than what's sold" {
+  filled: Destination = :contract(1, Sale(4.5, 0.1))
+  expect once_landlord_has_sold(250)
+    == [portion(landlord, filled, 100), portion(landlord, :storage, 50)]
+  expect once_landlord_has_sold(350) == [portion(landlord, filled, 50)]
+  expect once_landlord_has_sold(400).is_empty()
+  expect once_landlord_has_sold(400.01) fails AlreadySold {}
+}

@@ -1,5 +1,6 @@
 // Works out the further lines that correct a load, since the lines that it has can't be changed.
 import ./portions { Destination, Portion, cents_for }
+import ./units { Bushels }
 
 // A wrong portion is reversed whole and not adjusted, so that rounding never leaves a stray cent.
 fn reversal(portion: Portion) -> Portion {
@@ -49,4 +50,23 @@ pub fn further_lines(recorded: [Portion], wanted: [Portion]) -> List<Portion> {
 
   lines.sort_by(line => line.bushels > 0)
   lines
+}
+
+// Counts what a seller has sold in their stored portion, since the sale's own line takes it out.
+pub fn keep_sold(edit wanted: List<Portion>, seller_id: Int, sold: Bushels) {
+  claim every id: Int { cents_to(wanted, id) == cents_to(old wanted, id) }
+  claim every id: Int {
+    every destination: Destination {
+      hundredths_to(wanted, id, destination)
+        == hundredths_to(old wanted, id, destination)
+          + if id == seller_id and destination is :storage { sold.units } else { 0 }
+    }
+  }
+
+  if wanted.find_where(each => each.seller_id == seller_id and each.destination is :storage)
+      is some(at) {
+    wanted[at].bushels += sold
+  } else {
+    wanted.push(Portion { seller_id, destination: :storage, bushels: sold })
+  }
 }

@@ -29,3 +29,12 @@ test "any run of corrections pays what the last alone would have" (weights: List
     expect recorded.sum(line => line.proceeds()) == wanted.proceeds()
   }
 }
+
+test "sold bushels join their seller's stored portion, so that an unchanged one gets no line" {
+  var wanted: List<Portion> = [sold(600), Portion { ..stored, bushels: 50 }]
+  keep_sold(edit wanted, landlord, 350)
+  expect further_lines([sold(600), stored], wanted).is_empty()
+
+  keep_sold(edit wanted, tenant, 5)
+  expect wanted == [sold(600), stored, Portion { ..stored, seller_id: tenant, bushels: 5 }]
+}
