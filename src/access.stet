@@ -97,6 +97,8 @@ pub Manager is verbs.Caller<Bearer> {
   }
 }
 
+pub fn Manager.staff(self) -> Staff { Staff { user: @user } }
+
 // ## Tables
 // Staff see every seller's rows, and a seller only their own.
 
@@ -238,6 +240,29 @@ pub fn User.settlements(self) -> sql.Rows<Settlements> {
 }
 
 pub fn Manager.settlements(self) -> All<Settlements> { Settlements.rows() }
+
+pub type StorageSales {}
+
+StorageSales is tables.Shared {
+  name = "storage_sale"
+  fixed = ["seller_id", "bushels", "sold_on", "recorded_by"]
+}
+
+pub StorageSales is row_ids.Table {
+  Key = Int
+  fn column() -> row_ids.Column { StorageSales.whole().ids_in("id") }
+}
+
+pub fn User.storage_sales(self) -> sql.Rows<StorageSales> {
+  claim if @role is :seller {
+    any of_seller<StorageSales>(_, id) returned own { id == @seller_id and identical(result, own) }
+  }
+
+  rows = StorageSales.rows().read_only()
+  if @role is :seller { of_seller(rows, @seller_id) } else { rows }
+}
+
+pub fn Manager.storage_sales(self) -> All<StorageSales> { StorageSales.rows() }
 
 pub type Corrections {}
 Corrections is tables.Shared { name = "correction" }

@@ -110,9 +110,14 @@ fn correctable_load(edit tx: Tx, staff: Staff, id: Int) -> Load {
   load = error.found(tx.find<Load>(staff.loads(), id))
   if load.is_void { fail error.conflict("That load is void.", code: "load_void") }
 
-  is_settled = ledger.lines_of(edit tx, staff.user, id).any(line => line.settlement_id is not none)
+  lines = ledger.lines_of(edit tx, staff.user, id)
+  is_settled = lines.any(line => line.settlement_id is not none)
   if is_settled and staff.user.role is not :manager {
     fail error.forbidden("Only a manager can correct a settled load.", code: "load_settled")
+  }
+
+  if lines.any(line => line.entry.value.storage_sale_id is not none) {
+    fail error.conflict("Some of that load's stored corn has been sold.", code: "stored_corn_sold")
   }
 
   load

@@ -475,5 +475,52 @@ pub Migrations is db.Schema {
           free_days integer not null check (free_days between 0 and 365))
         """,
     ),
+
+    // A sale's lines name it. check_new_lines is for a load's own lines, so it now leaves those
+    // out. An older build would take them for the load's own, and couldn't read a charge.
+    db.step(
+      "create_storage_sale",
+      """
+        create table storage_sale (
+          id bigserial primary key,
+          seller_id bigint not null references seller,
+          bushels numeric(16, 2) not null check (bushels > 0),
+          sold_on date not null,
+          recorded_by bigint not null references account,
+          is_void boolean not null default false,
+          reason text,
+          voided_by bigint references account,
+          check (is_void = (reason is not null) and is_void = (voided_by is not null)),
+          unique (seller_id, id));
+        alter table line
+          add column storage_sale_id bigint,
+          add column per_day numeric(5, 4),
+          add column days integer,
+          add constraint sells_own_corn
+            foreign key (seller_id, storage_sale_id) references storage_sale (seller_id, id),
+          drop constraint known_kind,
+          add constraint known_kind
+            check (kind in ('contract', 'cash', 'storage', 'storage_charge')),
+          drop constraint line_bushels_check,
+          add constraint line_bushels_check check ((kind = 'storage_charge') = (bushels = 0)),
+          drop constraint line_check1,
+          add constraint line_check1
+            check ((kind in ('storage', 'storage_charge')) = (price is null)),
+          drop constraint line_check2,
+          add constraint line_check2 check ((price is null) = (discount is null)),
+          drop constraint amount_follows_price,
+          add constraint amount_follows_price check (
+            kind = 'storage_charge' or amount = round(bushels * coalesce(price - discount, 0), 2)),
+          add constraint charge_has_its_terms check (
+            case when kind = 'storage_charge'
+              then num_nulls(storage_sale_id, per_day, days) = 0 and amount <> 0
+              else num_nulls(per_day, days) = 2 end);
+        create index line_by_storage_sale on line (storage_sale_id, load_id)
+          where storage_sale_id is not null;
+        drop trigger check_new_lines on line;
+        create constraint trigger check_new_lines after insert on line initially deferred
+          for each row when (new.storage_sale_id is null) execute function check_new_line()
+        """,
+    ).block_rollback(),
   ]
 }

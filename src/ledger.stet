@@ -7,22 +7,27 @@ import server/http
 import server/verbs { Verbs }
 import ./access { Bearer, Staff, User }
 import ./api { Paging }
+import ./rules/charging { PerDay }
 import ./rules/portions { Destination, Portion, Sale, cents_for }
+import ./rules/selling { Sold }
 import ./rules/units { Price, SignedBushels, Usd }
 
 pub fn add_routes(edit router: http.Router<Bearer>) { router.query("GET /lines", list_lines) }
 
-pub type Kind = contract | cash | storage
+pub type Kind = contract | cash | storage | storage_charge
 
 pub data Entry {
   load_id: Int,
   correction_id: Int?,
+  storage_sale_id: Int? = none,
   seller_id: Int,
   kind: Kind,
   contract_id: Int?,
   bushels: SignedBushels,
   price: Price?,
   discount: Price?,
+  per_day: PerDay? = none,
+  days: Int? = none,
   amount: Usd,
 }
 
@@ -86,6 +91,29 @@ fn Entry.of(portion: Portion, load_id: Int, correction_id: Int?) -> Entry {
   }
 }
 
+// Takes a load's corn out of storage, sells it, and charges for it.
+pub fn entries_for(sold: Sold, seller_id: Int, storage_sale_id: Int) -> List<Entry> {
+  load_id = sold.taken.load.load_id
+  withdrawal = Portion { seller_id, destination: :storage, bushels: -sold.taken.bushels }
+  var entries = ([withdrawal] + sold.portions).map(portion => Entry {
+    ..Entry.of(portion, load_id, none),
+    storage_sale_id,
+  })
+
+  if sold.charge is some(charge) {
+    entries.push(Entry {
+      ..entries[0],
+      kind: :storage_charge,
+      bushels: 0,
+      per_day: charge.per_day,
+      days: charge.days,
+      amount: -charge.amount,
+    })
+  }
+
+  entries
+}
+
 pub fn Entry.portion(self) -> Portion {
   claim describes(self, result)
 
@@ -99,14 +127,22 @@ pub fn Entry.portion(self) -> Portion {
   Portion { seller_id: @seller_id, destination, bushels: @bushels }
 }
 
-// Adds a line for each portion, and counts it toward its contract.
 pub fn post(edit tx: Tx, staff: Staff, load_id: Int, new: [Portion], correction_id: Int? = none) {
-  _ = tx.insert_all(staff.lines(), new.map(portion => Entry.of(portion, load_id, correction_id)))
-  for portion in new {
-    if portion.destination is :contract(id, _) {
-      tx.must_change(
-        "update {staff.contracts()} set delivered = delivered + {portion.bushels} where id = {id}"
-      )
-    }
+  post_entries(edit tx, staff, new.map(portion => Entry.of(portion, load_id, correction_id)))
+}
+
+// Adds a line for each entry, and counts it toward its contract.
+pub fn post_entries(edit tx: Tx, staff: Staff, entries: [Entry]) {
+  _ = tx.insert_all(staff.lines(), entries)
+
+  var delivered = Map<Int, SignedBushels>()
+  for entry in entries {
+    if entry.contract_id is some(id) { delivered.get_or_insert(id, 0) += entry.bushels }
+  }
+
+  for id, bushels in delivered {
+    tx.must_change(
+      "update {staff.contracts()} set delivered = delivered + {bushels} where id = {id}"
+    )
   }
 }

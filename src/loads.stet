@@ -135,7 +135,7 @@ pub fn Reading.divide(
   cash_price = postings.cash_price_on(edit tx, @delivered_on)
 
   portions.divide(grade, shares, Market { day: @delivered_on, contracts, cash_price }) catch _ {
-    fail error.conflict("No cash price is posted for that day.", code: "no_cash_price")
+    fail postings.no_cash_price()
   }
 }
 

@@ -39,6 +39,7 @@ import ./postings
 import ./sellers
 import ./settlements
 import ./shortfalls
+import ./storage_sales
 import ./waiting
 
 fn add_routes(edit router: http.Router<Bearer>) {
@@ -51,6 +52,7 @@ fn add_routes(edit router: http.Router<Bearer>) {
   ledger.add_routes(edit router)
   settlements.add_routes(edit router)
   corrections.add_routes(edit router)
+  storage_sales.add_routes(edit router)
   waiting.add_routes(edit router)
   shortfalls.add_routes(edit router)
   router.health("/healthz", () => true)

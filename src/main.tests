@@ -5,7 +5,7 @@ import server/request_search
 import server/scenarios
 import ./scene {
   Truck, add, add_operator, ann, as_seller, bo, body, correct, deliver, lines, manager,
-  new_contract, new_farm, new_seller, remaining, set_storage_rate, settle, void, with_harvest,
+  new_contract, new_farm, new_seller, remaining, sell, set_storage_rate, settle, void, with_harvest,
 }
 
 with scenarios
@@ -23,10 +23,12 @@ fn set_up_seller(name: Str) -> Customer {
   _ = settle(id)
   _ = correct(load_id, "'moisture': 18, 'gross_pounds': {79_000 + 100 * name.size}")
   _ = void(deliver(Truck { ticket: "{name}-2", farm_id }).int_at("id"))
+  _ = deliver(Truck { ticket: "{name}-3", farm_id, day: "2027-02-01", net: 112_000 })
   _ = add("/accounts", "'name': 'office', 'role': 'manager'")
   rows = `[{"up_to": 15}, {"up_to": 20, "shrink": 7}]`
   _ = manager().put("/tables/2027-04-01", body("'moisture': {rows}, 'damage': {rows}"))
   set_storage_rate("2027-02-01", 0.002, 10)
+  expect sell(id, 100, "2027-03-01").status() == 201
   for path in ["tables", "cash-prices", "storage-rates"] { _ = seller.get("/{path}/2027-03-01") }
 
   Customer {

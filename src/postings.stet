@@ -44,6 +44,10 @@ pub fn cash_price_on(edit tx: Tx, day: Date) -> Bid? {
     """)
 }
 
+pub fn no_cash_price() -> error.Error {
+  error.conflict("No cash price is posted for that day.", code: "no_cash_price")
+}
+
 data CashPrice is Json { price: Bid }
 
 fn show_cash_price(_: User, edit tx: Tx, day: Date) -> CashPrice {

@@ -176,3 +176,34 @@ pub fn october_truck(ticket: Str = "T1", farm_id: Int = ann) {
 pub fn amend(contract_id: Int, members: Str) {
   expect manager().patch("/contracts/{contract_id}", body(members)).status() == 200
 }
+
+// Ann and Bo each farm alone, on a farm with the same id as they have, and store their excess. From
+// October 1, cash is $4, and storage is $0.002 a day after 10 days. From December 1, cash is $4.40.
+pub fn with_storage(scene: fn()) {
+  with_server(() => {
+    post_tables("2026-09-01")
+    set_cash_price("2026-10-01", 4)
+    set_cash_price("2026-12-01", 4.4)
+    set_storage_rate("2026-10-01", 0.002, 10)
+    for (id, name) in [(ann, "Ann"), (bo, "Bo")] {
+      expect new_seller(name) == id
+      expect add("/farms", "'name': 'Home', 'tenant_id': {id}") == id
+    }
+
+    scene()
+  })
+}
+
+pub fn sell(
+  seller_id: Int,
+  bushels: Bushels,
+  day: Str = "2026-12-04",
+  client: TestClient = manager(),
+) -> Reply {
+  sale = body("'seller_id': {seller_id}, 'bushels': {bushels}, 'sold_on': '{day}'")
+  client.post("/storage-sales", sale)
+}
+
+pub fn in_storage(seller_id: Int) -> Text {
+  manager().get("/sellers/{seller_id}/balance").json_at("stored_bushels")
+}

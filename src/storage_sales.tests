@@ -1,0 +1,118 @@
+import keys
+import tasks
+import server/scenarios
+import ./rules/units { Bushels, Price }
+import ./scene {
+  Truck, add, add_operator, amend, ann, as_seller, bo, body, deliver, in_storage, lines, manager,
+  new_farm, october_contract, october_truck, remaining, sell, set_storage_rate, with_storage,
+}
+
+with scenarios
+with Keys, keys.KeyChecks = scene.test_keys()
+
+// Ann stores 1,000 dry bushels from October 15, and then 930 wet ones from October 5.
+fn store_dry_and_wet() {
+  expect deliver(Truck { day: "2026-10-15" }).status() == 201
+  expect deliver(Truck { ticket: "T2", day: "2026-10-05", moisture: 18 }).status() == 201
+}
+
+test "a sale takes the oldest corn, with each load's own discount and charge" {
+  with_storage(() => {
+    store_dry_and_wet()
+    sale = sell(ann, 1200)
+    expect sale.status() == 201
+      and sale.body.starts_with(
+        `{"id":1,"seller_id":1,"bushels":1200.00,"sold_on":"2026-12-04","is_void":false,"amount":4979.40,`
+      )
+    expect lines(sale) == [
+      "Ann storage -930.00 $0.00",
+      "Ann cash 930.00 $3906.00",
+      "Ann storage_charge 0.00 $-93.00",
+      "Ann storage -270.00 $0.00",
+      "Ann cash 270.00 $1188.00",
+      "Ann storage_charge 0.00 $-21.60",
+    ]
+    expect ["load_id", "storage_sale_id", "per_day", "days"].map(
+      name => sale.json_at("lines.2.{name}")
+    ) == ["2", "1", "0.0020", "50"]
+    expect sale.int_at("lines.5.load_id") == 1 and sale.int_at("lines.5.days") == 40
+    expect manager().get("/storage-sales/1").body == sale.body
+    expect manager().get("/sellers/{ann}/balance").body
+      == `{"stored_bushels":730.00,"unsettled_amount":4979.40}`
+
+    expect sell(ann, 730.01).text_at("code") == "not_enough_stored"
+    expect sell(ann, 730).status() == 201 and in_storage(ann) == "0.00"
+  })
+}
+
+fn december_contract(bushels: Bushels, price: Price, due: Int) -> Int {
+  period = "'opens_on': '2026-12-01', 'deadline': '2026-12-{due}'"
+  add("/contracts", "'seller_id': {ann}, 'bushels': {bushels}, 'price': {price}, {period}")
+}
+
+test "stored corn fills only its own seller's contracts, earliest deadline first" {
+  with_storage(() => {
+    october_truck(farm_id: new_farm(ann, bo, 40))
+    (a, b) = (december_contract(300, 5, due: 31), december_contract(200, 4.8, due: 15))
+    expect lines(sell(bo, 400))[1..]
+      == ["Bo cash 400.00 $1760.00", "Bo storage_charge 0.00 $-40.00"]
+
+    tenant = as_seller(ann)
+    for client in [tenant, add_operator()] { expect sell(ann, 600, client: client).status() == 403 }
+    expect lines(sell(ann, 600))[1..] == [
+      "Ann #{b} 200.00 $960.00",
+      "Ann #{a} 300.00 $1500.00",
+      "Ann cash 100.00 $440.00",
+      "Ann storage_charge 0.00 $-60.00",
+    ]
+    expect remaining(a) == "0.00" and remaining(b) == "0.00"
+
+    anns = `{"id":2,"seller_id":1,"bushels":600.00,"sold_on":"2026-12-04","is_void":false,"amount":2840.00}`
+    expect tenant.get("/storage-sales/1").status() == 404
+    expect tenant.get("/storage-sales").json_at("items") == "[{anns}]"
+    expect manager().get("/storage-sales?seller_id={ann}").json_at("items") == "[{anns}]"
+    expect manager().get("/storage-sales").int_at("items.size") == 2
+  })
+}
+
+test "a sale sees contracts as they now stand" {
+  with_storage(() => {
+    id = october_contract(ann, 400, 5)
+    october_truck()
+    _ = october_contract(ann, 400, 3)
+    amend(id, "'bushels': 500, 'price': 6, 'deadline': '2026-12-04'")
+    expect lines(sell(ann, 150))[1..3] == ["Ann #1 100.00 $600.00", "Ann cash 50.00 $220.00"]
+  })
+}
+
+test "a load goes by the rate for its own day, even if that costs more than it earns" {
+  with_storage(() => {
+    october_truck()
+    set_storage_rate("2026-10-05", 1, 0)
+    set_storage_rate("2026-10-06", 0, 0)
+    expect sell(ann, 10).json_at("amount") == "-556.00"
+  })
+}
+
+test "of two sales of the same corn at once, one is refused" {
+  with_storage(() => {
+    _ = deliver(Truck { day: "2026-09-20" })  // before any rate or cash price
+    expect sell(ann, 600, "2026-09-25").text_at("code") == "no_cash_price"
+    expect manager().get("/storage-sales").int_at("items.size") == 0
+
+    replies = tasks.map_index(2, _ => sell(ann, 600)).sorted_by(reply => reply.status())
+    expect lines(replies[0]) == ["Ann storage -600.00 $0.00", "Ann cash 600.00 $2640.00"]
+    expect replies[1].text_at("code") == "not_enough_stored" and in_storage(ann) == "400.00"
+  })
+}
+
+test "a sale has to be of some bushels, by a known seller, and not after today" {
+  with_storage(() => {
+    october_truck()
+    expect sell(ann, 0).status() == 400 and sell(ann, 1, "2027-03-02").status() == 400
+    expect sell(9, 1).text_at("code") == "unknown_seller"
+    huge = body("'seller_id': {ann}, 'bushels': 90000000000000000, 'sold_on': '2026-12-04'")
+    expect manager().post("/storage-sales", huge).text_at("code") == "not_enough_stored"
+    expect sell(ann, 1, "2027-03-01").status() == 201
+  })
+}
