@@ -10,11 +10,11 @@ import server/row
 import server/verbs { Verbs }
 import ./access { Bearer, Staff, User }
 import ./api { Paging }
-import ./ledger
+import ./ledger { Line }
 import ./loads { Load, LoadView, Reading }
 import ./rules/portions { Portion }
 import ./rules/restating
-import ./rules/units { Percent, Pounds }
+import ./rules/units { Bushels, Percent, Pounds }
 
 pub fn add_routes(edit router: http.Router<Bearer>) {
   router.query("GET /loads/:id/corrections", list_corrections)
@@ -79,14 +79,21 @@ fn correct_load(staff: Staff, edit tx: Tx, id: Int, changes: Changes) -> LoadVie
     fail error.forbidden("Only a manager can use the current contracts.", code: "manager_only")
   }
 
-  load = correctable_load(edit tx, staff, id)
+  (load, lines) = correctable_load(edit tx, staff, id)
   reading = changes.applied_to(load.reading.value)
   _ = reading.farm(edit tx, staff)
   grade = reading.grade(edit tx)
 
+  // A sale's earnings rest on the load's discount, and its charge on the load's day.
+  sold = sold_by_seller(lines)
+  keeps_terms = reading.delivered_on == load.reading.value.delivered_on
+    and grade.discount == load.grade.value.discount
+  if not (keeps_terms or sold.is_empty()) { fail loads.stored_corn_sold() }
+
   if changes.use_current_contracts { adopt_current_contracts(edit tx, staff, id) }
-  wanted = reading.divide(edit tx, staff, id, grade)
-  restate(edit tx, staff, load, changes.reason, reading.farm_id, wanted)
+  var wanted = reading.divide(edit tx, staff, id, grade, sold)
+  for seller_id, bushels in sold { restating.keep_sold(edit wanted, seller_id, bushels) }
+  restate(edit tx, staff, load, lines, changes.reason, reading.farm_id, wanted)
   tx.save(staff.loads(), load, Load { ..copy load, reading: Flat(reading), grade: Flat(grade) })
   loads.show_load(staff.user, edit tx, id)
 }
@@ -100,13 +107,15 @@ fn adopt_current_contracts(edit tx: Tx, staff: Staff, id: Int) {
 data Voiding is Json { reason: Reason }
 
 fn void_load(staff: Staff, edit tx: Tx, id: Int, voiding: Voiding) -> LoadView {
-  load = correctable_load(edit tx, staff, id)
-  restate(edit tx, staff, load, voiding.reason, load.reading.value.farm_id, [])
+  (load, lines) = correctable_load(edit tx, staff, id)
+  if not sold_by_seller(lines).is_empty() { fail loads.stored_corn_sold() }
+
+  restate(edit tx, staff, load, lines, voiding.reason, load.reading.value.farm_id, [])
   tx.must_change("update {staff.loads()} set is_void = true, bushels = 0 where id = {id}")
   loads.show_load(staff.user, edit tx, id)
 }
 
-fn correctable_load(edit tx: Tx, staff: Staff, id: Int) -> Load {
+fn correctable_load(edit tx: Tx, staff: Staff, id: Int) -> (Load, List<Line>) {
   load = error.found(tx.find<Load>(staff.loads(), id))
   if load.is_void { fail error.conflict("That load is void.", code: "load_void") }
 
@@ -116,18 +125,31 @@ fn correctable_load(edit tx: Tx, staff: Staff, id: Int) -> Load {
     fail error.forbidden("Only a manager can correct a settled load.", code: "load_settled")
   }
 
-  if lines.any(line => line.entry.value.storage_sale_id is not none) {
-    fail error.conflict("Some of that load's stored corn has been sold.", code: "stored_corn_sold")
-  }
-
-  load
+  (load, lines)
 }
 
-// Records the correction, with the lines that bring the load's portions to `wanted`.
+// Leaves out those who have sold nothing. A void sale has put back all that it took.
+fn sold_by_seller(lines: [Line]) -> Map<Int, Bushels> {
+  withdrawals = lines
+    .map(line => line.entry.value)
+    .filter(entry => entry.storage_sale_id is not none and entry.kind is :storage)
+
+  var sold = Map<Int, Bushels>()
+  for seller_id, entries in withdrawals.group_by(entry => entry.seller_id) {
+    bushels = -entries.sum(entry => entry.bushels)
+    if bushels > 0 { sold[seller_id] = bushels }
+  }
+
+  sold
+}
+
+// Records the correction, with the lines that bring the load's portions to `wanted`. Those of its
+// `lines` that belong to a sale are left as they are.
 fn restate(
   edit tx: Tx,
   staff: Staff,
   load: Load,
+  lines: [Line],
   reason: Str,
   later_farm_id: Int,
   wanted: [Portion],
@@ -138,8 +160,9 @@ fn restate(
     values ({load.id}, {reason}, {AsText(load.reading.value)}, {later_farm_id}, {staff.user.id})
     returning id
     """))
-  recorded =
-    ledger.lines_of(edit tx, staff.user, load.id.value).map(line => line.entry.value.portion())
+  recorded = lines
+    .filter(line => line.entry.value.storage_sale_id is none)
+    .map(line => line.entry.value.portion())
   ledger.post(
     edit tx,
     staff,

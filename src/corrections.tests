@@ -6,7 +6,8 @@ import server/test_db
 import ./scene {
   Truck, add_operator, ann, as_seller, bo, body, correct, deliver, lines, manager, new_contract,
   new_farm, new_seller, remaining, set_cash_price, settle, settled_lines, void, with_harvest,
-  with_upgrade, with_october, october_contract, october_truck, amend,
+  with_upgrade, with_october, october_contract, october_truck, amend, in_storage, sell,
+  with_storage,
 }
 
 with scenarios
@@ -326,5 +327,61 @@ test "an upgrade finds whom each earlier correction concerns" {
   with_upgrade(steps_run: 26, [old_rows, corrections], () => {
     expect reasons(as_seller(ann)) == ["one", "two", "four"]
     expect reasons(as_seller(bo)) == ["two", "three", "four"]
+  })
+}
+
+test "a correction leaves sold bushels alone, and is refused if it can't" {
+  with_storage(() => {
+    october_truck()
+    sale = sell(ann, 950)
+    expect sale.json_at("amount") == "4085.00"
+    expect lines(correct(1, "'damage': 1"))[4..] == []
+    corrected = correct(1, "'tare_pounds': 25120")
+    expect lines(corrected)[4..] == ["Ann storage -1000.00 $0.00", "Ann storage 980.00 $0.00"]
+    expect manager().get("/sellers/{ann}/balance").body
+      == `{"stored_bushels":30.00,"unsettled_amount":4085.00}`
+
+    for changes in [lighter, "'damage': 8", "'delivered_on': '2026-10-06'", "'farm_id': {bo}"] {
+      expect correct(1, changes).text_at("code") == "stored_corn_sold"
+    }
+
+    expect void(1).text_at("code") == "stored_corn_sold"
+    expect manager().get("/loads/1").body == corrected.body and reasons(manager()).size == 2
+    expect manager().get("/storage-sales/1").body == sale.body
+  })
+}
+
+test "a load can move to a farm where its seller still has what they've sold" {
+  with_storage(() => {
+    october_truck()
+    _ = sell(ann, 600)
+    expect correct(1, "'farm_id': {new_farm(ann, bo, 40.001)}").status() == 409
+    expect correct(1, "'farm_id': {new_farm(ann, bo, 40)}").status() == 200
+    expect [ann, bo].map(in_storage) == ["0.00", "400.00"]
+  })
+}
+
+test "what a sale has put on a contract isn't room, even for the load that it came from" {
+  with_storage(() => {
+    october_truck()
+    id = october_contract(ann, 700, 5)
+    _ = sell(ann, 600, "2026-10-10")
+    expect lines(correct(1, use_current))[3..]
+      == ["Ann storage -1000.00 $0.00", "Ann #1 100.00 $500.00", "Ann storage 900.00 $0.00"]
+    expect remaining(id) == "0.00" and in_storage(ann) == "300.00"
+  })
+}
+
+test "of a sale and a correction that race for the same corn, one is refused" {
+  with_storage(() => {
+    october_truck()
+    seller = each(0, 1)
+    replies =
+      tasks.map_index(2, i => if i == seller { sell(ann, 950) } else { correct(1, lighter) })
+    expect (replies[seller].status(), replies[1 - seller].status(), in_storage(ann)) is (
+      201,
+      409,
+      "50.00",
+    ) | (409, 200, "900.00")
   })
 }

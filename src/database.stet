@@ -522,5 +522,72 @@ pub Migrations is db.Schema {
           for each row when (new.storage_sale_id is null) execute function check_new_line()
         """,
     ).block_rollback(),
+
+    // This replaces the function in check_new_lines again. A load's own line can't reverse a
+    // sale's, and a stored portion passes over no contract if all of it has been sold.
+    db.step(
+      "check_new_lines_beside_sales",
+      """
+        create or replace function check_new_line() returns trigger language plpgsql as $$
+        declare
+          truck load;
+          filled contract_history;
+          broken text;
+        begin
+          select * into truck from load where id = new.load_id;
+          select * into filled from contract_history
+          where contract_id = new.contract_id and version <= truck.contracts_version
+          order by version desc limit 1;
+
+          if new.bushels < 0 then
+            if 0 > (
+              select sum(sign(bushels)) from line
+              where load_id = new.load_id and seller_id = new.seller_id and storage_sale_id is null
+                and (contract_id, abs(bushels), price, discount) is not distinct from
+                  (new.contract_id, -new.bushels, new.price, new.discount)
+            ) then
+              broken = 'reverses_a_whole_line';
+            end if;
+          elsif new.contract_id is distinct from filled.contract_id then
+            broken = 'contract_was_entered';
+          elsif truck.delivered_on not between filled.opens_on and filled.deadline then
+            broken = 'contract_is_open';
+          elsif exists (
+            select from contract, lateral (
+              select * from contract_history
+              where contract_id = contract.id and version <= truck.contracts_version
+              order by version desc limit 1
+            ) seen
+            where seller_id = new.seller_id and remaining > 0
+              and truck.delivered_on between seen.opens_on and seen.deadline
+              and (new.contract_id is null
+                or (seen.deadline, id) < (filled.deadline, new.contract_id))
+          ) and (new.kind <> 'storage' or 0 < (
+            select sum(bushels) from line
+            where load_id = new.load_id and seller_id = new.seller_id and kind = 'storage'
+          )) then
+            broken = 'deadline_order';
+          elsif new.kind <> 'contract' and not exists (
+            select from load_choice
+            where load_id = new.load_id and seller_id = new.seller_id and excess = new.kind
+          ) then
+            broken = 'excess_goes_where_chosen';
+          elsif new.kind <> 'storage' and new.price is distinct from coalesce(filled.price, (
+            select price from cash_price where starts_on <= truck.delivered_on
+            order by starts_on desc limit 1
+          )) then
+            broken = 'sold_at_agreed_price';
+          elsif new.discount <> least(truck.discount, new.price) then
+            broken = 'carries_loads_discount';
+          end if;
+
+          if broken is not null then
+            raise check_violation using
+              message = 'the transaction would break the rule ' || broken, constraint = broken;
+          end if;
+          return null;
+        end $$
+        """,
+    ),
   ]
 }

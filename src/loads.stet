@@ -17,8 +17,8 @@ import ./ledger { Line }
 import ./postings
 import ./rules/filling { OpenContract }
 import ./rules/grading { Grade }
-import ./rules/portions { Market, Portion, Share }
-import ./rules/units { Percent, Pounds }
+import ./rules/portions { AlreadySold, Market, NoCashPrice, Portion, Share }
+import ./rules/units { Bushels, Percent, Pounds }
 
 pub fn add_routes(edit router: http.Router<Bearer>) {
   router.query("GET /loads", list_loads)
@@ -90,7 +90,7 @@ fn record_load(staff: Staff, edit tx: Tx, new: NewLoad) -> Created<LoadView> {
     """)
     else fail error.conflict("That ticket has been recorded.", code: "duplicate_ticket")
 
-  ledger.post(edit tx, staff, id, reading.divide(edit tx, staff, id, grade))
+  ledger.post(edit tx, staff, id, reading.divide(edit tx, staff, id, grade, sold: Map()))
   Created(show_load(staff.user, edit tx, id))
 }
 
@@ -113,29 +113,47 @@ pub fn Reading.grade(self, edit tx: Tx) -> Grade {
   }
 }
 
+pub fn stored_corn_sold() -> error.Error {
+  error.conflict(
+    "That would change corn that's been sold out of storage.",
+    code: "stored_corn_sold",
+  )
+}
+
+// Applies each share, less what its seller has `sold` from the load.
 pub fn Reading.divide(
   self,
   edit tx: Tx,
   staff: Staff,
   load_id: Int,
   grade: Grade,
+  sold: Map<Int, Bushels>,
 ) -> List<Portion> {
-  shares = shares_with_choices(edit tx, staff, load_id, @farm_id)
+  var shares = shares_with_choices(edit tx, staff, load_id, @farm_id)
+  for seller_id, bushels in sold {
+    edit share =
+      shares.first_where(each => each.seller_id == seller_id) else fail stored_corn_sold()
+    share.sold = bushels
+  }
 
-  // What a load that's being corrected already has on a contract counts as room for it.
+  // What a load that's being corrected already has on a contract counts as room for it, unless a
+  // sale put it there.
   contracts = tx.all<OpenContract>("""
     select id, seller_id, opens_on, deadline, price, remaining + coalesce(own, 0) as remaining
     from {seen_by_loads(staff)} seen left join (
       select contract_id, sum(bushels) as own from {staff.lines()}
-      where load_id = {load_id} group by contract_id
+      where load_id = {load_id} and storage_sale_id is null group by contract_id
     ) applied on contract_id = id
     where load_id = {load_id} and seller_id = any({shares.map(share => share.seller_id)})
       and (remaining > 0 or own > 0) and deadline >= {@delivered_on}
     """)
   cash_price = postings.cash_price_on(edit tx, @delivered_on)
 
-  portions.divide(grade, shares, Market { day: @delivered_on, contracts, cash_price }) catch _ {
-    fail postings.no_cash_price()
+  portions.divide(grade, shares, Market { day: @delivered_on, contracts, cash_price }) catch e {
+    fail match e {
+      AlreadySold(_) => stored_corn_sold()
+      NoCashPrice(_) => postings.no_cash_price()
+    }
   }
 }
 

@@ -12,13 +12,14 @@ pub fn add_routes(edit router: http.Router<Bearer>) {
   router.query("GET /waiting-loads", list_waiting_loads)
 }
 
-// A portion is where a seller's corn is now, once its reversals are counted.
+// A portion is where a seller's corn is now, once its reversals are counted. Sold bushels have left
+// storage, and where they went is the sale's business.
 fn list_waiting_loads(staff: Staff, edit tx: Tx, filter: BySeller, paging: Paging) -> Page<Load> {
   waiting = staff.user.loads().where("""
     exists (
       select 1 from (
         select line.seller_id, line.contract_id from {staff.lines()}
-        where line.load_id = load.id
+        where line.load_id = load.id and (line.storage_sale_id is null or line.kind = 'storage')
           and line.seller_id = coalesce({filter.seller_id}, line.seller_id)
         group by line.seller_id, line.contract_id having sum(line.bushels) > 0
       ) portion

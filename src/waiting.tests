@@ -2,7 +2,8 @@ import keys
 import server/scenarios
 import ./scene {
   add_operator, amend, ann, as_seller, bo, body, correct, lines, manager, new_farm, new_seller,
-  october_contract, october_truck, settle, void, with_october,
+  october_contract, october_truck, settle, void, with_october, in_storage, remaining, sell,
+  with_storage,
 }
 
 with scenarios
@@ -89,5 +90,33 @@ test "waiting loads come in the same pages as all loads" {
     for query in ["limit=2", "after={next}"] {
       expect operator.get("/waiting-loads?{query}").body == operator.get("/loads?{query}").body
     }
+  })
+}
+
+test "a load waits only for the corn that hasn't been sold" {
+  with_storage(() => {
+    id = october_contract(ann, 1000, 5)
+    for ticket in ["T1", "T2"] { october_truck(ticket) }
+    sale = sell(ann, 600, "2026-10-10")
+    expect sale.json_at("amount") == "2400.00"
+    _ = void(1)
+    expect waiting() == [2]
+
+    expect reapply(2)[3..]
+      == ["Ann storage -1000.00 $0.00", "Ann #1 400.00 $2000.00", "Ann storage 600.00 $0.00"]
+    expect manager().get("/storage-sales/1").body == sale.body and in_storage(ann) == "0.00"
+    expect waiting() == [] and remaining(id) == "600.00"
+  })
+}
+
+test "corn that a sale put on a later contract isn't waiting for an earlier one" {
+  with_storage(() => {
+    (first, later) =
+      (october_contract(ann, 100, 5, due: 20), october_contract(ann, 1000, 5, due: 4))
+    october_truck()
+    amend(later, "'deadline': '2026-10-31'")
+    expect lines(sell(ann, 900, "2026-10-10"))[1] == "Ann #2 900.00 $4500.00"
+    amend(first, "'bushels': 200")
+    expect waiting() == []
   })
 }
