@@ -7,7 +7,7 @@ import ./scene {
   Truck, add_operator, ann, as_seller, bo, body, correct, deliver, lines, manager, new_contract,
   new_farm, new_seller, remaining, set_cash_price, settle, settled_lines, void, with_harvest,
   with_upgrade, with_october, october_contract, october_truck, amend, in_storage, sell,
-  with_storage,
+  set_storage_rate, with_storage,
 }
 
 with scenarios
@@ -260,6 +260,23 @@ test "a load from before the upgrade sees contracts as they stood at the upgrade
     _ = october_contract(ann, 1000, 3, due: 20)
     expect lines(correct(1, "'damage': 1"))[2..]
       == ["Ann #1 -400.00 $-2000.00", "Ann #1 400.00 $2400.00"]
+  })
+}
+
+test "corn that was stored and settled before there were sales can be sold" {
+  stored: sql.Sql = """
+    do $$ begin
+    insert into load values (default, 'T2', 2, '2026-10-05', 80000, 24000, 15, 0, 1000, 0, 1);
+    insert into load_choice values (2, 2, 'storage');
+    insert into settlement values (default, 2, 1, 0, 1000, 0, 1);
+    insert into line values (default, 2, 2, 'storage', null, 1000, null, null, 0, 1);
+    end $$
+    """
+  with_upgrade(steps_run: 30, [old_rows, stored], () => {
+    set_storage_rate("2026-10-01", 0.002, 10)
+    expect sell(bo, 1000).json_at("amount") == "3900.00"
+    expect settle(bo).json_at("storage_charges") == "100.00"
+    expect manager().get("/settlements/1").json_at("storage_charges") == "0.00"
   })
 }
 

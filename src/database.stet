@@ -589,5 +589,18 @@ pub Migrations is db.Schema {
         end $$
         """,
     ),
+    db.step(
+      "add_settlement_storage_charges",
+      "alter table settlement add column storage_charges numeric(18, 2) not null default 0",
+    ),
+    db_rules.always(
+      "settled_charges_add_up",
+      "settlement",
+      """
+        storage_charges = (
+          select coalesce(-sum(amount), 0) from line
+          where settlement_id = settlement.id and kind = 'storage_charge')
+        """,
+    ),
   ]
 }

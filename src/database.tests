@@ -8,7 +8,7 @@ import server/test_db
 import ./rules/units { Price, SignedBushels, Usd }
 import ./scene {
   Truck, amend, ann, bo, body, correct, deliver, lines, manager, new_contract, new_farm, new_seller,
-  set_cash_price, settle, settled_lines, with_harvest,
+  set_cash_price, settle, settled_lines, with_harvest, october_truck, sell, with_storage,
 }
 
 with scenarios
@@ -103,6 +103,24 @@ test "a settlement's bushels have to be those of its lines" {
     expect forge_settlement(0, 300).contains("settled_bushels_add_up")
     expect forge_settlement(300, 100).contains("settled_bushels_add_up")
     expect forge_settlement(100, 300) == "saved"
+  })
+}
+
+test "a settlement's charges have to be those of its lines" {
+  with_storage(() => {
+    october_truck()
+    _ = sell(ann, 1000)
+    for charges in [0, -100, 100] {
+      expect outcome([
+        """
+          insert into settlement (
+            id, seller_id, line_count, sold_bushels, stored_bushels, storage_charges, amount,
+            settled_by)
+          values (1, {ann}, 4, 1000, 0, {charges}::int, 4300, 1)
+          """,
+        "update line set settlement_id = 1",
+      ]).contains(if charges == 100 { "saved" } else { "settled_charges_add_up" })
+    }
   })
 }
 

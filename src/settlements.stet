@@ -23,6 +23,7 @@ data Settlement is Json, Row {
   line_count: Int,
   sold_bushels: SignedBushels,
   stored_bushels: SignedBushels,
+  storage_charges: Usd,
   amount: Usd,
   settled_by: Int,
   settled_at: Moment,
@@ -46,10 +47,11 @@ fn add_settlement(manager: Manager, edit tx: Tx, new: NewSettlement) -> Created<
 
   settlement = tx.execute_one<Settlement>("""
     insert into {manager.settlements()}
-      (seller_id, line_count, sold_bushels, stored_bushels, amount, settled_by)
+      (seller_id, line_count, sold_bushels, stored_bushels, storage_charges, amount, settled_by)
     select seller_id, count(*),
       coalesce(sum(bushels) filter (where kind <> 'storage'), 0),
       coalesce(sum(bushels) filter (where kind = 'storage'), 0),
+      coalesce(-sum(amount) filter (where kind = 'storage_charge'), 0),
       sum(amount), {manager.user.id}
     from {open_lines} group by seller_id
     returning *

@@ -1,10 +1,11 @@
 import keys
 import tasks
-import server/scenarios
+import server/scenarios { Reply }
 import ./rules/units { Bushels, Price }
 import ./scene {
   Truck, add, add_operator, amend, ann, as_seller, bo, body, deliver, in_storage, lines, manager,
-  new_farm, october_contract, october_truck, remaining, sell, set_storage_rate, with_storage,
+  new_farm, october_contract, october_truck, remaining, sell, set_storage_rate, settle,
+  with_storage,
 }
 
 with scenarios
@@ -14,6 +15,12 @@ with Keys, keys.KeyChecks = scene.test_keys()
 fn store_dry_and_wet() {
   expect deliver(Truck { day: "2026-10-15" }).status() == 201
   expect deliver(Truck { ticket: "T2", day: "2026-10-05", moisture: 18 }).status() == 201
+}
+
+fn totals(settlement: Reply) -> List<Text> {
+  ["amount", "sold_bushels", "stored_bushels", "storage_charges"].map(
+    name => settlement.json_at(name)
+  )
 }
 
 test "a sale takes the oldest corn, with each load's own discount and charge" {
@@ -39,6 +46,7 @@ test "a sale takes the oldest corn, with each load's own discount and charge" {
     expect manager().get("/storage-sales/1").body == sale.body
     expect manager().get("/sellers/{ann}/balance").body
       == `{"stored_bushels":730.00,"unsettled_amount":4979.40}`
+    expect totals(settle(ann)) == ["4979.40", "1200.00", "730.00", "114.60"]
 
     expect sell(ann, 730.01).text_at("code") == "not_enough_stored"
     expect sell(ann, 730).status() == 201 and in_storage(ann) == "0.00"
