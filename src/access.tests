@@ -4,7 +4,7 @@ import server/scenarios { Reply }
 import server/two_worlds
 import ./scene {
   Truck, ann, as_seller, bo, body, correct, deliver, manager, new_contract, new_seller, settle,
-  with_harvest,
+  with_harvest, sell, set_storage_rate, undo_sale,
 }
 
 with scenarios
@@ -56,5 +56,20 @@ test "a landlord can't tell whether the tenant has a contract or has been paid" 
 
     _ = deliver(Truck { ticket: "T2" })
     worlds.also_get(["/sellers/{ann}/balance", "/lines?is_settled=true"])
+  })
+}
+
+test "a tenant can't tell whether the landlord has sold stored corn" {
+  set_time_limit(10m)
+  two_worlds.run(with_elevator, worlds => {
+    (tenant, landlord) = (as_seller(ann), as_seller(bo))
+    set_storage_rate("2027-02-01", 0.002, 10)
+    _ = deliver(Truck { day: "2027-02-01" })
+    _ = worlds.secretly(owner: landlord, outsiders: [tenant], () => {
+      _ = undo_sale(sell(bo, 50, "2027-03-01").int_at("id"))
+      sell(bo, 100, "2027-03-01")
+    })
+
+    worlds.also_get(["/sellers/{bo}/balance", "/storage-sales?seller_id={bo}", "/storage-sales/1"])
   })
 }

@@ -9,7 +9,7 @@ import server/http
 import server/row
 import server/verbs { Verbs }
 import ./access { Bearer, Staff, User }
-import ./api { Paging }
+import ./api { Paging, Reason, Voiding }
 import ./ledger { Line }
 import ./loads { Load, LoadView, Reading }
 import ./rules/portions { Portion }
@@ -40,9 +40,6 @@ fn list_corrections(user: User, edit tx: Tx, id: Int, paging: Paging) -> Page<Co
 
   tx.page<Correction>(rows, "id", paging.page())
 }
-
-type Reason = Text
-  where not it.is_blank() and it.char_count() <= 500, "must have 1 to 500 characters"
 
 // What's left out stays as it is.
 data Changes is Json {
@@ -103,8 +100,6 @@ fn adopt_current_contracts(edit tx: Tx, staff: Staff, id: Int) {
     "update {staff.loads()} set contracts_version = latest_contracts_version() where id = {id}"
   )
 }
-
-data Voiding is Json { reason: Reason }
 
 fn void_load(staff: Staff, edit tx: Tx, id: Int, voiding: Voiding) -> LoadView {
   (load, lines) = correctable_load(edit tx, staff, id)

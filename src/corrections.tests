@@ -7,7 +7,7 @@ import ./scene {
   Truck, add_operator, ann, as_seller, bo, body, correct, deliver, lines, manager, new_contract,
   new_farm, new_seller, remaining, set_cash_price, settle, settled_lines, void, with_harvest,
   with_upgrade, with_october, october_contract, october_truck, amend, in_storage, sell,
-  set_storage_rate, with_storage,
+  set_storage_rate, undo_sale, with_storage,
 }
 
 with scenarios
@@ -365,6 +365,11 @@ test "a correction leaves sold bushels alone, and is refused if it can't" {
     expect void(1).text_at("code") == "stored_corn_sold"
     expect manager().get("/loads/1").body == corrected.body and reasons(manager()).size == 2
     expect manager().get("/storage-sales/1").body == sale.body
+
+    _ = undo_sale(1)
+    expect correct(1, lighter).status() == 200 and in_storage(ann) == "900.00"
+    expect correct(1, "'damage': 8, 'delivered_on': '2026-10-06'").status() == 200
+    expect void(1).status() == 200 and in_storage(ann) == "0.00"
   })
 }
 

@@ -114,6 +114,8 @@ pub fn entries_for(sold: Sold, seller_id: Int, storage_sale_id: Int) -> List<Ent
   entries
 }
 
+pub fn Entry.reversal(self) -> Entry { Entry { ..self, bushels: -@bushels, amount: -@amount } }
+
 pub fn Entry.portion(self) -> Portion {
   claim describes(self, result)
 

@@ -5,7 +5,8 @@ import server/request_search
 import server/scenarios
 import ./scene {
   Truck, add, add_operator, ann, as_seller, bo, body, correct, deliver, lines, manager,
-  new_contract, new_farm, new_seller, remaining, sell, set_storage_rate, settle, void, with_harvest,
+  new_contract, new_farm, new_seller, remaining, sell, set_storage_rate, settle, void, undo_sale,
+  in_storage, october_truck, with_storage, with_harvest,
 }
 
 with scenarios
@@ -29,6 +30,7 @@ fn set_up_seller(name: Str) -> Customer {
   _ = manager().put("/tables/2027-04-01", body("'moisture': {rows}, 'damage': {rows}"))
   set_storage_rate("2027-02-01", 0.002, 10)
   expect sell(id, 100, "2027-03-01").status() == 201
+  expect undo_sale(sell(id, 50, "2027-03-01").int_at("id")).status() == 200
   for path in ["tables", "cash-prices", "storage-rates"] { _ = seller.get("/{path}/2027-03-01") }
 
   Customer {
@@ -91,4 +93,22 @@ fn deliver_and_correct() -> List<Int> {
   } else {
     [201]
   }
+}
+
+test "whatever fails, a sale and its void are each applied once" {
+  set_time_limit(10m)
+  with_storage(() => {
+    october_truck()
+    _ = simulate(() => sell_and_void())
+    expect sell_and_void() == [201, 200]
+    expect manager().get("/storage-sales").int_at("items.size") == 1
+    expect manager().get("/lines").int_at("items.size") == 7 and in_storage(ann) == "1000.00"
+  })
+}
+
+fn sell_and_void() -> List<Int> {
+  sale = sell(ann, 100, client: manager().with_header("idempotency-key", "sale"))
+  if sale.end is not :status(201) { return [] }
+  client = manager().with_header("idempotency-key", "void")
+  if undo_sale(sale.int_at("id"), client).end is :status(status) { [201, status] } else { [201] }
 }

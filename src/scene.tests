@@ -204,6 +204,10 @@ pub fn sell(
   client.post("/storage-sales", sale)
 }
 
+pub fn undo_sale(id: Int, client: TestClient = manager()) -> Reply {
+  client.post("/storage-sales/{id}/void", body("'reason': 'wrong seller'"))
+}
+
 pub fn in_storage(seller_id: Int) -> Text {
   manager().get("/sellers/{seller_id}/balance").json_at("stored_bushels")
 }

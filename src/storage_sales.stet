@@ -10,7 +10,7 @@ import server/row
 import server/row_ids { Id }
 import server/verbs { Verbs }
 import ./access { Bearer, Manager, StorageSales, User }
-import ./api { BySeller, Paging }
+import ./api { BySeller, Paging, Voiding }
 import ./calendar
 import ./ledger { Line }
 import ./postings
@@ -27,6 +27,7 @@ pub fn add_routes(edit router: http.Router<Bearer>) {
   router.with(http.Options { cpu: 10s }, group => {
     group.query("GET /storage-sales/:id", show_sale)
     group.change("POST /storage-sales", add_sale)
+    group.change("POST /storage-sales/:id/void", void_sale)
   })
 }
 
@@ -107,4 +108,16 @@ fn stored_loads(edit tx: Tx, manager: Manager, seller_id: Int) -> List<Stored> {
       order by starts_on desc limit 1
     ) rate on true
     """)
+}
+
+fn void_sale(manager: Manager, edit tx: Tx, id: Int, voiding: Voiding) -> SaleView {
+  made = show_sale(manager.user, edit tx, id)
+  if made.sale.value.is_void { fail error.conflict("That sale is void.", code: "sale_void") }
+
+  tx.must_change("""
+    update {manager.storage_sales()}
+    set is_void = true, reason = {voiding.reason}, voided_by = {manager.user.id} where id = {id}
+    """)
+  ledger.post_entries(edit tx, manager.staff(), made.lines.map(line => line.entry.value.reversal()))
+  show_sale(manager.user, edit tx, id)
 }

@@ -4,8 +4,8 @@ import server/scenarios { Reply }
 import ./rules/units { Bushels, Price }
 import ./scene {
   Truck, add, add_operator, amend, ann, as_seller, bo, body, deliver, in_storage, lines, manager,
-  new_farm, october_contract, october_truck, remaining, sell, set_storage_rate, settle,
-  with_storage,
+  new_farm, october_contract, october_truck, remaining, sell, set_storage_rate, settle, undo_sale,
+  set_cash_price, with_storage,
 }
 
 with scenarios
@@ -53,6 +53,50 @@ test "a sale takes the oldest corn, with each load's own discount and charge" {
   })
 }
 
+test "voiding a settled sale reverses each line once, and stores the corn again" {
+  with_storage(() => {
+    store_dry_and_wet()
+    _ = sell(ann, 1200)
+    first = settle(ann)
+
+    // Neither of these changes what's taken back.
+    set_cash_price("2026-12-01", 9)
+    set_storage_rate("2026-10-01", 0.5, 10)
+
+    voided = undo_sale(1)
+    expect voided.status() == 200 and voided.text_at("reason") == "wrong seller"
+    expect ["is_void", "bushels", "amount", "lines.8.per_day", "lines.8.days"].map(
+      name => voided.json_at(name)
+    ) == ["true", "1200.00", "0.00", "0.0020", "50"]
+    expect lines(voided)[6..] == [
+      "Ann storage 930.00 $0.00",
+      "Ann cash -930.00 $-3906.00",
+      "Ann storage_charge 0.00 $93.00",
+      "Ann storage 270.00 $0.00",
+      "Ann cash -270.00 $-1188.00",
+      "Ann storage_charge 0.00 $21.60",
+    ]
+    expect undo_sale(1).text_at("code") == "sale_void" and undo_sale(2).status() == 404
+    expect as_seller(ann).get("/storage-sales/1").body == voided.body
+
+    expect in_storage(ann) == "1930.00" and manager().get("/settlements/1").body == first.body
+    expect totals(settle(ann)) == ["-4979.40", "-1200.00", "1200.00", "-114.60"]
+    expect sell(ann, 931, "2026-10-14").text_at("code") == "not_enough_stored"
+    expect lines(sell(ann, 100, "2026-10-15"))
+      == ["Ann storage -100.00 $0.00", "Ann cash 100.00 $380.00"]
+  })
+}
+
+test "of two voids at once, one frees the contract and the other is refused" {
+  with_storage(() => {
+    october_truck()
+    id = october_contract(ann, 400, 5)
+    _ = sell(ann, 600, "2026-10-31")
+    expect tasks.map_index(2, _ => undo_sale(1).status()).sorted() == [200, 409]
+    expect remaining(id) == "400.00" and in_storage(ann) == "1000.00"
+  })
+}
+
 fn december_contract(bushels: Bushels, price: Price, due: Int) -> Int {
   period = "'opens_on': '2026-12-01', 'deadline': '2026-12-{due}'"
   add("/contracts", "'seller_id': {ann}, 'bushels': {bushels}, 'price': {price}, {period}")
@@ -66,7 +110,10 @@ test "stored corn fills only its own seller's contracts, earliest deadline first
       == ["Bo cash 400.00 $1760.00", "Bo storage_charge 0.00 $-40.00"]
 
     tenant = as_seller(ann)
-    for client in [tenant, add_operator()] { expect sell(ann, 600, client: client).status() == 403 }
+    for client in [tenant, add_operator()] {
+      expect sell(ann, 600, client: client).status() == 403 and undo_sale(1, client).status() == 403
+    }
+
     expect lines(sell(ann, 600))[1..] == [
       "Ann #{b} 200.00 $960.00",
       "Ann #{a} 300.00 $1500.00",

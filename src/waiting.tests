@@ -3,7 +3,7 @@ import server/scenarios
 import ./scene {
   add_operator, amend, ann, as_seller, bo, body, correct, lines, manager, new_farm, new_seller,
   october_contract, october_truck, settle, void, with_october, in_storage, remaining, sell,
-  with_storage,
+  undo_sale, with_storage,
 }
 
 with scenarios
@@ -106,6 +106,9 @@ test "a load waits only for the corn that hasn't been sold" {
       == ["Ann storage -1000.00 $0.00", "Ann #1 400.00 $2000.00", "Ann storage 600.00 $0.00"]
     expect manager().get("/storage-sales/1").body == sale.body and in_storage(ann) == "0.00"
     expect waiting() == [] and remaining(id) == "600.00"
+
+    _ = undo_sale(1)
+    expect waiting() == [2]
   })
 }
 
