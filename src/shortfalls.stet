@@ -30,6 +30,7 @@ data Shortfall {
   remaining: Bushels,
   bushels_per_day: Pace,
   likely_short: Bushels,
+  short_after_storage: Bushels,
   reason: Reason,
 }
 
@@ -50,17 +51,27 @@ fn show_report(manager: Manager, edit tx: Tx, lookback: Lookback) -> Report {
   Report { as_of: today, contracts: found }
 }
 
-data Seller is Row { id: Int, name: Text, recent_bushels: SignedBushels }
+data Seller is Row {
+  id: Int,
+  name: Text,
+  recent_bushels: SignedBushels,
+  stored_bushels: SignedBushels,
+}
 
 // A seller's own share counts wherever it went, since an open contract would have taken it first.
+// A sale's lines add up to no bushels, so they don't change that.
 fn recent_deliveries(edit tx: Tx, manager: Manager, today: Date, days: Days) -> List<Seller> {
   tx.all<Seller>("""
-    select id, name, coalesce(bushels, 0) as recent_bushels
+    select id, name, coalesce(bushels, 0) as recent_bushels,
+      coalesce(stored_bushels, 0) as stored_bushels
     from {manager.user.sellers()} left join (
       select seller_id, sum(line.bushels) as bushels
       from {manager.lines()} join {manager.user.loads()} on load.id = load_id
       where delivered_on > {today}::date - {days}::int group by seller_id
-    ) recent on seller_id = id
+    ) recent on recent.seller_id = id left join (
+      select seller_id, sum(bushels) as stored_bushels from {manager.lines()}
+      where kind = 'storage' group by seller_id
+    ) stored on stored.seller_id = id
     """)
 }
 
@@ -69,10 +80,15 @@ fn Seller.shortfalls(self, contracts: [OpenContract], today: Date, days: Days) -
   pace = @recent_bushels.div(days, :up)
   remaining_now = Map.of(contracts, contract => (contract.id, contract.remaining))
 
-  // This week's pace says little about a contract that hasn't opened, so those aren't reported.
-  forecast.short_at_deadline(contracts, today, pace)
-    .filter(short => short.opens_on <= today)
-    .map(short => Shortfall {
+  var found = List<Shortfall>(), stored = @stored_bushels
+  for short in forecast.short_at_deadline(contracts, today, pace) {
+    // This week's pace says little about a contract that hasn't opened, so those aren't reported.
+    if short.opens_on > today { continue }
+
+    is_overdue = short.deadline < today
+    covered: SignedBushels = if is_overdue { 0 } else { min(stored, short.remaining) }
+    stored -= covered
+    found.push(Shortfall {
       contract_id: short.id,
       seller_id: @id,
       seller_name: @name,
@@ -80,7 +96,8 @@ fn Seller.shortfalls(self, contracts: [OpenContract], today: Date, days: Days) -
       remaining: remaining_now.get(short.id) else panic("a forecast adds no contracts"),
       bushels_per_day: pace,
       likely_short: short.remaining,
-      reason: if short.deadline < today {
+      short_after_storage: short.remaining - covered,
+      reason: if is_overdue {
         :overdue
       } else if pace == 0 {
         :not_delivering
@@ -88,4 +105,7 @@ fn Seller.shortfalls(self, contracts: [OpenContract], today: Date, days: Days) -
         :behind_pace
       },
     })
+  }
+
+  found
 }

@@ -1,7 +1,8 @@
 import keys
 import server/scenarios
 import ./scene {
-  Truck, ann, bo, body, deliver, manager, new_contract, new_seller, void, with_harvest,
+  Truck, ann, bo, body, deliver, manager, new_contract, new_seller, void, with_harvest, amend,
+  october_truck, sell, with_storage,
 }
 
 with scenarios
@@ -39,5 +40,37 @@ test "the pace leaves out loads that are old or void" {
     _ = new_contract(ann, 1000, 4.5, "2027-03-11")
     expect report() == ["#1 Ann 1000.00 of 1000.00 not_delivering"]
     expect report("?days=8") == ["#1 Ann 250.00 of 1000.00 behind_pace"]
+  })
+}
+
+fn before_and_after_storage() -> List<Text> {
+  json.decode<Report>(manager().get("/shortfalls").body).contracts
+    .map(short => "#{short.contract_id} {short.likely_short} {short.short_after_storage}")
+}
+
+test "stored corn covers its own seller's shortfalls once, in order, unless they're overdue" {
+  with_storage(() => {
+    october_truck()
+    _ = new_contract(ann, 700, 5, "2027-03-21")
+    _ = new_contract(ann, 700, 5, "2027-03-11")
+    _ = new_contract(ann, 500, 5, "2027-02-28")
+    _ = new_contract(bo, 100, 5, "2027-03-01")
+    amend(new_contract(ann, 900, 5, "2027-03-05"), "'opens_on': '2027-03-02'")
+    expect before_and_after_storage()
+      == ["#3 500.00 500.00", "#4 100.00 100.00", "#2 700.00 0.00", "#1 700.00 400.00"]
+
+    amend(3, "'deadline': '2027-03-01'")
+    expect before_and_after_storage()
+      == ["#3 500.00 0.00", "#4 100.00 100.00", "#2 700.00 200.00", "#1 700.00 700.00"]
+  })
+}
+
+test "a sale uses up stored corn, and leaves the pace as it was" {
+  with_storage(() => {
+    _ = deliver(Truck { net: 39_200 })  // 700 bushels in a week is 100 a day.
+    _ = new_contract(ann, 2000, 5, "2027-03-11")
+    expect before_and_after_storage() == ["#1 1000.00 300.00"]
+    _ = sell(ann, 400, "2027-03-01")
+    expect before_and_after_storage() == ["#1 600.00 300.00"]
   })
 }

@@ -7,7 +7,7 @@ import ./units { SignedBushels }
 pub type Pace = SignedBushels where it >= 0
 
 // Returns the contracts that would be short if the seller delivered at `pace` from tomorrow on,
-// each with what would remain at its deadline.
+// earliest deadline first, each with what would remain at its deadline.
 pub fn short_at_deadline(contracts: [OpenContract], today: Date, pace: Pace) -> List<OpenContract> {
   var queue = contracts.sorted_by(contract => contract.place_in_queue())
 
