@@ -3,13 +3,18 @@
 from collections import Counter, namedtuple
 from copy import deepcopy
 from dataclasses import dataclass, field
+from datetime import date
 from fractions import Fraction
 
 from served import Refused
 
 CENT = Fraction(1, 100)
 
-Line = namedtuple("Line", "seller_id kind contract_id bushels price discount amount")
+Line = namedtuple(
+    "Line",
+    "seller_id kind contract_id bushels price discount amount storage_sale_id per_day days",
+    defaults=[None] * 3,
+)
 
 
 def rounded(number):
@@ -47,35 +52,56 @@ def stored(lines):
     return sum(line.bushels for line in lines if line.kind == "storage")
 
 
-@dataclass
+def reversal(line):
+    return line._replace(bushels=-line.bushels, amount=-line.amount)
+
+
+@dataclass(eq=False)
 class Load:
     ticket: str
     reading: dict = field(default_factory=dict)
     bushels: Fraction = 0
+    discount: Fraction = 0
     choices: dict = field(default_factory=dict)  # everyone's, from when it came in
     contracts: dict = field(default_factory=dict)  # everyone's, as this load sees them
-    portions: list = field(default_factory=list)  # where its corn is now
+    portions: list = field(default_factory=list)  # where its corn went, before any sale
+    sales: list = field(default_factory=list)  # the lines of its sales that aren't void
     lines: list = field(default_factory=list)  # all that was ever posted
     reasons: list = field(default_factory=list)  # each with the sellers who may read it
     sellers: set = field(default_factory=set)  # all who ever shared in it
     is_void: bool = False
 
+    def sold(self, seller):
+        return sum(line.bushels for line in self.sales if line.seller_id == seller and line.price)
+
+    def in_storage(self, seller):
+        return stored(each for each in self.portions if each.seller_id == seller) - self.sold(seller)
+
+
+@dataclass
+class Sale:
+    fields: dict
+    lines: list  # each with its load
+
 
 class Elevator:
     def __init__(self):
         self.excess, self.open_lines = {}, {}  # by seller
-        self.tables, self.cash_prices = {}, {}  # by day
+        self.tables, self.cash_prices, self.storage_rates = {}, {}, {}  # by day
         self.farms, self.contracts = {}, {}  # by id
-        self.retired_farms, self.loads = set(), []
+        self.retired_farms, self.loads, self.sales = set(), [], []
 
     def delivered(self, contract_id, apart_from=None):
-        portions = (each for load in self.loads if load is not apart_from for each in load.portions)
-        return sum(each.bushels for each in portions if each.contract_id == contract_id)
+        portions = [each for load in self.loads if load is not apart_from for each in load.portions]
+        sales = [each for load in self.loads for each in load.sales]
+        return sum(each.bushels for each in portions + sales if each.contract_id == contract_id)
 
     def waiting_sellers(self, load):
         day, sellers = load.reading["delivered_on"], set()
         queue = sorted(load.contracts, key=lambda id: (load.contracts[id]["deadline"], id)) + [None]
         for portion in load.portions:
+            if portion.kind == "storage" and not load.in_storage(portion.seller_id):
+                continue
             for id in queue[: queue.index(portion.contract_id)]:
                 terms = load.contracts[id]
                 if terms["seller_id"] == portion.seller_id and terms["opens_on"] <= day <= terms["deadline"]:
@@ -107,10 +133,65 @@ class Elevator:
     def void(self, load, reason):
         if load.is_void:
             raise Refused("load_void")
+        if load.sales:
+            raise Refused("stored_corn_sold")
         self.post(load, [])
         load.is_void, load.bushels = True, 0
         load.reasons.append((reason, set(self.farms[load.reading["farm_id"]])))
         return load
+
+    def sell(self, seller_id, bushels, sold_on):
+        loads = [load for load in self.loads if load.reading["delivered_on"] <= sold_on]
+        if sum(load.in_storage(seller_id) for load in loads) < bushels:
+            raise Refused("not_enough_stored")
+        room = {
+            id: terms["bushels"] - self.delivered(id)
+            for id, terms in sorted(self.contracts.items(), key=lambda each: (each[1]["deadline"], each[0]))
+            if terms["seller_id"] == seller_id and terms["opens_on"] <= sold_on <= terms["deadline"]
+        }
+
+        lines, wanted = [], bushels
+        for load in sorted(loads, key=lambda load: load.reading["delivered_on"]):
+            if taken := min(wanted, load.in_storage(seller_id)):
+                lines += [(load, line) for line in self.sell_from(load, seller_id, taken, sold_on, room)]
+                wanted -= taken
+
+        id = len(self.sales) + 1
+        lines = [(load, line._replace(storage_sale_id=id)) for load, line in lines]
+        for load, line in lines:
+            load.sales.append(line)
+            self.add_line(load, line)
+        fields = {"id": id, "seller_id": seller_id, "bushels": bushels, "sold_on": sold_on, "is_void": False}
+        self.sales.append(Sale(fields, lines))
+        return self.sales[-1]
+
+    def sell_from(self, load, seller, bushels, day, room):
+        yield Line(seller, "storage", None, -bushels, None, None, 0)
+        left = bushels
+        for id in room:
+            if filled := min(left, room[id]):
+                yield sale(seller, "contract", id, filled, self.contracts[id]["price"], load.discount)
+                room[id] -= filled
+                left -= filled
+        if left:
+            yield sale(seller, "cash", None, left, standing(self.cash_prices, day, "no_cash_price"), load.discount)
+
+        delivered_on = load.reading["delivered_on"]
+        if any(posted <= delivered_on for posted in self.storage_rates):
+            rate = standing(self.storage_rates, delivered_on, None)
+            days = max(0, (date.fromisoformat(day) - date.fromisoformat(delivered_on)).days - rate["free_days"])
+            if charge := rounded(bushels * rate["per_day"] * days):
+                yield Line(seller, "storage_charge", None, 0, None, None, -charge, None, rate["per_day"], days)
+
+    def void_sale(self, made, reason):
+        if made.fields["is_void"]:
+            raise Refused("sale_void")
+        for load, line in list(made.lines):
+            load.sales.remove(line)
+            made.lines.append((load, reversal(line)))
+            self.add_line(load, reversal(line))
+        made.fields.update(is_void=True, reason=reason)
+        return made
 
     def amend(self, contract_id, changes):
         terms = {**self.contracts[contract_id], **changes}
@@ -138,8 +219,15 @@ class Elevator:
         choices = {seller: self.excess[seller] for seller in shares} | load.choices
         queue = sorted(contracts.items(), key=lambda each: (each[1]["deadline"], each[0]))
 
+        parts = split(bushels, shares)
+        if load.sales and (day, discount) != (load.reading["delivered_on"], load.discount):
+            raise Refused("stored_corn_sold")
+        if any(parts.get(seller, 0) < load.sold(seller) for seller in load.sellers):
+            raise Refused("stored_corn_sold")
+
         portions = []
-        for seller, left in split(bushels, shares).items():
+        for seller, part in parts.items():
+            left = part - load.sold(seller)
             for id, terms in queue:
                 if left and terms["seller_id"] == seller and terms["opens_on"] <= day <= terms["deadline"]:
                     taken = min(left, self.contracts[id]["bushels"] - self.delivered(id, apart_from=load))
@@ -149,17 +237,20 @@ class Elevator:
             if left and choices[seller] == "cash":
                 price = standing(self.cash_prices, day, "no_cash_price")
                 portions.append(sale(seller, "cash", None, left, price, discount))
-            elif left:
-                portions.append(Line(seller, "storage", None, left, None, None, 0))
+            elif left + load.sold(seller):
+                portions.append(Line(seller, "storage", None, left + load.sold(seller), None, None, 0))
 
         load.reading, load.bushels, load.choices, load.contracts = reading, bushels, choices, contracts
+        load.discount = discount
         load.sellers.update(shares)
         self.post(load, portions)
 
     def post(self, load, portions):
         before, after = Counter(load.portions), Counter(portions)
-        reversals = [each._replace(bushels=-each.bushels, amount=-each.amount) for each in before - after]
-        for line in reversals + list(after - before):
-            load.lines.append(line)
-            self.open_lines[line.seller_id].append(line)
+        for line in [reversal(each) for each in before - after] + list(after - before):
+            self.add_line(load, line)
         load.portions = portions
+
+    def add_line(self, load, line):
+        load.lines.append(line)
+        self.open_lines[line.seller_id].append(line)

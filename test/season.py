@@ -6,7 +6,7 @@ import random
 from collections import Counter
 from fractions import Fraction
 
-from model import Elevator, Line, stored
+from model import CENT, Elevator, Line, stored
 from served import NotFound, Refused, call, items, two_servers
 
 rng = random.Random(int(os.environ.get("SEED", 1)))
@@ -48,8 +48,12 @@ def some_of(fields):
     return {name: value for name, value in fields.items() if rng.random() < 0.3}
 
 
+def as_line(row):
+    return Line(*(row.get(name) for name in Line._fields))
+
+
 def as_lines(rows):
-    return Counter(Line(*(row.get(name) for name in Line._fields)) for row in rows)
+    return Counter(map(as_line, rows))
 
 
 def both(in_model, *request):
@@ -73,7 +77,7 @@ def change_load(in_model, path, body):
         assert {name: reply[name] for name in load.reading} == load.reading, answers
         assert (reply["bushels"], reply["is_void"]) == (load.bushels, load.is_void), answers
         assert as_lines(reply["lines"]) == Counter(load.lines), answers
-        seen.update((line.kind, line.bushels > 0) for line in load.lines)
+        seen.update((line.kind, line.bushels > 0) for line in load.lines if not line.storage_sale_id)
 
 
 def record():
@@ -91,11 +95,22 @@ def correct():
     correct_load(rng.choice(list(loads)), some_of(any_reading()), use_current=rng.random() < 0.25)
 
 
+def correct_a_sold_load():
+    if ids := [id for id, load in loads.items() if load.sales]:
+        id, name = rng.choice(ids), rng.choice(["gross_pounds", "tare_pounds", "farm_id"])
+        before = len(loads[id].reasons)
+        correct_load(id, {name: any_reading()[name]}, use_current=rng.random() < 0.5)
+        if len(loads[id].reasons) > before:
+            seen["corrected after a sale"] += 1
+
+
 def move_a_waiting_load():
     if rows := items("/waiting-loads"):
         id = rng.choice(rows)["id"]
         before = Counter(loads[id].portions)
         correct_load(id, {})
+        if loads[id].sales and model.grade(loads[id].reading)[1] != loads[id].discount:
+            return  # New tables would change the discount of sold corn, so both have refused.
         assert Counter(loads[id].portions) != before
         assert id not in [row["id"] for row in items("/waiting-loads")]
         seen["moved"] += 1
@@ -104,6 +119,35 @@ def move_a_waiting_load():
 def void():
     id = rng.choice(list(loads))
     change_load(lambda: model.void(loads[id], "keyed twice"), f"/loads/{id}/void", {"reason": "keyed twice"})
+
+
+def without_lines(sale):
+    return {**sale.fields, "amount": sum(line.amount for _, line in sale.lines)}
+
+
+def change_sale(in_model, path, body):
+    if answers := both(in_model, "POST", path, body):
+        sale, reply = answers
+        rows = reply.pop("lines")
+        assert reply == without_lines(sale), answers
+        assert [(loads[row["load_id"]], as_line(row)) for row in rows] == sale.lines, (rows, sale)
+        seen.update((line.kind, "voided" if reply["is_void"] else "sold") for _, line in sale.lines)
+
+
+# It's often all that there is, or just too much, or just what one load has.
+def sell():
+    day, seller = any_day(), rng.choice([id for id in tokens if any(load.in_storage(id) for load in model.loads)] or [1])
+    parts = [load.in_storage(seller) for load in model.loads if load.reading["delivered_on"] <= day]
+    choices = [sum(parts), sum(parts) + CENT, max(parts, default=0), number(0, 2, 2), number(1, 300, 2), number(1, 900, 2)]
+    body = {"seller_id": seller, "bushels": max(rng.choice(choices), CENT), "sold_on": day}
+    change_sale(lambda: model.sell(**body), "/storage-sales", body)
+
+
+def void_sale():
+    if model.sales:
+        sale = rng.choice(model.sales[-5:])
+        path = f"/storage-sales/{sale.fields['id']}/void"
+        change_sale(lambda: model.void_sale(sale, "wrong seller"), path, {"reason": "wrong seller"})
 
 
 def add_seller():
@@ -165,6 +209,13 @@ def post_cash_price(day=None):
     call("PUT", f"/cash-prices/{day}", {"price": model.cash_prices[day]})
 
 
+# Loads from before October 4 are kept for nothing.
+def post_storage_rate(day=None):
+    day = day or max(any_day(), "2020-10-04")
+    model.storage_rates[day] = {"per_day": rng.choice([number(0, 1, 4), Fraction("0.002")]), "free_days": rng.randint(0, 3)}
+    call("PUT", f"/storage-rates/{day}", model.storage_rates[day])
+
+
 def settle():
     seller = rng.choice(list(tokens))
     if answers := both(lambda: model.settle(seller), "POST", "/settlements", {"seller_id": seller}):
@@ -173,6 +224,7 @@ def settle():
         assert reply["amount"] == sum(line.amount for line in lines), answers
         assert reply["stored_bushels"] == stored(lines), answers
         assert reply["sold_bushels"] == sum(line.bushels for line in lines) - stored(lines), answers
+        assert reply["storage_charges"] == -sum(line.amount for line in lines if line.per_day), answers
 
 
 def check_what_a_seller_sees(seller):
@@ -191,6 +243,10 @@ def check_what_a_seller_sees(seller):
     ]
     assert [each["id"] for each in items("/loads", token)] == [
         id for id, load in loads.items() if seller in model.farms[load.reading["farm_id"]]
+    ]
+
+    assert items("/storage-sales", token) == [
+        without_lines(sale) for sale in model.sales if sale.fields["seller_id"] == seller
     ]
 
     # Each settlement and its lines are still just as they were when it was made.
@@ -221,6 +277,7 @@ def check_reasons(id, load):
 STEPS = {
     record: 30, correct: 22, void: 4, add_contract: 12, amend: 10, settle: 12,
     choose_excess: 3, post_tables: 3, post_cash_price: 3, change_lease: 0.5, move_a_waiting_load: 2,
+    sell: 10, void_sale: 6, correct_a_sold_load: 7, post_storage_rate: 2,
 }  # fmt: skip
 
 with two_servers():
@@ -228,11 +285,12 @@ with two_servers():
         step()
     post_tables("2020-10-02")
     post_cash_price("2020-10-03")
+    post_storage_rate("2020-10-04")
     while not loads:
         record()
 
     for _ in range(20):
-        for step in rng.choices(list(STEPS), list(STEPS.values()), k=60):
+        for step in rng.choices(list(STEPS), list(STEPS.values()), k=80):
             step()
         for seller in tokens:
             check_what_a_seller_sees(seller)
@@ -241,9 +299,10 @@ with two_servers():
     for id, load in loads.items():
         check_reasons(id, load)
 
-# The season has to have reached each refusal, posted and reversed each kind of line, and moved a
-# waiting load.
+# The season has to have reached each refusal, posted and reversed each kind of line for a load
+# and for a sale, moved a waiting load, and corrected one with sold bushels.
 refusals = """farm_retired duplicate_ticket load_void already_delivered nothing_to_settle
-    no_tables no_cash_price too_wet too_damaged""".split()
+    no_tables no_cash_price too_wet too_damaged not_enough_stored stored_corn_sold sale_void""".split()
 kinds = [(kind, is_posted) for kind in ["contract", "cash", "storage"] for is_posted in [True, False]]
-assert set(seen) == {*refusals, *kinds, "moved"}, seen
+kinds += [(kind, how) for kind in ["contract", "cash", "storage", "storage_charge"] for how in ["sold", "voided"]]
+assert set(seen) == {*refusals, *kinds, "moved", "corrected after a sale"}, seen
