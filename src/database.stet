@@ -602,5 +602,133 @@ pub Migrations is db.Schema {
           where settlement_id = settlement.id and kind = 'storage_charge')
         """,
     ),
+    db_rules.always(
+      "sale_adds_up",
+      "storage_sale",
+      """
+        case when is_void then 0 else bushels end = (
+          select coalesce(-sum(line.bushels), 0) from line
+          where storage_sale_id = storage_sale.id and kind = 'storage')
+        """,
+    ),
+    db_rules.on_update(
+      "sale_changes_only_by_voiding",
+      "storage_sale",
+      """
+        new.is_void and not old.is_void
+        and (new.seller_id, new.bushels, new.sold_on) = (old.seller_id, old.bushels, old.sold_on)
+        """,
+    ),
+    db_rules.on_update(
+      "line_keeps_its_sale",
+      "line",
+      """
+        (new.storage_sale_id, new.per_day, new.days)
+          is not distinct from (old.storage_sale_id, old.per_day, old.days)
+        """,
+    ),
+    db_rules.on_update(
+      "sold_load_keeps_its_terms",
+      "load",
+      """
+        (new.delivered_on, new.discount) = (old.delivered_on, old.discount) or 0 = (
+          select coalesce(sum(line.bushels), 0) from line
+          where load_id = new.id and storage_sale_id is not null and kind = 'storage')
+        """,
+    ),
+
+    // This is a plain trigger so that a new load, which takes nothing out, doesn't pay for it. It
+    // needs no lock of its own, since portions_add_up has one load's writers take turns.
+    db.step(
+      "never_oversold",
+      """
+        create function check_stored() returns trigger language plpgsql as $$
+        begin
+          if 0 > (
+            select sum(bushels) from line
+            where load_id = new.load_id and seller_id = new.seller_id and kind = 'storage'
+          ) then
+            raise check_violation using
+              message = 'the transaction would break the rule never_oversold',
+              constraint = 'never_oversold';
+          end if;
+          return null;
+        end $$;
+        create constraint trigger never_oversold after insert on line initially deferred
+          for each row when (new.kind = 'storage' and new.bushels < 0)
+          execute function check_stored()
+        """,
+    ),
+
+    // This does for a sale's lines what check_new_lines does for a load's own, by the sale's day
+    // and the contracts as they now stand.
+    db.step(
+      "check_sale_lines",
+      """
+        create function check_sale_line() returns trigger language plpgsql as $$
+        declare
+          sale storage_sale;
+          truck load;
+          filled contract;
+          rate storage_rate;
+          charged_days integer;
+          broken text;
+        begin
+          select * into sale from storage_sale where id = new.storage_sale_id;
+          select * into truck from load where id = new.load_id;
+
+          if sale.is_void then
+            if exists (
+              select from line where storage_sale_id = sale.id and load_id = truck.id
+              group by kind, contract_id, price, discount, per_day, days
+              having sum(bushels) <> 0 or sum(amount) <> 0 or count(*) <> 2
+            ) then
+              broken = 'void_reverses_each_line';
+            end if;
+          elsif (new.bushels < 0) <> (new.kind = 'storage') then
+            broken = 'sale_only_takes';
+          elsif truck.delivered_on > sale.sold_on then
+            broken = 'sold_after_delivery';
+          elsif new.kind in ('contract', 'cash') then
+            select * into filled from contract where id = new.contract_id;
+            if sale.sold_on not between filled.opens_on and filled.deadline then
+              broken = 'contract_is_open';
+            elsif exists (
+              select from contract
+              where seller_id = new.seller_id and remaining > 0
+                and sale.sold_on between opens_on and deadline
+                and (filled.id is null or (deadline, id) < (filled.deadline, filled.id))
+            ) then
+              broken = 'deadline_order';
+            elsif new.price is distinct from coalesce(filled.price, (
+              select price from cash_price where starts_on <= sale.sold_on
+              order by starts_on desc limit 1
+            )) then
+              broken = 'sold_at_agreed_price';
+            elsif new.discount <> least(truck.discount, new.price) then
+              broken = 'carries_loads_discount';
+            end if;
+          else
+            select * into rate from storage_rate where starts_on <= truck.delivered_on
+            order by starts_on desc limit 1;
+            charged_days = greatest(sale.sold_on - truck.delivered_on - rate.free_days, 0);
+            if (new.per_day, new.days) <> (rate.per_day, charged_days) or (
+              select sum(amount) <> round(sum(bushels) * coalesce(rate.per_day, 0) * charged_days, 2)
+              from line where storage_sale_id = sale.id and load_id = truck.id and price is null
+            ) then
+              broken = 'charge_follows_rate';
+            end if;
+          end if;
+
+          if broken is not null then
+            raise check_violation using
+              message = 'the transaction would break the rule ' || broken, constraint = broken;
+          end if;
+          return null;
+        end $$;
+        create constraint trigger check_sale_lines after insert on line initially deferred
+          for each row when (new.storage_sale_id is not null) execute function check_sale_line()
+        """,
+    ),
   ]
 }

@@ -8,7 +8,8 @@ import server/test_db
 import ./rules/units { Price, SignedBushels, Usd }
 import ./scene {
   Truck, amend, ann, bo, body, correct, deliver, lines, manager, new_contract, new_farm, new_seller,
-  set_cash_price, settle, settled_lines, with_harvest, october_truck, sell, with_storage,
+  set_cash_price, settle, settled_lines, with_harvest, october_truck, sell, october_contract,
+  undo_sale, with_storage,
 }
 
 with scenarios
@@ -132,6 +133,8 @@ data Forged {
   price: Price? = none,
   discount: Price? = none,
   amount: Usd = 0,
+  per_day: Price? = none,
+  days: Int? = none,
 }
 
 fn stored(seller_id: Int, bushels: SignedBushels) -> Forged {
@@ -150,14 +153,20 @@ fn on_contract(id: Int, seller_id: Int, bushels: SignedBushels, price: Price = 4
 
 const forged_load = 99
 
-fn posting(lines: [Forged]) -> List<sql.Statement> {
+fn posting(
+  lines: [Forged],
+  load_id: Int = forged_load,
+  sale_id: Int? = none,
+) -> List<sql.Statement> {
   var statements = List<sql.Statement>()
   for line in lines {
     statements.push("""
-      insert into line (load_id, seller_id, kind, contract_id, bushels, price, discount, amount)
+      insert into line (
+        load_id, seller_id, kind, contract_id, bushels, price, discount, amount,
+        storage_sale_id, per_day, days)
       values (
-        {forged_load}, {line.seller_id}, {line.kind}, {line.contract_id}, {line.bushels},
-        {line.price}, {line.discount}, {line.amount})
+        {load_id}, {line.seller_id}, {line.kind}, {line.contract_id}, {line.bushels},
+        {line.price}, {line.discount}, {line.amount}, {sale_id}, {line.per_day}, {line.days})
       """)
     statements.push(
       "update contract set delivered = delivered + {line.bushels} where id = {line.contract_id}"
@@ -314,5 +323,100 @@ test "an amendment that's slow to commit can't turn up behind a load that didn't
     load_id = manager().get("/loads").int_at("items.0.id")
     recorded = lines(manager().get("/loads/{load_id}"))
     expect lines(correct(load_id, "'damage': 1")) == recorded
+  })
+}
+
+fn charge(amount: Usd, days: Int = 10) -> Forged {
+  Forged { seller_id: ann, kind: "storage_charge", bushels: 0, amount, per_day: 0.002, days }
+}
+
+// Tries to save a sale of Ann's corn from load 1, with these lines.
+fn forge_sale(bushels: SignedBushels, lines: [Forged], day: Str = "2026-10-25") -> Text {
+  sale: List<sql.Statement> = [
+    "insert into storage_sale values (99, {ann}, {bushels}, {day}::text::date, 1)",
+  ]
+  outcome(sale + posting(lines, 1, 99))
+}
+
+test "a sale has to take what it says, from corn that its seller had stored" {
+  with_storage(() => {
+    october_truck(farm_id: new_farm(ann, bo, 40))
+    (all, day) = ([stored(ann, -600), cash(ann, 600)], "2026-10-05")
+    expect forge_sale(600.01, [stored(ann, -600.01), cash(ann, 600.01)], day)
+      .contains("never_oversold")
+    expect forge_sale(400, [stored(bo, -400), cash(bo, 400)], day).contains("sells_own_corn")
+    expect forge_sale(500, all, day).contains("sale_adds_up")
+    expect forge_sale(600, [], day).contains("sale_adds_up")
+    expect forge_sale(600, [stored(ann, -600), cash(ann, 601)], day).contains("portions_add_up")
+    expect forge_sale(600, all, "2026-10-04").contains("sold_after_delivery")
+    expect forge_sale(600, all, day) == "saved"
+  })
+}
+
+test "a sale has to follow the contracts, the cash price and the rate" {
+  with_storage(() => {
+    october_truck()
+    (closed, late) = (october_contract(ann, 50, 4.5, due: 24), october_contract(ann, 50, 4.5))
+    early = october_contract(ann, 50, 4.5, due: 25)
+    (first, second, fee) = (on_contract(early, ann, 50), on_contract(late, ann, 50), charge(-3))
+    rest = cash(ann, 50)
+    forgeries: List<(List<Forged>, Text)> = [
+      ([first, cash(ann, 100), fee], "deadline_order"),
+      ([on_contract(early, ann, 49), second, cash(ann, 51), fee], "deadline_order"),
+      ([first, second, on_contract(closed, ann, 50), fee], "contract_is_open"),
+      ([first, on_contract(late, ann, 50, 4), rest, fee], "sold_at_agreed_price"),
+      ([first, second, cash(ann, 50, 4.4), fee], "sold_at_agreed_price"),
+      ([first, second, cash(ann, 50, discount: 0.1), fee], "carries_loads_discount"),
+      ([first, second, rest], "charge_follows_rate"),
+      ([first, second, rest, fee, fee], "charge_follows_rate"),
+      ([first, second, rest, charge(-3.01)], "charge_follows_rate"),
+      ([first, second, rest, charge(-3, days: 20)], "charge_follows_rate"),
+      ([first, second, rest, fee], "saved"),
+    ]
+    for (lines, rule) in forgeries {
+      expect forge_sale(150, [stored(ann, -150)] + lines).contains(rule)
+    }
+  })
+}
+
+test "nothing but a whole void changes a sale" {
+  with_storage(() => {
+    october_truck()
+    _ = sell(ann, 600, "2026-10-25")
+    voiding: List<sql.Statement> = [
+      "update storage_sale set is_void = true, reason = 'forged', voided_by = 1",
+    ]
+    (back, refund) = (stored(ann, 600), charge(12))
+
+    expect_refused("sale_changes_only_by_voiding", "update storage_sale set sold_on = '2026-10-26'")
+    expect_refused("line_keeps_its_sale", "update line set days = 9 where days = 10")
+    expect_refused("sold_load_keeps_its_terms", "update load set discount = 0.1")
+    expect_refused("sold_load_keeps_its_terms", "update load set delivered_on = '2026-10-06'")
+    expect outcome(posting([charge(-1)], 1)).contains("charge_has_its_terms")
+    expect outcome(posting([cash(ann, -600), back], 1)).contains("reverses_a_whole_line")
+    expect outcome(posting([cash(ann, -600), cash(ann, 600)], 1, 1)).contains("sale_only_takes")
+    expect outcome(
+      posting([stored(ann, -1000), stored(ann, 599)], 1) + ["update load set bushels = 599"]
+    ).contains("never_oversold")
+
+    expect outcome(voiding).contains("sale_adds_up")
+    expect outcome(voiding + posting([back, cash(ann, -600)], 1, 1))
+      .contains("void_reverses_each_line")
+    expect outcome(voiding + posting([back, cash(ann, -600, 3), refund], 1, 1))
+      .contains("void_reverses_each_line")
+    expect undo_sale(1).status() == 200
+    expect_refused("sale_changes_only_by_voiding", "update storage_sale set reason = 'other'")
+  })
+}
+
+test "a correction can't store unsold corn while a contract has room" {
+  with_storage(() => {
+    id = october_contract(ann, 100, 4.5)
+    october_truck()
+    _ = sell(ann, 600, "2026-10-05")
+    amend(id, "'bushels': 1000")
+    (back, filled) = (stored(ann, -900), on_contract(id, ann, 299.99))
+    expect outcome(posting([back, filled, stored(ann, 600.01)], 1)).contains("deadline_order")
+    expect outcome(posting([back, on_contract(id, ann, 300), stored(ann, 600)], 1)) == "saved"
   })
 }
