@@ -563,8 +563,8 @@ pub Migrations is db.Schema {
               and (new.contract_id is null
                 or (seen.deadline, id) < (filled.deadline, new.contract_id))
           ) and (new.kind <> 'storage' or 0 < (
-            select sum(bushels) from line
-            where load_id = new.load_id and seller_id = new.seller_id and kind = 'storage'
+            select sum(bushels) filter (where seller_id = new.seller_id) from line
+            where load_id = new.load_id and kind = 'storage'
           )) then
             broken = 'deadline_order';
           elsif new.kind <> 'contract' and not exists (
@@ -627,26 +627,40 @@ pub Migrations is db.Schema {
           is not distinct from (old.storage_sale_id, old.per_day, old.days)
         """,
     ),
-    db_rules.on_update(
+
+    // These two are plain triggers so that a new load doesn't pay for them. They take no locks, and
+    // rely on the server's transactions being serializable.
+    db.step(
       "sold_load_keeps_its_terms",
-      "load",
       """
-        (new.delivered_on, new.discount) = (old.delivered_on, old.discount) or 0 = (
-          select coalesce(sum(line.bushels), 0) from line
-          where load_id = new.id and storage_sale_id is not null and kind = 'storage')
+        create function check_unsold() returns trigger language plpgsql as $$
+        begin
+          if 0 <> (
+            select sum(bushels) from line
+            where load_id = new.id and storage_sale_id is not null and kind = 'storage'
+          ) then
+            raise check_violation using
+              message = 'the transaction would break the rule sold_load_keeps_its_terms',
+              constraint = 'sold_load_keeps_its_terms';
+          end if;
+          return null;
+        end $$;
+        create trigger sold_load_keeps_its_terms after update on load
+          for each row when ((new.delivered_on, new.discount) <> (old.delivered_on, old.discount))
+          execute function check_unsold()
         """,
     ),
 
-    // This is a plain trigger so that a new load, which takes nothing out, doesn't pay for it. It
-    // needs no lock of its own, since portions_add_up has one load's writers take turns.
+    // With the seller in the `where`, a database that has no statistics yet would read all of that
+    // seller's lines for each load of a sale.
     db.step(
       "never_oversold",
       """
         create function check_stored() returns trigger language plpgsql as $$
         begin
           if 0 > (
-            select sum(bushels) from line
-            where load_id = new.load_id and seller_id = new.seller_id and kind = 'storage'
+            select sum(bushels) filter (where seller_id = new.seller_id) from line
+            where load_id = new.load_id and kind = 'storage'
           ) then
             raise check_violation using
               message = 'the transaction would break the rule never_oversold',

@@ -2,6 +2,7 @@
 # Runs a harvest through two copies of the built server, which share a database. It compares what
 # they pay with a plain model, has several scales work at once, and sends the largest inputs.
 import random
+import time
 from collections import Counter
 from concurrent.futures import ThreadPoolExecutor
 from fractions import Fraction
@@ -30,6 +31,18 @@ def add_contract(seller, bushels, price, opens_on, deadline):
 def deliver(ticket, farm, day, net, moisture=15, port=PORTS[0]):
     reading = {"gross_pounds": net, "tare_pounds": 0, "moisture": moisture, "damage": 0}
     return call("POST", "/loads", {"ticket": ticket, "farm_id": farm, "delivered_on": day, **reading}, port)
+
+
+def sell(seller, bushels, day, port=PORTS[0]):
+    return call("POST", "/storage-sales", {"seller_id": seller, "bushels": bushels, "sold_on": day}, port)
+
+
+def void_sale(sale, port=PORTS[0]):
+    return call("POST", f"/storage-sales/{sale['id']}/void", {"reason": "x" * 500}, port)
+
+
+def in_storage(seller):
+    return call("GET", f"/sellers/{seller}/balance")["stored_bushels"]
 
 
 def to_hundredths(number):
@@ -153,6 +166,64 @@ def loads_keep_the_terms_that_they_raced_with():
         assert call("POST", f"/loads/{load['id']}/corrections", {"reason": "checked"}) == load
 
 
+def sales_race_with_voids_and_corrections():
+    seller = add_seller("storage")
+    farm = add_farm(seller, {})
+    loads = [deliver(f"stored-{n}", farm, october(5), 56_000)["id"] for n in range(20)]
+    contract = add_contract(seller, 5000, 5, october(10), october(10))["id"]
+
+    def work(n):
+        port = PORTS[n % 2]
+        try:
+            if n % 3 == 0:
+                call("POST", f"/loads/{loads[n // 6]}/corrections", {"reason": "misread", "gross_pounds": 28_000}, port)
+            elif n % 6 == 1:
+                void_sale(sell(seller, 700, october(10), port), port)
+            else:
+                sell(seller, 400, october(10), port)
+        except Refused as refusal:
+            assert str(refusal) in ["not_enough_stored", "stored_corn_sold"], refusal
+
+    with ThreadPoolExecutor(4) as clerks:
+        list(clerks.map(work, range(120)))
+
+    sold = sum(sale["bushels"] for sale in items(f"/storage-sales?seller_id={seller}") if not sale["is_void"])
+    views = [call("GET", f"/loads/{id}") for id in loads]
+    left = [sum(line["bushels"] for line in load["lines"] if line["kind"] == "storage") for load in views]
+    assert min(left) >= 0 and sum(left) < 1100
+    assert sold + in_storage(seller) == sum(load["bushels"] for load in views)
+    on_contract = call("GET", f"/contracts/{contract}")["delivered"]
+    assert call("POST", "/settlements", {"seller_id": seller})["amount"] == 5 * on_contract + 4 * (sold - on_contract)
+
+
+def within_ten_seconds(step):
+    started = time.monotonic()
+    reply = step()
+    assert time.monotonic() - started < 10
+    return reply
+
+
+def a_thousand_loads_are_sold_at_once():
+    seller, day = add_seller("storage"), "2020-12-04"
+    farm = add_farm(seller, {})
+    for n in range(1000):
+        deliver(f"bin-{n}", farm, october(5), 56_000)
+
+    sale = sell(seller, 12.35, day)
+    assert [line["amount"] for line in sale["lines"]] == [0, Fraction("54.34"), Fraction("-1.24")]
+    void_sale(sale)
+
+    # The second time, 100 contracts take it all.
+    for amount in [4_300_000, 4_900_000]:
+        sale = within_ten_seconds(lambda: sell(seller, 1_000_000, day))
+        assert (sale["amount"], in_storage(seller)) == (amount, 0)
+        assert call("POST", "/settlements", {"seller_id": seller})["storage_charges"] == 100_000
+        assert (within_ten_seconds(lambda: void_sale(sale))["amount"], in_storage(seller)) == (0, 1_000_000)
+        assert call("POST", "/settlements", {"seller_id": seller})["amount"] == -amount
+        for _ in range(100):
+            add_contract(seller, 10_001, 5, day, day)
+
+
 def the_largest_inputs_work():
     rows = [{"up_to": n / 20} for n in range(1, 2001)]
     call("PUT", "/tables/2020-11-01", {"moisture": rows, "damage": [{"up_to": 100}]})
@@ -185,9 +256,13 @@ with two_servers():
     moisture = [{"up_to": 15}, {"up_to": 20, "shrink": 7, "discount": 0.2}]
     call("PUT", f"/tables/{october(1)}", {"moisture": moisture, "damage": [{"up_to": 5}]})
     call("PUT", f"/cash-prices/{october(1)}", {"price": 4})
+    call("PUT", "/cash-prices/2020-12-01", {"price": 4.4})
+    call("PUT", f"/storage-rates/{october(1)}", {"per_day": 0.002, "free_days": 10})
 
     settlements_match_a_model()
     four_scales_fill_contracts_in_order()
     the_office_works_while_the_scales_do()
     loads_keep_the_terms_that_they_raced_with()
+    sales_race_with_voids_and_corrections()
+    a_thousand_loads_are_sold_at_once()
     the_largest_inputs_work()
