@@ -93,6 +93,15 @@ fn Entry.of(portion: Portion, load_id: Int, correction_id: Int?) -> Entry {
 
 // Takes a load's corn out of storage, sells it, and charges for it.
 pub fn entries_for(sold: Sold, seller_id: Int, storage_sale_id: Int) -> List<Entry> {
+  claim every entry in result {
+    entry.load_id == sold.taken.load.load_id and entry.storage_sale_id == storage_sale_id
+  }
+
+  claim result.sum(entry => entry.bushels.units)
+    == sold.portions.sum(portion => portion.bushels.units) - sold.taken.bushels.units
+  claim result.sum(entry => entry.amount.units)
+    == sold.portions.sum(cents_for) - (sold.charge?.amount else 0).units
+
   load_id = sold.taken.load.load_id
   withdrawal = Portion { seller_id, destination: :storage, bushels: -sold.taken.bushels }
   var entries = ([withdrawal] + sold.portions).map(portion => Entry {

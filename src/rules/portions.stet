@@ -57,7 +57,7 @@ pub data NoCashPrice {}
 // A seller's share would be less than they've sold.
 pub data AlreadySold {}
 
-spec fn is_on_own_contract(portion: Portion, market: Market) -> Bool {
+pub spec fn is_on_own_contract(portion: Portion, market: Market) -> Bool {
   if portion.destination is :contract(id, sale) {
     any contract in market.contracts {
       contract.id == id
@@ -69,7 +69,7 @@ spec fn is_on_own_contract(portion: Portion, market: Market) -> Bool {
   }
 }
 
-spec fn carries_discount(portion: Portion, discount: Discount) -> Bool {
+pub spec fn carries_discount(portion: Portion, discount: Discount) -> Bool {
   sale = portion.destination.sale() else return true
   sale.discount == if discount <= sale.price { discount } else { sale.price }
 }
@@ -91,7 +91,7 @@ spec fn is_filled(contract: OpenContract, portions: [Portion]) -> Bool {
   }
 }
 
-spec fn is_on_contract_no_later(portion: Portion, limit: OpenContract, market: Market) -> Bool {
+pub spec fn is_on_contract_no_later(portion: Portion, limit: OpenContract, market: Market) -> Bool {
   portion.destination is :contract(id, _) and any contract in market.contracts {
     contract.id == id and filling.is_no_later(contract, limit)
   }
@@ -110,7 +110,7 @@ spec fn is_in_deadline_order(portions: [Portion], market: Market) -> Bool {
 }
 
 // No contract gets two portions, or one that's larger than the room that it has.
-spec fn overfills_nothing(portions: [Portion], market: Market) -> Bool {
+pub spec fn overfills_nothing(portions: [Portion], market: Market) -> Bool {
   every i, portion in portions {
     if portion.destination is :contract(id, _) {
       market.contracts.all(contract => contract.id != id or portion.bushels <= contract.remaining)
@@ -196,6 +196,10 @@ pub fn divide(grade: Grade, shares: [Share], market: Market) -> List<Portion> {
         == if i < at { amounts[i].units - shares[i].sold.units } else { 0 }
     }
 
+    invariant portions.sum(portion => portion.bushels.units)
+        + shares[..at].sum(each => each.sold.units)
+      == amounts[..at].sum(amount => amount.units)
+
     portions.append(apply_share(share, amounts[at] - share.sold, grade.discount, market))
   }
 
@@ -224,6 +228,8 @@ pub fn apply_share(
   claim if succeeds and filling.has_distinct_ids(market.contracts) {
     overfills_nothing(result, market)
   }
+
+  claim if succeeds { is_in_deadline_order(result, market) }
 
   seller_id = share.seller_id
   filled = filling.fill(market.contracts, seller_id, market.day, bushels)
