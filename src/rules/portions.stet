@@ -110,7 +110,7 @@ spec fn is_in_deadline_order(portions: [Portion], market: Market) -> Bool {
 }
 
 // No contract gets two portions, or one that's larger than the room that it has.
-pub spec fn overfills_nothing(portions: [Portion], market: Market) -> Bool {
+spec fn overfills_nothing(portions: [Portion], market: Market) -> Bool {
   every i, portion in portions {
     if portion.destination is :contract(id, _) {
       market.contracts.all(contract => contract.id != id or portion.bushels <= contract.remaining)

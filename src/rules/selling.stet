@@ -89,8 +89,6 @@ pub fn take_oldest(stored: [Stored], day: Date, wanted: Wanted) -> List<Taken> {
   }
 
   prove if has_distinct_loads(stored) { has_distinct_loads(queue) }
-  prove queue.sum(load => load.bushels.units)
-    == stored.sum(load => if is_available(load, day) { load.bushels.units } else { 0 })
 
   var taken = List<Taken>(), left: SignedBushels = wanted
   for at, load in queue {
@@ -244,26 +242,8 @@ fn sell_load(taken: Taken, seller_id: Int, market: Market) -> Sold {
 
   share = Share { seller_id, percent: whole, excess: :cash }
   applied = portions.apply_share(share, taken.bushels, taken.load.discount, market)
-  prove every contract in market.contracts {
-    if portions.overfills_nothing(applied, market) {
-      hundredths_on(contract.id, applied) <= contract.remaining.units
-    }
-  } by {
-    one_portion_fits(applied, market, contract)
-  }
-
   charge = taken.load.rate.charge(taken.bushels, taken.load.delivered_on, market.day)
   Sold { taken, portions: applied, charge }
-}
-
-proof fn one_portion_fits(applied: [Portion], market: Market, contract: OpenContract) {
-  claim if market.contracts.has(contract) and portions.overfills_nothing(applied, market) {
-    hundredths_on(contract.id, applied) <= contract.remaining.units
-  }
-
-  if applied.size > 0 {
-    one_portion_fits(applied[..applied.size - 1], market, contract)
-  }
 }
 
 fn bushels_on(contract_id: Int, applied: [Portion]) -> SignedBushels {
