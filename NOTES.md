@@ -21,7 +21,8 @@
    that now has room. Sold bushels don't count.
 10. A seller reads a correction only if they shared in the load just before or just after it.
 11. Unless a manager asks for it, in a correction or by a sale, no contract entered after a load,
-    and no later change to a contract's price or dates, alters where that load goes or what it earns.
+    and no later change to a contract's price or dates, alters where that load goes or what it
+    earns.
 12. No seller sells more out of a load than they have stored in it.
 13. Stored corn fills only its own seller's contracts, earliest deadline first, and none goes for
     cash while an eligible one has room.
@@ -89,6 +90,8 @@
   seller's choice of cash or storage, and date a load on any earlier day that has tables.
 - Ids count up across all sellers. So a gap in a seller's own shows how many records were added for
   others, and can show that a partner has just filled a contract. It shows no terms or dollars.
+- A retried write whose first reply was very large, like the void of a sale of 1,000 loads, gets 409
+  `already_done` in place of that reply.
 - A seller's account gets 100 writes an hour from each copy of the server.
 - The limits are 1,000,000 pounds on the scale, 100,000,000 bushels in a contract, $1,000 a bushel,
   100 landlords on a farm and 64 KiB in a request.

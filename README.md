@@ -2,8 +2,9 @@
 
 A grain elevator's HTTP service, on Postgres. Scale operators record truckloads. The service turns
 each into payable bushels by the elevator's tables, divides it between the tenant and any landlords,
-fills each seller's contracts, and stores or sells the rest. The manager settles with sellers, and
-sees which contracts are likely to finish short. NOTES.md has the finer rules and open questions.
+fills each seller's contracts, and stores or sells the rest. The manager sells corn out of storage,
+settles with sellers, and sees which contracts are likely to finish short. NOTES.md has the finer
+rules and open questions.
 
 ## Running it
 It needs a Postgres database, version 14 or later, and creates its own tables.
@@ -59,6 +60,31 @@ stood at the upgrade.** Correcting it can still pick up a contract that was ente
 between its recording and the upgrade. Stop the old copies before you upgrade, since afterward they
 can't correct or void a load, and won't start again.
 
+## Selling stored corn
+Bo's share is in storage. With a rate posted for his load's day, this sells 100 bushels of it for
+$380, less $10 for the 50 days that weren't free:
+
+    api PUT /storage-rates/2026-10-01 '{"per_day": 0.002, "free_days": 10}'
+    api POST /storage-sales '{"seller_id": 2, "bushels": 100, "sold_on": "2026-12-04"}'
+
+A sale takes the seller's oldest corn first, from loads delivered by `sold_on`, or gets 409
+`not_enough_stored`. That fills their contracts whose period includes `sold_on`, as they now stand,
+earliest deadline first, and the rest sells at that day's cash price. Each bushel carries its own
+load's discount. Each load gets a negative `storage` line, `contract` and `cash` lines, and a
+`storage_charge` line unless the charge is zero. All of them have the `storage_sale_id`.
+
+A load goes by the rate on record for its delivery day, and is free if there's none. `per_day` is 0
+to 1 dollar a bushel, and `free_days` is 0 to 365. A charge can exceed the proceeds. A settlement's
+`amount` includes charges, and its `storage_charges` totals them.
+
+Voiding a sale reverses each of its lines, settled or not, and stores the corn again. Until then, a
+correction leaves the sold bushels as they are, and they never make a load waiting. A correction or
+a void gets 409 `stored_corn_sold` if it would leave a seller less of the load than they've sold, or
+change the day or the discount of a load with sold bushels.
+
+A build from before there were sales won't start on an upgraded database. Stop any that are running
+before you upgrade, since they can't read a charge.
+
 ## The API
 Send a bearer token, and JSON. An account is a `seller`'s, an `operator`'s or a `manager`'s, and
 "staff" is the last two. Where anyone may call, a seller reaches only their own records.
@@ -72,8 +98,8 @@ Send a bearer token, and JSON. An account is a `seller`'s, an `operator`'s or a 
 | `PUT /sellers/:id/excess` | anyone | Sets `excess` to `storage` or `cash`, for later loads |
 | `POST /farms`, `/farms/:id/retire` | manager | Adds a farm with its shares, or closes it to new loads |
 | `GET /farms`, `/farms/:id` | staff | One farm comes with its shares |
-| `PUT /tables/:day`, `/cash-prices/:day` | manager | Posts what stands from that day until the next posting |
-| `GET /tables/:day`, `/cash-prices/:day` | anyone | Shows what stands on that day |
+| `PUT /tables/:day`, `/cash-prices/:day`, `/storage-rates/:day` | manager | Posts what stands from that day until the next posting |
+| `GET /tables/:day`, `/cash-prices/:day`, `/storage-rates/:day` | anyone | Shows what stands on that day |
 | `POST /contracts`, `PATCH /contracts/:id` | manager | Writes a contract, or amends its bushels, price or dates |
 | `GET /contracts`, `/contracts/:id` | anyone | Filters by `seller_id` |
 | `POST /loads` | staff | Records and applies a load |
@@ -81,10 +107,12 @@ Send a bearer token, and JSON. An account is a `seller`'s, an `operator`'s or a 
 | `GET /loads`, `/loads/:id` | anyone | Filters by `farm_id` or `ticket`. One load comes with its lines |
 | `GET /loads/:id/corrections` | anyone | A seller gets those where they shared in the load just before or just after |
 | `GET /waiting-loads` | staff | Lists loads whose corn passed over a contract that now has room. Filters by `seller_id` |
+| `POST /storage-sales`, `/storage-sales/:id/void` | manager | Sells a seller's stored corn, or takes a `reason` and reverses the sale |
+| `GET /storage-sales`, `/storage-sales/:id` | anyone | Filters by `seller_id`. One sale comes with its lines |
 | `GET /lines` | anyone | Filters by `seller_id`, `contract_id`, `settlement_id` or `is_settled` |
 | `POST /settlements` | manager | Settles all of a seller's open lines |
 | `GET /settlements`, `/settlements/:id` | anyone | Shows totals. Filters by `seller_id` |
-| `GET /shortfalls` | manager | Lists contracts that will be short at each seller's pace over the last `days` (7) |
+| `GET /shortfalls` | manager | Lists contracts that will be short at each seller's pace over the last `days` (7). `short_after_storage` is what their stored corn wouldn't cover |
 | `GET /healthz` | no token | Says that the server is up. It doesn't ask the database |
 
 In a table, a reading takes the first row whose `up_to` reaches it. `shrink` is the percentage taken
@@ -93,32 +121,46 @@ page's `next` as `after`. Send an `idempotency-key` header to make a write safe 
 of the server takes 100 writes an hour from a seller's account, and answers any more with 429.
 
 ## What's proved, checked and tested
-**Proved,** of the calculations, for whatever tables, shares, contracts and lines they're given:
+**Proved,** of the calculations, for whatever tables, rates, shares, contracts and lines they're
+given:
 - Each reading takes the first row of its table that reaches it, and corn is refused only if it's
   past a table. Payable bushels are the net weight less both rows' shrinks, at 56 pounds a bushel,
   to the nearest hundredth. The discount is the sum of the two rows' discounts.
 - More weight or less shrink never gives fewer bushels.
-- A load's portions add up to its payable bushels exactly, and each seller gets their percentage to
-  within a hundredth of a bushel. Dividing a load is refused only if someone chose cash and there's
-  no cash price.
+- A load's portions and its sold bushels add up to its payable bushels exactly, and each seller's
+  come to their percentage, to within a hundredth of a bushel. Dividing a load is refused only if
+  someone chose cash and there's no cash price, or someone has sold more than their percentage.
 - A portion goes on a contract only if that's the same seller's and is eligible, and at its price.
   So a landlord's share never fills the tenant's contract. A load puts no more on a contract than it
   has room for, if no contract is listed twice.
-- While an eligible contract has room, none of that seller's corn goes to cash, to storage, or to a
-  contract that's due later, or is due the same day and was entered later.
+- While an eligible contract has room, none of that seller's unsold corn goes to cash, to storage,
+  or to a contract that's due later, or is due the same day and was entered later.
 - What no contract takes goes where its seller chose, and a cash sale is at the cash price. So the
-  corn of a seller who chose storage and has no contract is never sold.
-- Each sale carries the load's discount, up to its whole price. Its amount is its bushels times its
-  price less that discount, to the nearest cent, and is never negative for corn that's delivered.
+  scale never sells the corn of a seller who chose storage and has no contract.
+- Each portion that's sold carries the load's discount, up to its whole price. Its amount is its
+  bushels times its price less that discount, to the nearest cent, and is never negative for corn
+  that's delivered.
 - With a correction's further lines, each seller's dollars, and their bushels for each destination,
   are just those of the corrected portions.
 - The line that's made for a portion has that portion's seller, destination, bushels, price,
   discount and amount. A correction takes all but the amount from each earlier line unchanged.
+- A sale out of storage takes just the bushels that were asked for, oldest first, from loads that
+  were delivered by its day. It takes no more from a load than is stored there, if no load is listed
+  twice. Taking them is refused exactly when those loads have too little.
+- All that's taken from a load is sold for that seller, with that load's discount, on an eligible
+  contract of theirs at its price, or at the cash price. If no contract is listed twice, none is
+  overfilled, and a load's corn passes over one only once that load or older ones have filled it.
+  Selling is refused only if there's no cash price.
+- A charge is the bushels taken, times the load's rate, times the days beyond the free ones, to the
+  nearest cent. It's left out exactly when there's nothing to pay, and never pays the seller.
+- The lines that are made for one load of a sale name both, and add up to no bushels, and to the
+  proceeds less the charge.
 
-Those proofs stop at the SQL. They don't show that a query finds the right tables, price, shares,
-choices or contracts, or that a route calls the calculation and saves its answer.
+Those proofs stop at the SQL. They don't show that a query finds the right tables, price, rate,
+shares, choices, contracts, or stored or sold bushels, or that a route calls the calculation and
+saves its answer.
 
-It's also proved that, for a seller, the three functions that hand out contracts, lines and
+It's also proved that, for a seller, the four functions that hand out contracts, lines, sales and
 settlements return what one filtering function gives for that seller's id. A proof can't see what a
 statement returns, so that the filter is right, and what a seller can learn, are only tested.
 
@@ -128,30 +170,39 @@ if a manager asked. That nothing else changes which contracts a load sees is onl
 **Checked by the database at each commit:**
 - A load's lines add up to its bushels, and each seller's to their percentage, within a hundredth.
   A farm's shares add up to 100, and can't be changed. No two live loads have one ticket.
-- A line's contract is its seller's, no contract is overfilled, and a line's amount follows from its
-  bushels, price and discount.
-- A new line passes over no eligible contract that has room. It's within its contract's period or
-  follows its seller's choice, is at the contract's price or the day's cash price, and carries its
-  load's discount. Or else it reverses a whole line. The contracts are as its load sees them, with
-  today's room. These are checked once, when the line is added, and rely on serializable
-  transactions, which are all that the server uses.
-- A settlement's amount, sold bushels and stored bushels are the sums of its lines. No settlement or
-  line can be deleted. A settlement can't be changed, and nor can a line's load, seller, contract,
-  bushels or money, or its settlement once it has one.
+- A line's contract is its seller's, no contract is overfilled, and the amount of a line that isn't
+  a charge follows from its bushels, price and discount.
+- A load's own new line passes over no eligible contract that has room, unless it's for stored corn
+  that has all been sold. It's within its contract's period or follows its seller's choice, is at
+  the contract's price or the day's cash price, and carries its load's discount. Or else it reverses
+  a whole line of the load's own. The contracts are as its load sees them, with today's room.
+- A sale's new lines are held to the same order, periods, prices and discount, by the sale's day and
+  the contracts as they stand. They take its bushels from loads that were delivered by then, and
+  each load's charge follows its rate. A void sale's lines are each reversed once.
+- No line leaves a seller with less than nothing stored in a load, and a load with sold bushels
+  keeps its day and discount. This point and the two before it are checked once, when the write is
+  made, and rely on serializable transactions, which are all that the server uses.
+- A settlement's amount, sold bushels, stored bushels and charges are the sums of its lines. No
+  settlement or line can be deleted. A settlement can't be changed, and nor can a line's load, sale,
+  seller, contract, bushels or money, or its settlement once it has one. A sale changes only by
+  being voided.
 
 **Checked on each request:** a caller who's let in as staff or as a manager has that role, and a
 token that the API issued is still its account's when the request's transaction begins.
 
 **Only tested:**
 - Finding the day's tables, saving a load's grade and its sellers' choices, and who gets an odd
-  hundredth of a bushel. test/season.py takes 1,200 random steps on both the built server and a
-  plain model, with several farms, corrections, voids, amendments, settlements and new postings.
+  hundredth of a bushel. test/season.py takes 1,600 random steps on both the built server and a
+  plain model, with several farms, sales, corrections, voids, amendments, settlements and postings.
+- Finding what's stored in each load and what's been sold from it, and which corrections get
+  `stored_corn_sold`. The season compares those too.
 - That a load sees contracts as of the right moment, which loads are waiting, and who reads each
   correction. The same season compares all three with the model.
-- That a load needs no cash price if contracts take all that would be sold, and that a correction
-  leaves a right portion alone and posts its reversals first.
+- That a load or a sale needs no cash price if contracts take all that would be sold, and that a
+  correction leaves a right portion alone and posts its reversals first.
 - Who may see and do what. src/main.tests tries each route as the wrong caller. src/access.tests
   changes one seller's terms, choice and money, and checks that no reply to another seller changes.
   It keeps the number of earlier rows the same, since ids give that away (see NOTES.md).
 - Balances, the shortfall report, and behavior under races, retries and crashes. test/harvest.py
-  runs races and the largest inputs through two copies of the built server.
+  runs races and the largest inputs through two copies of the built server, including a sale of
+  1,000 loads.

@@ -2,14 +2,15 @@
 // database. rules/ has the calculations, database.stet the tables, and access.stet who may do what.
 //
 // What enforces each rule in NOTES.md, with the database's names for its own:
-// 1. Portions add up: a claim on `portions.divide`, and portions_add_up.
+// 1. Portions add up: claims on `portions.divide`, `restating.keep_sold` and `selling.sell`, and
+//    portions_add_up.
 // 2. Deadline order: a claim on `portions.divide`, and deadline_order in check_new_lines.
 // 3. Only one's own contracts: claims on `portions.divide`, fills_own_contract and
 //    sellers_get_their_shares.
 // 4. No overfilling: a claim on `portions.divide`, never_overfilled and deliveries_add_up.
 // 5. Settlements are final: settlement_is_final, settlement_adds_up, settled_bushels_add_up,
-//    line_is_kept and line_changes_only_by_settling. Claims on `restating.further_lines` cover
-//    corrections, as does reverses_a_whole_line in check_new_lines.
+//    settled_charges_add_up, line_is_kept and line_changes_only_by_settling. Claims on
+//    `restating.further_lines` cover corrections, as does reverses_a_whole_line in check_new_lines.
 // 6. Nobody is paid twice: recorded_once, and a line's one settlement_id, which is set only once.
 // 7. Sellers are kept apart: access.stet narrows each table, main.tests tries each route, and
 //    access.tests looks for any reply that depends on another seller's business.
@@ -18,6 +19,13 @@
 // 10. Who reads a correction: `access.User.corrections`, which test/season.py also compares.
 // 11. The bargain is kept: each load's contracts_version, which check_new_lines holds its lines to.
 //     A claim on `corrections.correct_load` says who can move it up.
+// 12. No overselling: a claim on `selling.take_oldest`, and never_oversold.
+// 13. Stored corn's order: claims on `selling.sell`, fills_own_contract, and deadline_order in
+//     check_sale_lines.
+// 14. A sale stands until it's void: sale_adds_up, sale_changes_only_by_voiding,
+//     line_keeps_its_sale, sold_load_keeps_its_terms, and sale_only_takes and
+//     void_reverses_each_line in check_sale_lines.
+// 15. A refusal records nothing: each write is one `router.change`, which a failure rolls back.
 
 import cores
 import keys
