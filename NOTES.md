@@ -1,9 +1,11 @@
 # Notes
 
 ## Open questions
-- **Should a rate that's posted late reach corn that's already in storage?** It does today: a sale
-  goes by the rate that's on record, when it's made, for each load's delivery day. So posting a rate
-  for a past day changes what later sales of those loads are charged, though never an earlier sale.
+- **Should a settlement's row follow a correction that's made after it?** It doesn't today. The
+  ticket asks for the readings "just as the load shows them", but by rule 5 a settlement never
+  changes. So a row has them as the load showed them when that settlement was made.
+- **Should a seller's row show readings that were corrected after the load left their farm?** It
+  does today, if that was before they were settled. They still can't read that correction.
 
 ## Rules that must always hold
 1. No grain is lost or made up. A load's lines, with those of its sales, add up to its payable
@@ -28,6 +30,8 @@
     cash while an eligible one has room.
 14. Nothing but voiding a sale changes what it took, earned or was charged.
 15. A refused request records nothing.
+16. Each of a settlement's four totals is exactly the sum of its rows.
+17. A load has exactly one row in a settlement if it has a line in it, and otherwise none.
 
 ## Other rules
 - "Adjusted weight" is payable bushels. A bushel is 56 pounds, and a load is rounded once, to a
@@ -39,6 +43,8 @@
   those that a sale has taken, unless it's void.
 - A sale takes what's stored now, even if it's dated earlier. If there's both too little corn and no
   cash price, it gets `not_enough_stored`.
+- A sale goes by the rate that's on record, when it's made, for each load's delivery day. So a rate
+  that's posted late changes what later sales of stored corn are charged, but never an earlier sale.
 - A charge is worked out and rounded for each load of a sale. Its reversal shows the same `per_day`
   and `days`, with a positive amount.
 - Voiding a sale is final, and moves no load. The sale keeps its `bushels`, and its `amount` becomes
@@ -77,7 +83,9 @@
   waiting only if an eligible contract with room comes before that one. Any correction that keeps
   its day takes it off that one, whether or not it's listed.
 - Voiding a load is final, and frees its ticket. Tickets are compared without regard to case.
-- A negative settlement is a bill, and isn't carried into the next. A manager who wants it netted
+- A settlement's rows keep the days, readings and order that they had when it was made. A later
+  correction's readings show in the next settlement that has a line for that load, if there is one.
+ a bill, and isn't carried into the next. A manager who wants it netted
   waits to settle. The service moves no money, and deducts no checkoff, and no fee but storage.
 - A contract is likely to finish short if bushels would remain at its deadline were its seller to
   deliver, from tomorrow, their daily average of the last 7 days. Someone who began hauling today is
@@ -85,7 +93,8 @@
 - The shortfall report includes overdue contracts, and leaves out those that haven't opened, however
   large they are. Neither kind uses up stored bushels in `short_after_storage`.
 - A seller sees the weights of each load from a farm that they share in, but only their own lines.
-  They can read reasons, by rule 10, so staff shouldn't put one seller's prices in one.
+  Their settlements also show those of a load that's been moved off their farm. They can read
+  reasons, by rule 10, so staff shouldn't put one seller's prices in one.
 - Operators can read every seller's contracts, lines, sales and settlements. They can change any
   seller's choice of cash or storage, and date a load on any earlier day that has tables.
 - Ids count up across all sellers. So a gap in a seller's own shows how many records were added for
