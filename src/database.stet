@@ -744,5 +744,56 @@ pub Migrations is db.Schema {
           for each row when (new.storage_sale_id is not null) execute function check_sale_line()
         """,
     ),
+
+    // A correction rewrites its load, so each settlement keeps its loads' tickets as they stood.
+    // The ids need no foreign keys, since they're copied from lines, which have them and are kept.
+    //
+    // For a settlement that's already there, that's what the load's next correction found. A
+    // correction's lines say exactly whether it came later, and if it gave that seller none, the
+    // clock does.
+    db.step(
+      "create_settled_ticket",
+      """
+        create table settled_ticket (
+          settlement_id bigint not null,
+          load_id bigint not null,
+          ticket text not null,
+          delivered_on date not null,
+          gross_pounds integer not null,
+          tare_pounds integer not null,
+          moisture numeric(7, 4) not null,
+          damage numeric(7, 4) not null,
+          primary key (settlement_id, load_id));
+        create function keep_tickets() returns trigger language plpgsql as $$
+        begin
+          insert into settled_ticket
+          select settlement_id, id, ticket, delivered_on, gross_pounds, tare_pounds, moisture, damage
+          from (select distinct settlement_id, load_id from changed) settled
+          join load on id = load_id where settlement_id is not null
+          on conflict do nothing;
+          return null;
+        end $$;
+        create trigger keep_tickets after update on line referencing new table as changed
+          for each statement execute function keep_tickets();
+
+        insert into settled_ticket
+        select settlement.id, load.id, load.ticket,
+          was.delivered_on, was.gross_pounds, was.tare_pounds, was.moisture, was.damage
+        from (select distinct settlement_id, load_id from line) settled
+        join settlement on settlement.id = settled.settlement_id
+        join load on load.id = settled.load_id
+        cross join jsonb_populate_record(load, (
+          select earlier_reading from correction
+          where load_id = load.id and coalesce((
+            select bool_or(settlement_id is null or settlement_id > settlement.id) from line
+            where load_id = load.id and correction_id = correction.id
+              and seller_id = settlement.seller_id
+          ), corrected_at > settlement.settled_at)
+          order by id limit 1
+        )) was
+        """,
+    ),
+    db_rules.on_update("settled_ticket_is_final", "settled_ticket", "false"),
+    db_rules.on_delete("settled_ticket_is_kept", "settled_ticket", "false"),
   ]
 }

@@ -85,6 +85,21 @@ test "no line or settlement can be deleted, and no line can be paid again" {
   })
 }
 
+test "a settlement keeps each of its tickets once, and none can be changed or deleted" {
+  with_harvest(() => {
+    _ = new_contract(ann, 100, 4.5, "2027-03-31")
+    _ = deliver(Truck {})
+    _ = settle(ann)
+    _ = correct(1, "'tare_pounds': 29600")
+    _ = settle(bo)
+    expect test_db.rows("select settlement_id, ticket, tare_pounds from settled_ticket order by 1")
+      == [["1", "T1", "24000"], ["2", "T1", "29600"]]
+
+    expect_refused("settled_ticket_is_final", "update settled_ticket set tare_pounds = 29600")
+    expect_refused("settled_ticket_is_kept", "delete from settled_ticket")
+  })
+}
+
 fn forge_settlement(sold: SignedBushels, stored: SignedBushels) -> Text {
   outcome([
     """

@@ -11,6 +11,7 @@
 // 5. Settlements are final: settlement_is_final, settlement_adds_up, settled_bushels_add_up,
 //    settled_charges_add_up, line_is_kept and line_changes_only_by_settling. Claims on
 //    `restating.further_lines` cover corrections, as does reverses_a_whole_line in check_new_lines.
+//    For their tickets: keep_tickets, settled_ticket_is_final and settled_ticket_is_kept.
 // 6. Nobody is paid twice: recorded_once, and a line's one settlement_id, which is set only once.
 // 7. Sellers are kept apart: access.stet narrows each table, main.tests tries each route, and
 //    access.tests looks for any reply that depends on another seller's business.
