@@ -241,6 +241,15 @@ pub fn User.settlements(self) -> sql.Rows<Settlements> {
 
 pub fn Manager.settlements(self) -> All<Settlements> { Settlements.rows() }
 
+// The database adds to this whenever lines are settled.
+pub type SettledTickets {}
+SettledTickets is tables.Shared { name = "settled_ticket" }
+
+// Whoever sees a settlement sees all of its tickets, even for a load that has left their farm.
+pub fn User.settled_tickets(self) -> sql.Rows<SettledTickets> {
+  SettledTickets.rows().read_only().where("settlement_id in (select id from {@settlements()})")
+}
+
 pub type StorageSales {}
 
 StorageSales is tables.Shared {

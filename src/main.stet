@@ -27,6 +27,9 @@
 //     line_keeps_its_sale, sold_load_keeps_its_terms, and sale_only_takes and
 //     void_reverses_each_line in check_sale_lines.
 // 15. A refusal records nothing: each write is one `router.change`, which a failure rolls back.
+// 16. Rows add up: `settlements.totals_of_lines` gives both them and the totals, from the lines
+//     that rule 5 holds still.
+// 17. One row for each load: `settlements.settled_loads` groups the settlement's lines by load.
 
 import cores
 import keys

@@ -216,6 +216,10 @@ def post_storage_rate(day=None):
     call("PUT", f"/storage-rates/{day}", model.storage_rates[day])
 
 
+def without_loads(settlement):
+    return {name: value for name, value in settlement.items() if name != "loads"}
+
+
 def settle():
     seller = rng.choice(list(tokens))
     if answers := both(lambda: model.settle(seller), "POST", "/settlements", {"seller_id": seller}):
@@ -251,7 +255,7 @@ def check_what_a_seller_sees(seller):
 
     # Each settlement and its lines are still just as they were when it was made.
     own = [(lines, reply) for lines, reply in settlements.values() if reply["seller_id"] == seller]
-    assert items("/settlements", token) == [reply for _, reply in own]
+    assert items("/settlements", token) == [without_loads(reply) for _, reply in own]
     for lines, reply in own:
         assert as_lines(row for row in rows if row.get("settlement_id") == reply["id"]) == Counter(lines)
 
