@@ -52,6 +52,15 @@ def stored(lines):
     return sum(line.bushels for line in lines if line.kind == "storage")
 
 
+def totals(lines):
+    return {
+        "sold_bushels": sum(line.bushels for line in lines) - stored(lines),
+        "stored_bushels": stored(lines),
+        "storage_charges": -sum(line.amount for line in lines if line.per_day),
+        "amount": sum(line.amount for line in lines),
+    }
+
+
 def reversal(line):
     return line._replace(bushels=-line.bushels, amount=-line.amount)
 
@@ -84,9 +93,15 @@ class Sale:
     lines: list  # each with its load
 
 
+@dataclass
+class Settlement:
+    lines: list
+    rows: list  # each with its load
+
+
 class Elevator:
     def __init__(self):
-        self.excess, self.open_lines = {}, {}  # by seller
+        self.excess, self.open_lines = {}, {}  # by seller, and each line is with its load
         self.tables, self.cash_prices, self.storage_rates = {}, {}, {}  # by day
         self.farms, self.contracts = {}, {}  # by id
         self.retired_farms, self.loads, self.sales = set(), [], []
@@ -202,8 +217,13 @@ class Elevator:
     def settle(self, seller):
         if not self.open_lines[seller]:
             raise Refused("nothing_to_settle")
-        lines, self.open_lines[seller] = self.open_lines[seller], []
-        return lines
+        settled, self.open_lines[seller] = self.open_lines[seller], []
+        rows = []
+        for load in sorted(self.loads, key=lambda load: load.reading["delivered_on"]):
+            if lines := [line for each, line in settled if each is load]:
+                reading = {name: value for name, value in load.reading.items() if name != "farm_id"}
+                rows.append((load, {"ticket": load.ticket, **reading, **totals(lines)}))
+        return Settlement([line for _, line in settled], rows)
 
     def grade(self, reading):
         tables = standing(self.tables, reading["delivered_on"], "no_tables")
@@ -253,4 +273,4 @@ class Elevator:
 
     def add_line(self, load, line):
         load.lines.append(line)
-        self.open_lines[line.seller_id].append(line)
+        self.open_lines[line.seller_id].append((load, line))

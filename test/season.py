@@ -6,7 +6,7 @@ import random
 from collections import Counter
 from fractions import Fraction
 
-from model import CENT, Elevator, Line, stored
+from model import CENT, Elevator, Line, stored, totals
 from served import NotFound, Refused, call, items, two_servers
 
 rng = random.Random(int(os.environ.get("SEED", 1)))
@@ -223,12 +223,12 @@ def without_loads(settlement):
 def settle():
     seller = rng.choice(list(tokens))
     if answers := both(lambda: model.settle(seller), "POST", "/settlements", {"seller_id": seller}):
-        lines, reply = settlements[answers[1]["id"]] = answers
-        assert (reply["seller_id"], reply["line_count"]) == (seller, len(lines)), answers
-        assert reply["amount"] == sum(line.amount for line in lines), answers
-        assert reply["stored_bushels"] == stored(lines), answers
-        assert reply["sold_bushels"] == sum(line.bushels for line in lines) - stored(lines), answers
-        assert reply["storage_charges"] == -sum(line.amount for line in lines if line.per_day), answers
+        made, reply = settlements[answers[1]["id"]] = answers
+        assert (reply["seller_id"], reply["line_count"]) == (seller, len(made.lines)), answers
+        for name, total in totals(made.lines).items():
+            assert reply[name] == total == sum(row[name] for row in reply["loads"]), answers
+        ids = {load: id for id, load in loads.items()}
+        assert reply["loads"] == [{"load_id": ids[load], **row} for load, row in made.rows], answers
 
 
 def check_what_a_seller_sees(seller):
@@ -238,7 +238,7 @@ def check_what_a_seller_sees(seller):
     assert as_lines(rows) == Counter(lines)
     assert call("GET", f"/sellers/{seller}/balance", token=token) == {
         "stored_bushels": stored(lines),
-        "unsettled_amount": sum(line.amount for line in model.open_lines[seller]),
+        "unsettled_amount": sum(line.amount for _, line in model.open_lines[seller]),
     }
     assert items("/contracts", token) == [
         {"id": id, **terms, "delivered": model.delivered(id), "remaining": terms["bushels"] - model.delivered(id)}
@@ -253,11 +253,12 @@ def check_what_a_seller_sees(seller):
         without_lines(sale) for sale in model.sales if sale.fields["seller_id"] == seller
     ]
 
-    # Each settlement and its lines are still just as they were when it was made.
-    own = [(lines, reply) for lines, reply in settlements.values() if reply["seller_id"] == seller]
+    # Each settlement, its rows and its lines are still just as they were when it was made.
+    own = [(made, reply) for made, reply in settlements.values() if reply["seller_id"] == seller]
     assert items("/settlements", token) == [without_loads(reply) for _, reply in own]
-    for lines, reply in own:
-        assert as_lines(row for row in rows if row.get("settlement_id") == reply["id"]) == Counter(lines)
+    for made, reply in own:
+        assert call("GET", f"/settlements/{reply['id']}", token=token) == reply
+        assert as_lines(row for row in rows if row.get("settlement_id") == reply["id"]) == Counter(made.lines)
 
 
 def check_waiting_loads():
