@@ -110,6 +110,23 @@ def four_scales_fill_contracts_in_order():
     assert list(applied.items()) == [(early, 30_500), (late, 30_500), (None, 19_000)], applied
 
 
+# Its loads have to be dry and from one day, and `percent` is its seller's share of each.
+def check_rows_against_lines(settlements, lines, percent):
+    sold = Counter()
+    for settlement in settlements:
+        rows = call("GET", f"/settlements/{settlement['id']}")["loads"]
+        ids = {line["load_id"] for line in lines if line["settlement_id"] == settlement["id"]}
+        assert [row["load_id"] for row in rows] == sorted(ids)
+        assert sum(row["amount"] for row in rows) == settlement["amount"]
+
+        # So far, each load has been paid for just the weight that its row shows, unless it's void.
+        for row in rows:
+            id = row["load_id"]
+            sold[id] += row["sold_bushels"]
+            if sold[id] or not call("GET", f"/loads/{id}")["is_void"]:
+                assert sold[id] == Fraction(row["gross_pounds"] - row["tare_pounds"], 56) * percent / 100
+
+
 def the_office_works_while_the_scales_do():
     tenant, landlord = add_seller("cash"), add_seller("cash")
     farm = add_farm(tenant, {landlord: 40})
@@ -138,13 +155,14 @@ def the_office_works_while_the_scales_do():
 
     # In any order, that leaves 100 loads of 100 bushels and 10 of 500. This one makes 16,000.
     deliver("last", farm, october(5), 56_000)
-    for seller, share in [(tenant, 9600), (landlord, 6400)]:
+    for seller, percent, share in [(tenant, 60, 9600), (landlord, 40, 6400)]:
         call("POST", "/settlements", {"seller_id": seller})
         settlements, lines = items(f"/settlements?seller_id={seller}"), items(f"/lines?seller_id={seller}")
         assert sum(each["sold_bushels"] for each in settlements) == share
         assert sum(each["line_count"] for each in settlements) == len(lines)
         on_contract = sum(each["delivered"] for each in items(f"/contracts?seller_id={seller}"))
         assert sum(each["amount"] for each in settlements) == 5 * on_contract + 4 * (share - on_contract)
+        check_rows_against_lines(settlements, lines, percent)
 
 
 def loads_keep_the_terms_that_they_raced_with():
@@ -224,6 +242,17 @@ def a_thousand_loads_are_sold_at_once():
             add_contract(seller, 10_001, 5, day, day)
 
 
+def a_thousand_loads_are_settled_at_once():
+    seller = add_seller("cash")
+    farm = add_farm(seller, {})
+    tickets = [deliver(f"cash-{n}", farm, october(5), 56_000)["ticket"] for n in range(1000)]
+
+    made = within_ten_seconds(lambda: call("POST", "/settlements", {"seller_id": seller}))
+    assert [row["ticket"] for row in made["loads"]] == tickets
+    assert sum(row["amount"] for row in made["loads"]) == made["amount"] == 4_000_000
+    assert within_ten_seconds(lambda: call("GET", f"/settlements/{made['id']}")) == made
+
+
 def the_largest_inputs_work():
     rows = [{"up_to": n / 20} for n in range(1, 2001)]
     call("PUT", "/tables/2020-11-01", {"moisture": rows, "damage": [{"up_to": 100}]})
@@ -265,4 +294,5 @@ with two_servers():
     loads_keep_the_terms_that_they_raced_with()
     sales_race_with_voids_and_corrections()
     a_thousand_loads_are_sold_at_once()
+    a_thousand_loads_are_settled_at_once()
     the_largest_inputs_work()
