@@ -99,8 +99,8 @@
   seller's choice of cash or storage, and date a load on any earlier day that has tables.
 - Ids count up across all sellers. So a gap in a seller's own shows how many records were added for
   others, and can show that a partner has just filled a contract. It shows no terms or dollars.
-- A retried write whose first reply was very large, like the void of a sale of 1,000 loads, gets 409
-  `already_done` in place of that reply.
+- A retried write whose first reply was very large, like the void of a sale of 1,000 loads or a
+  settlement of over about 4,000, gets 409 `already_done` in place of that reply.
 - A seller's account gets 100 writes an hour from each copy of the server.
 - The limits are 1,000,000 pounds on the scale, 100,000,000 bushels in a contract, $1,000 a bushel,
   100 landlords on a farm and 64 KiB in a request.

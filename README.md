@@ -43,6 +43,17 @@ tare was misread, the correction comes in her next settlement, which is for -$21
     api POST /settlements '{"seller_id": 1}'
     api GET '/lines?settlement_id=2'
 
+## A settlement's tickets
+One settlement comes with `loads`, which has a row for each load that has a line in it, even if
+those lines come to nothing. Rows go by delivery day and then in recorded order, and aren't paged.
+Each has the `load_id`, `ticket`, `delivered_on`, `gross_pounds`, `tare_pounds`, `moisture` and
+`damage`, and that load's part of the `sold_bushels`, `stored_bushels`, `storage_charges` and
+`amount`. Whoever may read a settlement reads all of its rows.
+
+A settlement never changes, so **a row shows its load as it stood when the settlement was made.**
+Ann's first still has a tare of 24,000, and her second has 29,600. The upgrade works out the rows of
+earlier settlements from their loads' corrections.
+
 ## Corrections and contracts
 A correction sees contracts as they stood when its load was recorded, apart from their room. One
 that was entered since takes none of the load, and a later price or period doesn't apply to it.
@@ -110,8 +121,8 @@ Send a bearer token, and JSON. An account is a `seller`'s, an `operator`'s or a 
 | `POST /storage-sales`, `/storage-sales/:id/void` | manager | Sells a seller's stored corn, or takes a `reason` and reverses the sale |
 | `GET /storage-sales`, `/storage-sales/:id` | anyone | Filters by `seller_id`. One sale comes with its lines |
 | `GET /lines` | anyone | Filters by `seller_id`, `contract_id`, `settlement_id` or `is_settled` |
-| `POST /settlements` | manager | Settles all of a seller's open lines |
-| `GET /settlements`, `/settlements/:id` | anyone | Shows totals. Filters by `seller_id` |
+| `POST /settlements` | manager | Settles all of a seller's open lines, and replies with the totals and loads |
+| `GET /settlements`, `/settlements/:id` | anyone | Shows totals. Filters by `seller_id`. One settlement comes with its loads |
 | `GET /shortfalls` | manager | Lists contracts that will be short at each seller's pace over the last `days` (7). `short_after_storage` is what their stored corn wouldn't cover |
 | `GET /healthz` | no token | Says that the server is up. It doesn't ask the database |
 
@@ -186,6 +197,7 @@ if a manager asked. That nothing else changes which contracts a load sees is onl
   settlement or line can be deleted. A settlement can't be changed, and nor can a line's load, sale,
   seller, contract, bushels or money, or its settlement once it has one. A sale changes only by
   being voided.
+- The tickets and readings that are kept with a settlement can't be changed or deleted.
 
 **Checked on each request:** a caller who's let in as staff or as a manager has that role, and a
 token that the API issued is still its account's when the request's transaction begins.
@@ -198,11 +210,14 @@ token that the API issued is still its account's when the request's transaction 
   `stored_corn_sold`. The season compares those too.
 - That a load sees contracts as of the right moment, which loads are waiting, and who reads each
   correction. The same season compares all three with the model.
-- That a load or a sale needs no cash price if contracts take all that would be sold, and that a
+- That a settlement's rows add up to its totals, with one for each of its loads, in order and with
+  the readings that it was made from. The season compares every settlement's, and reads them again
+  after later corrections.
+ cash price if contracts take all that would be sold, and that a
   correction leaves a right portion alone and posts its reversals first.
 - Who may see and do what. src/main.tests tries each route as the wrong caller. src/access.tests
   changes one seller's terms, choice and money, and checks that no reply to another seller changes.
   It keeps the number of earlier rows the same, since ids give that away (see NOTES.md).
 - Balances, the shortfall report, and behavior under races, retries and crashes. test/harvest.py
-  runs races and the largest inputs through two copies of the built server, including a sale of
-  1,000 loads.
+  runs races and the largest inputs through two copies of the built server, including a sale and a
+  settlement of 1,000 loads.
