@@ -132,51 +132,55 @@ page's `next` as `after`. Send an `idempotency-key` header to make a write safe 
 of the server takes 100 writes an hour from a seller's account, and answers any more with 429.
 
 ## What's proved, checked and tested
-**Proved,** of the calculations, for whatever tables, rates, shares, contracts and lines they're
-given:
-- Each reading takes the first row of its table that reaches it, and corn is refused only if it's
-  past a table. Payable bushels are the net weight less both rows' shrinks, at 56 pounds a bushel,
-  to the nearest hundredth. The discount is the sum of the two rows' discounts.
-- More weight or less shrink never gives fewer bushels.
-- A load's portions and its sold bushels add up to its payable bushels exactly, and each seller's
-  come to their percentage, to within a hundredth of a bushel. Dividing a load is refused only if
-  someone chose cash and there's no cash price, or someone has sold more than their percentage.
-- A portion goes on a contract only if that's the same seller's and is eligible, and at its price.
-  So a landlord's share never fills the tenant's contract. A load puts no more on a contract than it
-  has room for, if no contract is listed twice.
-- While an eligible contract has room, none of that seller's unsold corn goes to cash, to storage,
-  or to a contract that's due later, or is due the same day and was entered later.
-- What no contract takes goes where its seller chose, and a cash sale is at the cash price. So the
-  scale never sells the corn of a seller who chose storage and has no contract.
-- Each portion that's sold carries the load's discount, up to its whole price. Its amount is its
-  bushels times its price less that discount, to the nearest cent, and is never negative for corn
-  that's delivered.
-- With a correction's further lines, each seller's dollars, and their bushels for each destination,
-  are just those of the corrected portions.
-- The line that's made for a portion has that portion's seller, destination, bushels, price,
-  discount and amount. A correction takes all but the amount from each earlier line unchanged.
-- A sale out of storage takes just the bushels that were asked for, oldest first, from loads that
-  were delivered by its day. It takes no more from a load than is stored there, if no load is listed
-  twice. Taking them is refused exactly when those loads have too little.
-- All that's taken from a load is sold for that seller, with that load's discount, on an eligible
-  contract of theirs at its price, or at the cash price. If no contract is listed twice, none is
-  overfilled, and a load's corn passes over one only once that load or older ones have filled it.
-  Selling is refused only if there's no cash price.
-- A charge is the bushels taken, times the load's rate, times the days beyond the free ones, to the
+**Proved of a load:**
+- Moisture and damage each take the first row of their table that reaches them. Grading refuses
+  corn only if it's past a table.
+- Payable bushels are the net weight, less the moisture shrink and then the damage shrink, at 56
+  pounds a bushel, to the nearest hundredth. More weight or less shrink never gives fewer. The
+  load's discount is the sum of the two rows' discounts.
+- A load is divided into portions, each of which is one seller's corn on a contract, sold for cash
+  or stored. With any bushels already sold out of storage, they add up to its payable bushels
+  exactly. Each seller gets their percentage, to within a hundredth of a bushel.
+- Dividing a load is refused only if someone chose cash and there's no cash price, or someone has
+  already sold more than their share.
+- A portion goes only on an eligible contract of its own seller's, at that contract's price, and
+  never overfills it. So a landlord's share never fills the tenant's contract.
+- Contracts are filled earliest deadline first, and in a tie the one that was entered first. None of
+  a seller's unsold corn goes to cash or storage while an eligible contract has room.
+- What no contract takes is stored or sold at the cash price, as its seller chose. So the scale
+  never sells the corn of a seller who chose storage and has no contract.
+- A portion that's sold earns its bushels times its price less the load's discount, to the nearest
+  cent. The discount takes at most the whole price, so nobody pays to deliver corn.
+- The line that's made for one of a load's portions has just that portion's seller, destination,
+  bushels, price, discount and amount.
+- A correction's further lines bring each seller to just the dollars of the corrected portions, and
+  to just their bushels on each contract, in cash and in storage.
+
+**Proved of a sale out of storage:**
+- It takes just the bushels that were asked for, oldest first, from loads that were delivered by its
+  day, and no more from a load than is stored there. Taking them is refused exactly when those loads
+  have too little.
+- All that's taken is sold for that seller, less its own load's discount. It fills their eligible
+  contracts at their prices, earliest deadline first, and overfills none. The rest gets the cash
+  price. Selling it is refused only if there's no cash price.
+- A load's charge is the bushels taken, times its rate, times the days beyond the free ones, to the
   nearest cent. It's left out exactly when there's nothing to pay, and never pays the seller.
-- The lines that are made for one load of a sale name both, and add up to no bushels, and to the
-  proceeds less the charge.
+- A sale's lines for one load name that sale and load. Their bushels add up to zero, and their
+  dollars to the proceeds less the charge. Only those totals are proved. Each line's seller,
+  contract and price, and voiding a sale, are checked by the database, as below.
 
-Those proofs stop at the SQL. They don't show that a query finds the right tables, price, rate,
-shares, choices, contracts, or stored or sold bushels, or that a route calls the calculation and
-saves its answer.
+**Where those proofs stop.** They're of the calculations alone. They assume that a farm's shares add
+up to 100, and that no seller, contract or load is listed twice. They don't show that a calculation
+is given the right things: the gross weight less the tare, the day's tables, price and rate, the
+shares and choices, the contracts and their room, a load's earlier lines, and what's stored or sold.
+Nor do they show that its answer is saved. Nothing is proved of settlements' totals or rows,
+balances, waiting loads or the shortfall report. All of that is checked or tested, as below.
 
-It's also proved that, for a seller, the four functions that hand out contracts, lines, sales and
-settlements return what one filtering function gives for that seller's id. A proof can't see what a
-statement returns, so that the filter is right, and what a seller can learn, are only tested.
-
-And it's proved that a correction calls the function that gives its load the current contracts only
-if a manager asked. That nothing else changes which contracts a load sees is only tested.
+**Proved of who may do what:**
+- A seller's contracts, lines, sales and settlements are passed through a filter with that seller's
+  own id. That the filter works, and what else a seller can see or learn, are only tested.
+- A correction takes the step that gives its load the current contracts only if a manager asked.
+  That nothing else changes which contracts a load sees is only tested.
 
 **Checked by the database at each commit:**
 - A load's lines add up to its bushels, and each seller's to their percentage, within a hundredth.
@@ -213,7 +217,7 @@ token that the API issued is still its account's when the request's transaction 
 - That a settlement's rows add up to its totals, with one for each of its loads, in order and with
   the readings that it was made from. The season compares every settlement's, and reads them again
   after later corrections.
- cash price if contracts take all that would be sold, and that a
+- That a load or a sale needs no cash price if contracts take all that would be sold, and that a
   correction leaves a right portion alone and posts its reversals first.
 - Who may see and do what. src/main.tests tries each route as the wrong caller. src/access.tests
   changes one seller's terms, choice and money, and checks that no reply to another seller changes.
