@@ -1,7 +1,7 @@
 import keys
 import sql
 import tasks
-import server/scenarios { TestClient }
+import server/scenarios { Reply, TestClient }
 import server/test_db
 import ./scene {
   Truck, add_operator, ann, as_seller, bo, body, correct, deliver, lines, manager, new_contract,
@@ -405,5 +405,48 @@ test "of a sale and a correction that race for the same corn, one is refused" {
       409,
       "50.00",
     ) | (409, 200, "900.00")
+  })
+}
+
+fn new_ticket(load_id: Int, ticket: Str, client: TestClient = manager()) -> Reply {
+  correct(load_id, "'ticket': '{ticket}'", client)
+}
+
+test "a mistyped ticket is mended without repricing its load, and is then free" {
+  with_october(() => {
+    operator = add_operator()
+    _ = october_contract(ann, 1000, 5)
+    october_truck("1010")
+    _ = october_contract(ann, 1000, 3, due: 20)
+
+    mended = new_ticket(1, "1001", operator)
+    expect mended.status() == 200 and mended.text_at("ticket") == "1001"
+    expect lines(mended) == ["Ann #1 1000.00 $5000.00"]
+    expect operator.get("/loads/1/corrections").text_at("items.0.earlier_ticket") == "1010"
+    expect operator.get("/loads?ticket=1010").int_at("items.size") == 0
+
+    october_truck("1010")
+    expect lines(operator.get("/loads/2")) == ["Ann #2 1000.00 $3000.00"]
+    taken = new_ticket(2, "1001", operator)
+    expect taken.status() == 409 and taken.text_at("code") == "duplicate_ticket"
+    expect new_ticket(2, "10 01", operator).status() == 400
+    expect operator.get("/loads/2/corrections").int_at("items.size") == 0
+  })
+}
+
+test "a manager mends the ticket of a sold and settled load, and its settlement keeps the old one" {
+  with_storage(() => {
+    october_truck("A7")
+    _ = sell(ann, 10)
+    first = settle(ann)
+    before = lines(manager().get("/loads/1"))
+
+    expect new_ticket(1, "B8", add_operator()).status() == 403
+    for ticket in ["B8", "b8"] { expect lines(new_ticket(1, ticket)) == before }
+
+    _ = sell(ann, 10)
+    expect settle(ann).text_at("loads.0.ticket") == "b8"
+    expect first.text_at("loads.0.ticket") == "A7"
+    expect manager().get("/settlements/1").body == first.body
   })
 }
