@@ -16,6 +16,8 @@ Line = namedtuple(
     defaults=[None] * 3,
 )
 
+Correction = namedtuple("Correction", "reason earlier_ticket readers")
+
 
 def rounded(number):
     return int(number / CENT + Fraction(1, 2)) * CENT
@@ -67,8 +69,7 @@ def reversal(line):
 
 @dataclass(eq=False)
 class Load:
-    ticket: str
-    reading: dict = field(default_factory=dict)
+    reading: dict = field(default_factory=dict)  # all that was keyed, with the ticket
     bushels: Fraction = 0
     discount: Fraction = 0
     choices: dict = field(default_factory=dict)  # everyone's, from when it came in
@@ -76,7 +77,7 @@ class Load:
     portions: list = field(default_factory=list)  # where its corn went, before any sale
     sales: list = field(default_factory=list)  # the lines of its sales that aren't void
     lines: list = field(default_factory=list)  # all that was ever posted
-    reasons: list = field(default_factory=list)  # each with the sellers who may read it
+    corrections: list = field(default_factory=list)
     sellers: set = field(default_factory=set)  # all who ever shared in it
     is_void: bool = False
 
@@ -124,13 +125,17 @@ class Elevator:
                         sellers.add(portion.seller_id)
         return sellers
 
-    def record(self, ticket, reading):
+    def check_ticket(self, ticket, apart_from=None):
+        live = [load for load in self.loads if not load.is_void and load is not apart_from]
+        if ticket.lower() in [load.reading["ticket"].lower() for load in live]:
+            raise Refused("duplicate_ticket")
+
+    def record(self, reading):
         if reading["farm_id"] in self.retired_farms:
             raise Refused("farm_retired")
         grade = self.grade(reading)
-        if any(load.ticket.lower() == ticket.lower() and not load.is_void for load in self.loads):
-            raise Refused("duplicate_ticket")
-        load = Load(ticket, choices=dict(self.excess))
+        self.check_ticket(reading["ticket"])
+        load = Load(choices=dict(self.excess))
         self.apply(load, reading, deepcopy(self.contracts), *grade)
         self.loads.append(load)
         return load
@@ -141,8 +146,11 @@ class Elevator:
         reading = {**load.reading, **changes}
         contracts = deepcopy(self.contracts) if use_current_contracts else load.contracts
         sellers = {*self.farms[load.reading["farm_id"]], *self.farms[reading["farm_id"]]}
-        self.apply(load, reading, contracts, *self.grade(reading))
-        load.reasons.append((reason, sellers))
+        earlier_ticket = load.reading["ticket"] if reading["ticket"] != load.reading["ticket"] else None
+        grade = self.grade(reading)
+        self.check_ticket(reading["ticket"], apart_from=load)
+        self.apply(load, reading, contracts, *grade)
+        load.corrections.append(Correction(reason, earlier_ticket, sellers))
         return load
 
     def void(self, load, reason):
@@ -152,7 +160,7 @@ class Elevator:
             raise Refused("stored_corn_sold")
         self.post(load, [])
         load.is_void, load.bushels = True, 0
-        load.reasons.append((reason, set(self.farms[load.reading["farm_id"]])))
+        load.corrections.append(Correction(reason, None, set(self.farms[load.reading["farm_id"]])))
         return load
 
     def sell(self, seller_id, bushels, sold_on):
@@ -222,7 +230,7 @@ class Elevator:
         for load in sorted(self.loads, key=lambda load: load.reading["delivered_on"]):
             if lines := [line for each, line in settled if each is load]:
                 reading = {name: value for name, value in load.reading.items() if name != "farm_id"}
-                rows.append((load, {"ticket": load.ticket, **reading, **totals(lines)}))
+                rows.append((load, {**reading, **totals(lines)}))
         return Settlement([line for _, line in settled], rows)
 
     def grade(self, reading):

@@ -28,8 +28,10 @@ def any_price():
     return rng.choice([number(3, 6, 4), number(3, 6, 2), Fraction(1, 4)])  # A discount can exceed the last.
 
 
+# A new load and a correction both draw from this, so whatever can be mistyped has to be mendable.
 def any_reading():
     return {
+        "ticket": f"{rng.choice('tT')}{rng.randint(1, 600)}",
         "farm_id": rng.choice(list(model.farms)),
         "delivered_on": any_day(),
         "gross_pounds": rng.choice([30_001, *(rng.randint(30_001, 90_000) for _ in range(15))]),
@@ -81,12 +83,12 @@ def change_load(in_model, path, body):
 
 
 def record():
-    ticket, reading = f"{rng.choice('tT')}{rng.randint(1, 600)}", any_reading()
-    change_load(lambda: model.record(ticket, reading), "/loads", {"ticket": ticket, **reading})
+    reading = any_reading()
+    change_load(lambda: model.record(reading), "/loads", reading)
 
 
 def correct_load(id, changes, use_current=False):
-    reason = f"correction {len(loads[id].reasons)}"
+    reason = f"correction {len(loads[id].corrections)}"
     body = {"reason": reason, "use_current_contracts": use_current, **changes}
     change_load(lambda: model.correct(loads[id], reason, changes, use_current), f"/loads/{id}/corrections", body)
 
@@ -95,12 +97,19 @@ def correct():
     correct_load(rng.choice(list(loads)), some_of(any_reading()), use_current=rng.random() < 0.25)
 
 
+# It's often the load's own ticket, or another's that may be void, in either case.
+def mend_a_ticket():
+    id, other = rng.choices(list(loads), k=2)
+    ticket = rng.choice([loads[id].reading, loads[other].reading, any_reading()])["ticket"]
+    correct_load(id, {"ticket": rng.choice([ticket, ticket.swapcase()])})
+
+
 def correct_a_sold_load():
     if ids := [id for id, load in loads.items() if load.sales]:
-        id, name = rng.choice(ids), rng.choice(["gross_pounds", "tare_pounds", "farm_id"])
-        before = len(loads[id].reasons)
+        id, name = rng.choice(ids), rng.choice(["gross_pounds", "tare_pounds", "farm_id", "ticket"])
+        before = len(loads[id].corrections)
         correct_load(id, {name: any_reading()[name]}, use_current=rng.random() < 0.5)
-        if len(loads[id].reasons) > before:
+        if len(loads[id].corrections) > before:
             seen["corrected after a sale"] += 1
 
 
@@ -269,20 +278,20 @@ def check_waiting_loads():
         assert items(f"/waiting-loads?seller_id={seller}") == [row for row in rows if seller in waiting[row["id"]]]
 
 
-def check_reasons(id, load):
+def check_corrections(id, load):
     for seller, token in tokens.items():
         try:
-            reasons = [row["reason"] for row in items(f"/loads/{id}/corrections", token)]
+            shown = [(row["reason"], row.get("earlier_ticket")) for row in items(f"/loads/{id}/corrections", token)]
         except NotFound:
-            reasons = None
-        own = [reason for reason, sellers in load.reasons if seller in sellers]
-        assert reasons == (own if seller in load.sellers else None), (id, seller, reasons)
+            shown = None
+        own = [(each.reason, each.earlier_ticket) for each in load.corrections if seller in each.readers]
+        assert shown == (own if seller in load.sellers else None), (id, seller, shown)
 
 
 STEPS = {
     record: 30, correct: 22, void: 4, add_contract: 12, amend: 10, settle: 12,
     choose_excess: 3, post_tables: 3, post_cash_price: 3, change_lease: 0.5, move_a_waiting_load: 2,
-    sell: 10, void_sale: 6, correct_a_sold_load: 7, post_storage_rate: 2,
+    sell: 10, void_sale: 6, correct_a_sold_load: 7, post_storage_rate: 2, mend_a_ticket: 4,
 }  # fmt: skip
 
 with two_servers():
@@ -302,7 +311,7 @@ with two_servers():
         check_waiting_loads()
 
     for id, load in loads.items():
-        check_reasons(id, load)
+        check_corrections(id, load)
 
 # The season has to have reached each refusal, posted and reversed each kind of line for a load
 # and for a sale, moved a waiting load, and corrected one with sold bushels.
