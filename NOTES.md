@@ -15,8 +15,10 @@
    stay as they are.
 3. A landlord's share never fills the tenant's contract, or anyone's but the landlord's own.
 4. No contract takes more bushels than it's for.
-5. A settlement never changes. A settled load is corrected only by further settlement lines.
-6. Nobody is paid twice. A ticket is recorded once, and each line is in at most one settlement.
+5. A settlement never changes, nor do its tickets. A settled load is corrected only by further
+   settlement lines.
+6. Nobody is paid twice. No two live loads have one ticket, and each line is in at most one
+   settlement.
 7. A seller sees no other seller's contracts or money.
 8. A token that's been revoked or replaced lets no request in, even one that had begun to arrive.
 9. A load is listed as waiting exactly when some of its corn has passed over an eligible contract
@@ -83,6 +85,7 @@
   waiting only if an eligible contract with room comes before that one. Any correction that keeps
   its day takes it off that one, whether or not it's listed.
 - Voiding a load is final, and frees its ticket. Tickets are compared without regard to case.
+- A correction has an `earlier_ticket` only if it changed the ticket, if only in its case.
 - A settlement's rows keep the days, readings and order that they had when it was made. A later
   correction's readings show in the next settlement that has a line for that load, if there is one.
  a bill, and isn't carried into the next. A manager who wants it netted

@@ -54,6 +54,11 @@ A settlement never changes, so **a row shows its load as it stood when the settl
 Ann's first still has a tare of 24,000, and her second has 29,600. The upgrade works out the rows of
 earlier settlements from their loads' corrections.
 
+## Mending a ticket number
+A correction takes `ticket`, in the same form as a new load's, even if the load has sold bushels. It
+gets 409 `duplicate_ticket` if another live load has that number. The old one is freed, and the
+correction's record shows it as `earlier_ticket`. Settlements that were already made keep the old one.
+
 ## Corrections and contracts
 A correction sees contracts as they stood when its load was recorded, apart from their room. One
 that was entered since takes none of the load, and a later price or period doesn't apply to it.
@@ -114,7 +119,7 @@ Send a bearer token, and JSON. An account is a `seller`'s, an `operator`'s or a 
 | `POST /contracts`, `PATCH /contracts/:id` | manager | Writes a contract, or amends its bushels, price or dates |
 | `GET /contracts`, `/contracts/:id` | anyone | Filters by `seller_id` |
 | `POST /loads` | staff | Records and applies a load |
-| `POST /loads/:id/corrections`, `/loads/:id/void` | staff, or once settled a manager | Takes a `reason`, and for a correction any fields to change but the ticket |
+| `POST /loads/:id/corrections`, `/loads/:id/void` | staff, or once settled a manager | Takes a `reason`, and for a correction any fields to change |
 | `GET /loads`, `/loads/:id` | anyone | Filters by `farm_id` or `ticket`. One load comes with its lines |
 | `GET /loads/:id/corrections` | anyone | A seller gets those where they shared in the load just before or just after |
 | `GET /waiting-loads` | staff | Lists loads whose corn passed over a contract that now has room. Filters by `seller_id` |

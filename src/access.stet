@@ -195,7 +195,7 @@ pub type Loads {}
 
 Loads is tables.Shared {
   name = "load"
-  fixed = ["ticket", "recorded_by", "recorded_at"]
+  fixed = ["recorded_by", "recorded_at"]
 }
 
 pub Loads is row_ids.Table {

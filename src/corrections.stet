@@ -11,7 +11,7 @@ import server/verbs { Verbs }
 import ./access { Bearer, Staff, User }
 import ./api { Paging, Reason, Voiding }
 import ./ledger { Line }
-import ./loads { Load, LoadView, Reading }
+import ./loads { Load, LoadView, Reading, Ticket }
 import ./rules/portions { Portion }
 import ./rules/restating
 import ./rules/units { Bushels, Percent, Pounds }
@@ -26,6 +26,7 @@ data Correction is Json, Row {
   id: Int,
   reason: Text,
   earlier_reading: AsText<Reading>,
+  earlier_ticket: Text?,
   corrected_by: Int,
   corrected_at: Moment,
 }
@@ -44,6 +45,7 @@ fn list_corrections(user: User, edit tx: Tx, id: Int, paging: Paging) -> Page<Co
 // What's left out stays as it is.
 data Changes is Json {
   reason: Reason,
+  ticket: Ticket?,
   farm_id: Int?,
   delivered_on: Date?,
   gross_pounds: Pounds?,
@@ -81,6 +83,12 @@ fn correct_load(staff: Staff, edit tx: Tx, id: Int, changes: Changes) -> LoadVie
   _ = reading.farm(edit tx, staff)
   grade = reading.grade(edit tx)
 
+  var earlier_ticket: Text? = none
+  if changes.ticket is some(ticket) and ticket != load.ticket {
+    change_ticket(edit tx, staff, id, ticket)
+    earlier_ticket = load.ticket
+  }
+
   // A sale's earnings rest on the load's discount, and its charge on the load's day.
   sold = sold_by_seller(lines)
   keeps_terms = reading.delivered_on == load.reading.value.delivered_on
@@ -90,9 +98,16 @@ fn correct_load(staff: Staff, edit tx: Tx, id: Int, changes: Changes) -> LoadVie
   if changes.use_current_contracts { adopt_current_contracts(edit tx, staff, id) }
   var wanted = reading.divide(edit tx, staff, id, grade, sold)
   for seller_id, bushels in sold { restating.keep_sold(edit wanted, seller_id, bushels) }
-  restate(edit tx, staff, load, lines, changes.reason, reading.farm_id, wanted)
+  restate(edit tx, staff, load, lines, changes.reason, reading.farm_id, wanted, earlier_ticket)
   tx.save(staff.loads(), load, Load { ..copy load, reading: Flat(reading), grade: Flat(grade) })
   loads.show_load(staff.user, edit tx, id)
+}
+
+// The unique index decides, since a query wouldn't see a load that another scale is recording.
+fn change_ticket(edit tx: Tx, staff: Staff, id: Int, ticket: Ticket) {
+  _ = tx.try_execute("update {staff.loads()} set ticket = {ticket} where id = {id}") catch e {
+    fail if e.cause is :duplicate("recorded_once") { loads.duplicate_ticket() } else { e }
+  }
 }
 
 fn adopt_current_contracts(edit tx: Tx, staff: Staff, id: Int) {
@@ -148,11 +163,14 @@ fn restate(
   reason: Str,
   later_farm_id: Int,
   wanted: [Portion],
+  earlier_ticket: Str? = none,
 ) {
   correction_id = row.required(tx.execute_one<Int>("""
     insert into {staff.corrections()}
-      (load_id, reason, earlier_reading, later_farm_id, corrected_by)
-    values ({load.id}, {reason}, {AsText(load.reading.value)}, {later_farm_id}, {staff.user.id})
+      (load_id, reason, earlier_reading, earlier_ticket, later_farm_id, corrected_by)
+    values (
+      {load.id}, {reason}, {AsText(load.reading.value)}, {earlier_ticket}, {later_farm_id},
+      {staff.user.id})
     returning id
     """))
   recorded = lines

@@ -450,3 +450,31 @@ test "a manager mends the ticket of a sold and settled load, and its settlement 
     expect manager().get("/settlements/1").body == first.body
   })
 }
+
+test "a correction that's refused, or that repeats the ticket, frees no number" {
+  with_storage(() => {
+    october_truck("A7")
+    _ = sell(ann, 950)
+    expect correct(1, "'ticket': 'B8', {lighter}").text_at("code") == "stored_corn_sold"
+    expect new_ticket(1, "A7").status() == 200
+    expect not manager().get("/loads/1/corrections").contains("earlier_ticket")
+    expect deliver(Truck { ticket: "a7" }).text_at("code") == "duplicate_ticket"
+    expect deliver(Truck { ticket: "B8" }).status() == 201
+  })
+}
+
+test "of two corrections and a new load that race for one ticket, just one gets it" {
+  with_october(() => {
+    for ticket in ["T1", "T2"] { october_truck(ticket) }
+    first = each(0..3)
+    replies = tasks.map_index(3, i => match (first + i) % 3 {
+      0 => deliver(Truck { ticket: "X9" })
+      1 => new_ticket(1, "X9")
+      else => new_ticket(2, "x9")
+    })
+
+    refused = replies.filter(reply => reply.status() >= 300)
+    expect refused.map(reply => reply.text_at("code")) == ["duplicate_ticket", "duplicate_ticket"]
+    expect manager().get("/loads?ticket=X9").int_at("items.size") == 1
+  })
+}

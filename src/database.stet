@@ -795,5 +795,11 @@ pub Migrations is db.Schema {
     ),
     db_rules.on_update("settled_ticket_is_final", "settled_ticket", "false"),
     db_rules.on_delete("settled_ticket_is_kept", "settled_ticket", "false"),
+
+    // It's null unless the correction changed the ticket.
+    db.step(
+      "add_correction_earlier_ticket",
+      "alter table correction add column earlier_ticket text",
+    ),
   ]
 }

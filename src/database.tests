@@ -40,6 +40,7 @@ test "the database itself refuses a write that breaks a rule" {
     _ = settle(ann)
     _ = deliver(Truck { ticket: "T2" })
 
+    expect_refused("recorded_once", "update load set ticket = 't1' where id = 2")
     expect_refused("portions_add_up", "update load set bushels = bushels + 0.01")
     expect_refused("fills_own_contract", "update line set contract_id = 1 where seller_id = 2")
     expect_refused("never_overfilled", "update contract set bushels = 500")

@@ -65,9 +65,13 @@ pub fn show_load(user: User, edit tx: Tx, id: Int) -> LoadView {
 }
 
 // With no spaces, a slip of the keyboard can't make one ticket look like a second.
-type Ticket = Text
+pub type Ticket = Text
   where 1 <= it.size <= 40 and it.bytes.all(byte => byte is '!'..='~'),
     "must be 1 to 40 ASCII characters, with no spaces"
+
+pub fn duplicate_ticket() -> error.Error {
+  error.conflict("That ticket has been recorded.", code: "duplicate_ticket")
+}
 
 data NewLoad is Json { ticket: Ticket, reading: Flat<Reading> }
 
@@ -88,7 +92,7 @@ fn record_load(staff: Staff, edit tx: Tx, new: NewLoad) -> Created<LoadView> {
       {grade.bushels}, {grade.discount}, {staff.user.id})
     on conflict do nothing returning id
     """)
-    else fail error.conflict("That ticket has been recorded.", code: "duplicate_ticket")
+    else fail duplicate_ticket()
 
   ledger.post(edit tx, staff, id, reading.divide(edit tx, staff, id, grade, sold: Map()))
   Created(show_load(staff.user, edit tx, id))

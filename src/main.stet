@@ -12,7 +12,8 @@
 //    settled_charges_add_up, line_is_kept and line_changes_only_by_settling. Claims on
 //    `restating.further_lines` cover corrections, as does reverses_a_whole_line in check_new_lines.
 //    For their tickets: keep_tickets, settled_ticket_is_final and settled_ticket_is_kept.
-// 6. Nobody is paid twice: recorded_once, and a line's one settlement_id, which is set only once.
+// 6. Nobody is paid twice: recorded_once, for a new ticket and a mended one alike, and a line's one
+//    settlement_id, which is set only once.
 // 7. Sellers are kept apart: access.stet narrows each table, main.tests tries each route, and
 //    access.tests looks for any reply that depends on another seller's business.
 // 8. Ended tokens stay ended: `access.user_of` admits every caller, as package.stet makes sure.
