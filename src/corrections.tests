@@ -7,7 +7,7 @@ import ./scene {
   Truck, add_operator, ann, as_seller, bo, body, correct, deliver, lines, manager, new_contract,
   new_farm, new_seller, remaining, set_cash_price, settle, settled_lines, void, with_harvest,
   with_upgrade, with_october, october_contract, october_truck, amend, in_storage, sell,
-  set_storage_rate, undo_sale, with_storage,
+  set_storage_rate, undo_sale, with_storage, post_tables, two_wet_trucks,
 }
 
 with scenarios
@@ -476,5 +476,37 @@ test "of two corrections and a new load that race for one ticket, just one gets 
     refused = replies.filter(reply => reply.status() >= 300)
     expect refused.map(reply => reply.text_at("code")) == ["duplicate_ticket", "duplicate_ticket"]
     expect manager().get("/loads?ticket=X9").int_at("items.size") == 1
+  })
+}
+
+test "a price that was posted after a load takes back none of its settled money" {
+  with_october(() => {
+    for ticket in ["T1", "T2"] { _ = deliver(Truck { ticket, day: "2026-10-08" }) }
+    expect settle(ann).json_at("amount") == "8000.00"
+
+    set_cash_price("2026-10-08", 3.8)
+    expect lines(correct(1, "'damage': 1")) == ["Ann cash 1000.00 $4000.00"]
+    expect settle(ann).text_at("code") == "nothing_to_settle"
+    _ = correct(1, lighter)
+    expect settle(ann).json_at("amount") == "-400.00"
+  })
+}
+
+fn just_a_reason(load_id: Int) -> Reply {
+  manager().post("/loads/{load_id}/corrections", body("'reason': 'checked'"))
+}
+
+test "tables that were mended after a landlord's sale don't keep the tenant's corn waiting" {
+  with_october(() => {
+    _ = october_contract(ann, 558, 5)
+    two_wet_trucks()
+    _ = void(1)
+    expect sell(bo, 10).status() == 201
+    post_tables("2026-10-05", wet_discount: 0.15)
+    expect manager().get("/waiting-loads").int_at("items.0.id") == 2
+
+    expect just_a_reason(2).status() == 200
+    expect manager().get("/sellers/{ann}/balance").json_at("unsettled_amount") == "2678.40"
+    expect manager().get("/waiting-loads").int_at("items.size") == 0
   })
 }

@@ -79,9 +79,9 @@ pub fn remaining(contract_id: Int) -> Text {
   manager().get("/contracts/{contract_id}").json_at("remaining")
 }
 
-// These are README.md's.
-fn post_tables(day: Str) {
-  moisture = `[{"up_to": 15}, {"up_to": 20, "shrink": 7, "discount": 0.20}]`
+// With no discount given, these are README.md's.
+pub fn post_tables(day: Str, wet_discount: Price = 0.2) {
+  moisture = "[\{'up_to': 15}, \{'up_to': 20, 'shrink': 7, 'discount': {wet_discount}}]"
   damage = `[{"up_to": 5}, {"up_to": 10, "discount": 0.10}]`
   tables = body("'moisture': {moisture}, 'damage': {damage}")
   expect manager().put("/tables/{day}", tables).status() == 204
@@ -160,6 +160,16 @@ pub fn with_october(scene: fn()) {
 
     scene()
   })
+}
+
+// Ann rents farm 3 from Bo, who gets 40% and stores it. Records two trucks of 930 bushels from there
+// on October 5, each at 20 cents off.
+pub fn two_wet_trucks() {
+  expect manager().put("/sellers/{bo}/excess", body("'excess': 'storage'")).status() == 204
+  farm_id = new_farm(ann, bo, 40)
+  for ticket in ["T1", "T2"] {
+    expect deliver(Truck { ticket, farm_id, day: "2026-10-05", moisture: 18 }).status() == 201
+  }
 }
 
 // It opens on October 1.
