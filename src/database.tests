@@ -315,6 +315,17 @@ test "a further line has to follow the contracts as its load saw them" {
   })
 }
 
+test "a further line has to be at the cash price that its load saw" {
+  with_harvest(() => {
+    (sold, back) = (cash(ann, 600), cash(ann, -600))
+    expect forge_load([sold, stored(bo, 400)]) == "saved"
+
+    set_cash_price(each("2027-02-01", "2027-03-01"), 5)
+    expect outcome(posting([back, cash(ann, 600, 5)])).contains("sold_at_agreed_price")
+    expect outcome(posting([back, sold])) == "saved"
+  })
+}
+
 fn extend_slowly(id: Int) {
   with db.Pool = db.new_pool(), Db = test_db.of_scene() {
     db.transaction(tx => {

@@ -162,8 +162,8 @@ pub fn with_october(scene: fn()) {
   })
 }
 
-// Ann rents farm 3 from Bo, who gets 40% and stores it. Records two trucks of 930 bushels from there
-// on October 5, each at 20 cents off.
+// Ann rents farm 3 from Bo, who gets 40% and stores it. Records two trucks of 930 bushels from
+// there on October 5, each at 20 cents off.
 pub fn two_wet_trucks() {
   expect manager().put("/sellers/{bo}/excess", body("'excess': 'storage'")).status() == 204
   farm_id = new_farm(ann, bo, 40)

@@ -18,6 +18,8 @@ Line = namedtuple(
 
 Correction = namedtuple("Correction", "reason earlier_ticket readers")
 
+Postings = namedtuple("Postings", "tables cash_prices")
+
 
 def rounded(number):
     return int(number / CENT + Fraction(1, 2)) * CENT
@@ -74,6 +76,7 @@ class Load:
     discount: Fraction = 0
     choices: dict = field(default_factory=dict)  # everyone's, from when it came in
     contracts: dict = field(default_factory=dict)  # everyone's, as this load sees them
+    postings: Postings = None  # as this load sees them
     portions: list = field(default_factory=list)  # where its corn went, before any sale
     sales: list = field(default_factory=list)  # the lines of its sales that aren't void
     lines: list = field(default_factory=list)  # all that was ever posted
@@ -125,6 +128,9 @@ class Elevator:
                         sellers.add(portion.seller_id)
         return sellers
 
+    def current_postings(self):
+        return Postings(dict(self.tables), dict(self.cash_prices))
+
     def check_ticket(self, ticket, apart_from=None):
         live = [load for load in self.loads if not load.is_void and load is not apart_from]
         if ticket.lower() in [load.reading["ticket"].lower() for load in live]:
@@ -133,10 +139,11 @@ class Elevator:
     def record(self, reading):
         if reading["farm_id"] in self.retired_farms:
             raise Refused("farm_retired")
-        grade = self.grade(reading)
+        postings = self.current_postings()
+        grade = self.grade(reading, postings)
         self.check_ticket(reading["ticket"])
         load = Load(choices=dict(self.excess))
-        self.apply(load, reading, deepcopy(self.contracts), *grade)
+        self.apply(load, reading, deepcopy(self.contracts), postings, *grade)
         self.loads.append(load)
         return load
 
@@ -147,9 +154,9 @@ class Elevator:
         contracts = deepcopy(self.contracts) if use_current_contracts else load.contracts
         sellers = {*self.farms[load.reading["farm_id"]], *self.farms[reading["farm_id"]]}
         earlier_ticket = load.reading["ticket"] if reading["ticket"] != load.reading["ticket"] else None
-        grade = self.grade(reading)
+        grade = self.grade(reading, load.postings)
         self.check_ticket(reading["ticket"], apart_from=load)
-        self.apply(load, reading, contracts, *grade)
+        self.apply(load, reading, contracts, load.postings, *grade)
         load.corrections.append(Correction(reason, earlier_ticket, sellers))
         return load
 
@@ -233,8 +240,8 @@ class Elevator:
                 rows.append((load, {**reading, **totals(lines)}))
         return Settlement([line for _, line in settled], rows)
 
-    def grade(self, reading):
-        tables = standing(self.tables, reading["delivered_on"], "no_tables")
+    def grade(self, reading, postings):
+        tables = standing(postings.tables, reading["delivered_on"], "no_tables")
         wet = row_for(tables["moisture"], reading["moisture"], "too_wet")
         damaged = row_for(tables["damage"], reading["damage"], "too_damaged")
         bushels = Fraction(reading["gross_pounds"] - reading["tare_pounds"], 56)
@@ -242,7 +249,7 @@ class Elevator:
             bushels -= bushels * row["shrink"] / 100
         return rounded(bushels), wet["discount"] + damaged["discount"]
 
-    def apply(self, load, reading, contracts, bushels, discount):
+    def apply(self, load, reading, contracts, postings, bushels, discount):
         day, shares = reading["delivered_on"], self.farms[reading["farm_id"]]
         choices = {seller: self.excess[seller] for seller in shares} | load.choices
         queue = sorted(contracts.items(), key=lambda each: (each[1]["deadline"], each[0]))
@@ -263,13 +270,13 @@ class Elevator:
                         portions.append(sale(seller, "contract", id, taken, terms["price"], discount))
                         left -= taken
             if left and choices[seller] == "cash":
-                price = standing(self.cash_prices, day, "no_cash_price")
+                price = standing(postings.cash_prices, day, "no_cash_price")
                 portions.append(sale(seller, "cash", None, left, price, discount))
             elif left + load.sold(seller):
                 portions.append(Line(seller, "storage", None, left + load.sold(seller), None, None, 0))
 
         load.reading, load.bushels, load.choices, load.contracts = reading, bushels, choices, contracts
-        load.discount = discount
+        load.discount, load.postings = discount, postings
         load.sellers.update(shares)
         self.post(load, portions)
 

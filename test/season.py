@@ -118,11 +118,20 @@ def move_a_waiting_load():
         id = rng.choice(rows)["id"]
         before = Counter(loads[id].portions)
         correct_load(id, {})
-        if loads[id].sales and model.grade(loads[id].reading)[1] != loads[id].discount:
-            return  # New tables would change the discount of sold corn, so both have refused.
         assert Counter(loads[id].portions) != before
         assert id not in [row["id"] for row in items("/waiting-loads")]
         seen["moved"] += 1
+
+
+# Whatever has been posted or entered since, a correction that mends nothing has to cost nothing.
+# This compares the server with itself, so it doesn't rest on the model's rules.
+def correct_nothing():
+    waiting = items("/waiting-loads")
+    if ids := [row["id"] for row in items("/loads") if not row["is_void"] and row not in waiting]:
+        id = rng.choice(ids)
+        before = call("GET", f"/loads/{id}")
+        model.correct(loads[id], "checked", {}, False)
+        assert call("POST", f"/loads/{id}/corrections", {"reason": "checked"}) == before, before
 
 
 def void():
@@ -291,7 +300,7 @@ def check_corrections(id, load):
 STEPS = {
     record: 30, correct: 22, void: 4, add_contract: 12, amend: 10, settle: 12,
     choose_excess: 3, post_tables: 3, post_cash_price: 3, change_lease: 0.5, move_a_waiting_load: 2,
-    sell: 10, void_sale: 6, correct_a_sold_load: 7, post_storage_rate: 2, mend_a_ticket: 4,
+    sell: 10, void_sale: 6, correct_a_sold_load: 7, post_storage_rate: 2, mend_a_ticket: 4, correct_nothing: 4,
 }  # fmt: skip
 
 with two_servers():
