@@ -34,6 +34,8 @@
 15. A refused request records nothing.
 16. Each of a settlement's four totals is exactly the sum of its rows.
 17. A load has exactly one row in a settlement if it has a line in it, and otherwise none.
+18. Unless a manager asks for it, in a correction or by a sale, nothing that's posted or removed
+    after a load was recorded alters its bushels or what it earns.
 
 ## Other rules
 - "Adjusted weight" is payable bushels. A bushel is 56 pounds, and a load is rounded once, to a
@@ -64,9 +66,10 @@
   retire the old one. A correction may still name a retired farm.
 - Amending a contract, or replacing a day's tables, price or rate, changes no load or sale that's
   been recorded. A contract can't be cut below what's been delivered on it.
-- A correction applies the load afresh, by the tables and cash price that are now on record for its
-  day. It keeps each seller's choice of cash or storage from when the load came in, even on another
-  farm. A seller who was added since gets their present one.
+- A correction applies the load afresh, by the tables and cash prices that it sees. If those have
+  none for its day, it gets `no_tables` or `no_cash_price`, even if some have been posted since.
+- A correction keeps each seller's choice of cash or storage from when the load came in, even on
+  another farm. A seller who was added since gets their present one.
 - A correction sees the contracts that there were when the load was recorded, with the prices and
   periods that they had then, even if it changes the day or the farm. Only room is today's: a
   contract's present bushels, less what other loads and all sales have on it.
@@ -74,9 +77,7 @@
   no line, but not one that's refused.
 - A correction reverses each changed portion whole and posts it again, whether or not it's settled.
   A seller's sold bushels stay in their storage portion, since the sale's own line takes them out.
-- If new tables would change the discount of a load with sold bushels, even a correction with just a
-  reason gets `stored_corn_sold`. Such a load can move to a farm where each seller still has what
-  they've sold.
+- A load with sold bushels can move to a farm where each seller still has what they've sold.
 - Correcting or voiding one load never moves another. Room that it frees goes to the next load
   that's recorded or corrected, so a waiting load has no hold on it.
 - A load waits only for room that no load has taken, itself included. Raising a contract's bushels

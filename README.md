@@ -76,6 +76,15 @@ stood at the upgrade.** Correcting it can still pick up a contract that was ente
 between its recording and the upgrade. Stop the old copies before you upgrade, since afterward they
 can't correct or void a load, and won't start again.
 
+## Corrections, tables and cash prices
+A correction sees the tables and cash prices as they stood when its load was recorded, even if it
+changes the day or the farm.
+
+Earlier builds kept no history of these either, so **a load from before that upgrade sees them as
+they stood at the upgrade.** Correcting it can still pick up what was posted between its recording
+and the upgrade. Stop the old copies before you upgrade, since they'd go on correcting loads by the
+latest tables. They won't start again.
+
 ## Selling stored corn
 Bo's share is in storage. With a rate posted for his load's day, this sells 100 bushels of it for
 $380, less $10 for the 50 days that weren't free:

@@ -158,6 +158,17 @@ CashPrices is tables.Shared { name = "cash_price" }
 pub fn cash_prices() -> sql.Rows<CashPrices> { CashPrices.rows().read_only() }
 pub fn Manager.cash_prices(self) -> All<CashPrices> { CashPrices.rows() }
 
+// The database adds to these two whenever tables or a cash price are posted or removed.
+pub type TablesHistory {}
+TablesHistory is tables.Shared { name = "posted_tables_history" }
+
+pub fn Staff.tables_history(self) -> sql.Rows<TablesHistory> { TablesHistory.rows().read_only() }
+
+pub type PriceHistory {}
+PriceHistory is tables.Shared { name = "cash_price_history" }
+
+pub fn Staff.price_history(self) -> sql.Rows<PriceHistory> { PriceHistory.rows().read_only() }
+
 pub type StorageRates {}
 StorageRates is tables.Shared { name = "storage_rate" }
 

@@ -12,6 +12,7 @@ import ./access { Bearer, Staff, User }
 import ./api { Paging, Reason, Voiding }
 import ./ledger { Line }
 import ./loads { Load, LoadView, Reading, Ticket }
+import ./postings
 import ./rules/portions { Portion }
 import ./rules/restating
 import ./rules/units { Bushels, Percent, Pounds }
@@ -66,10 +67,11 @@ fn Changes.applied_to(self, reading: Reading) -> Reading {
   }
 }
 
-// The load is applied afresh, by the tables and cash price that are now on record for its day. So
-// after one of those is mended, a correction that changes no reading brings the load into line.
-// Contracts are as the load last saw them, unless a manager asks for the current ones.
+// The load is applied afresh, by the tables, cash prices and contracts as it last saw them. A
+// manager can ask for the current contracts.
 fn correct_load(staff: Staff, edit tx: Tx, id: Int, changes: Changes) -> LoadView {
+  claim never uses access.posted_tables
+  claim never uses access.cash_prices
   claim before adopt_current_contracts(_, _, load_id) {
     changes.use_current_contracts and staff.user.role is :manager and load_id == id
   }
@@ -81,7 +83,7 @@ fn correct_load(staff: Staff, edit tx: Tx, id: Int, changes: Changes) -> LoadVie
   (load, lines) = correctable_load(edit tx, staff, id)
   reading = changes.applied_to(load.reading.value)
   _ = reading.farm(edit tx, staff)
-  grade = reading.grade(edit tx)
+  grade = reading.grade(postings.tables_seen_by_load(edit tx, staff, id, reading.delivered_on))
 
   var earlier_ticket: Text? = none
   if changes.ticket is some(ticket) and ticket != load.ticket {

@@ -263,6 +263,16 @@ test "a load from before the upgrade sees contracts as they stood at the upgrade
   })
 }
 
+test "a load from before the upgrade sees tables and prices as they stood at the upgrade" {
+  with_upgrade(steps_run: 26, [old_rows, "update cash_price set price = 4.5"], () => {
+    set_cash_price(each("2026-09-01", "2026-10-05"), 9)
+    post_tables("2026-09-01")
+    expect correct(1, "'moisture': 18").text_at("code") == "too_wet"
+    expect lines(just_a_reason(1)).filter(line => line.contains("cash"))[1..]
+      == ["Ann cash -600.00 $-2400.00", "Ann cash 600.00 $2700.00"]
+  })
+}
+
 test "corn that was stored and settled before there were sales can be sold" {
   stored: sql.Sql = """
     do $$ begin
@@ -508,5 +518,33 @@ test "tables that were mended after a landlord's sale don't keep the tenant's co
     expect just_a_reason(2).status() == 200
     expect manager().get("/sellers/{ann}/balance").json_at("unsettled_amount") == "2678.40"
     expect manager().get("/waiting-loads").int_at("items.size") == 0
+  })
+}
+
+test "a load that's moved to another day or farm sees the prices that there were at the scale" {
+  with_october(() => {
+    set_cash_price("2026-10-06", 4.1)
+    october_truck()
+    set_cash_price("2026-10-06", 4.2)
+    expect lines(correct(1, "'delivered_on': '2026-10-06'"))[2..] == ["Ann cash 1000.00 $4100.00"]
+    expect lines(correct(1, "'farm_id': {bo}"))[4..] == ["Bo cash 1000.00 $4100.00"]
+
+    post_tables("2026-08-01")
+    expect correct(1, "'delivered_on': '2026-08-31'").text_at("code") == "no_tables"
+  })
+}
+
+test "a load that races with postings keeps just those that it saw" {
+  with_october(() => {
+    first = each(0..3)
+    _ = tasks.map_index(3, i => match (first + i) % 3 {
+      0 => set_cash_price("2026-10-05", 5)
+      1 => post_tables("2026-09-01", wet_discount: 0.15)
+      else => expect deliver(Truck { day: "2026-10-05", moisture: 18 }).status() == 201
+    })
+
+    load_id = manager().get("/loads").int_at("items.0.id")
+    at_the_scale = manager().get("/loads/{load_id}")
+    expect just_a_reason(load_id).body == at_the_scale.body
   })
 }

@@ -801,5 +801,145 @@ pub Migrations is db.Schema {
       "add_correction_earlier_ticket",
       "alter table correction add column earlier_ticket text",
     ),
+
+    // Each change to the tables or the cash prices makes a new version of them all, and a load sees
+    // the one that it's marked with. The counter is a row, for the same reason as the contracts'.
+    // A row of either history has the range of versions that its posting stood in.
+    db.step(
+      "create_postings_version",
+      """
+        create table postings_version (latest bigint not null);
+        insert into postings_version values (0);
+        create function latest_postings_version() returns bigint language sql stable
+          as 'select latest from postings_version'
+        """,
+    ),
+    db.step(
+      "create_posted_tables_history",
+      """
+        create table posted_tables_history (
+          starts_on date not null,
+          stood_in int8range not null,
+          tables jsonb not null,
+          primary key (starts_on, stood_in));
+        create function keep_tables() returns trigger language plpgsql as $$
+        declare version bigint;
+        begin
+          update postings_version set latest = latest + 1 returning latest into version;
+          update posted_tables_history set stood_in = int8range(lower(stood_in), version)
+          where starts_on = old.starts_on and upper_inf(stood_in);
+          if tg_op <> 'DELETE' then
+            insert into posted_tables_history
+            values (new.starts_on, int8range(version, null), new.tables);
+          end if;
+          return null;
+        end $$;
+        create trigger keep_tables after insert or update or delete on posted_tables
+          for each row execute function keep_tables();
+        insert into posted_tables_history select starts_on, int8range(0, null), tables from posted_tables
+        """,
+    ),
+    db.step(
+      "create_cash_price_history",
+      """
+        create table cash_price_history (
+          starts_on date not null,
+          stood_in int8range not null,
+          price numeric(8, 4) not null,
+          primary key (starts_on, stood_in));
+        create function keep_price() returns trigger language plpgsql as $$
+        declare version bigint;
+        begin
+          update postings_version set latest = latest + 1 returning latest into version;
+          update cash_price_history set stood_in = int8range(lower(stood_in), version)
+          where starts_on = old.starts_on and upper_inf(stood_in);
+          if tg_op <> 'DELETE' then
+            insert into cash_price_history
+            values (new.starts_on, int8range(version, null), new.price);
+          end if;
+          return null;
+        end $$;
+        create trigger keep_price after insert or update or delete on cash_price
+          for each row execute function keep_price();
+        insert into cash_price_history select starts_on, int8range(0, null), price from cash_price
+        """,
+    ),
+
+    // The loads that are already there get the version at the upgrade. An older build would
+    // correct any load by the latest.
+    db.step(
+      "add_load_postings_version",
+      """
+        alter table load
+          add column postings_version bigint not null default latest_postings_version()
+        """,
+    ).block_rollback(),
+
+    // This replaces the function in check_new_lines again, to use the cash price that a load sees.
+    db.step(
+      "check_new_lines_by_price_history",
+      """
+        create or replace function check_new_line() returns trigger language plpgsql as $$
+        declare
+          truck load;
+          filled contract_history;
+          broken text;
+        begin
+          select * into truck from load where id = new.load_id;
+          select * into filled from contract_history
+          where contract_id = new.contract_id and version <= truck.contracts_version
+          order by version desc limit 1;
+
+          if new.bushels < 0 then
+            if 0 > (
+              select sum(sign(bushels)) from line
+              where load_id = new.load_id and seller_id = new.seller_id and storage_sale_id is null
+                and (contract_id, abs(bushels), price, discount) is not distinct from
+                  (new.contract_id, -new.bushels, new.price, new.discount)
+            ) then
+              broken = 'reverses_a_whole_line';
+            end if;
+          elsif new.contract_id is distinct from filled.contract_id then
+            broken = 'contract_was_entered';
+          elsif truck.delivered_on not between filled.opens_on and filled.deadline then
+            broken = 'contract_is_open';
+          elsif exists (
+            select from contract, lateral (
+              select * from contract_history
+              where contract_id = contract.id and version <= truck.contracts_version
+              order by version desc limit 1
+            ) seen
+            where seller_id = new.seller_id and remaining > 0
+              and truck.delivered_on between seen.opens_on and seen.deadline
+              and (new.contract_id is null
+                or (seen.deadline, id) < (filled.deadline, new.contract_id))
+          ) and (new.kind <> 'storage' or 0 < (
+            select sum(bushels) filter (where seller_id = new.seller_id) from line
+            where load_id = new.load_id and kind = 'storage'
+          )) then
+            broken = 'deadline_order';
+          elsif new.kind <> 'contract' and not exists (
+            select from load_choice
+            where load_id = new.load_id and seller_id = new.seller_id and excess = new.kind
+          ) then
+            broken = 'excess_goes_where_chosen';
+          elsif new.kind <> 'storage' and new.price is distinct from coalesce(filled.price, (
+            select price from cash_price_history
+            where starts_on <= truck.delivered_on and stood_in @> truck.postings_version
+            order by starts_on desc limit 1
+          )) then
+            broken = 'sold_at_agreed_price';
+          elsif new.discount <> least(truck.discount, new.price) then
+            broken = 'carries_loads_discount';
+          end if;
+
+          if broken is not null then
+            raise check_violation using
+              message = 'the transaction would break the rule ' || broken, constraint = broken;
+          end if;
+          return null;
+        end $$
+        """,
+    ),
   ]
 }

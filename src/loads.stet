@@ -16,7 +16,7 @@ import ./farms { Farm }
 import ./ledger { Line }
 import ./postings
 import ./rules/filling { OpenContract }
-import ./rules/grading { Grade }
+import ./rules/grading { Grade, Tables }
 import ./rules/portions { AlreadySold, Market, NoCashPrice, Portion, Share }
 import ./rules/units { Bushels, Percent, Pounds }
 
@@ -81,7 +81,7 @@ fn record_load(staff: Staff, edit tx: Tx, new: NewLoad) -> Created<LoadView> {
     fail error.conflict("That farm takes no new loads.", code: "farm_retired")
   }
 
-  grade = reading.grade(edit tx)
+  grade = reading.grade(postings.tables_on(edit tx, reading.delivered_on))
   id = tx.execute_one<Int>("""
     insert into {staff.loads()} (
       ticket, farm_id, delivered_on, gross_pounds, tare_pounds, moisture, damage,
@@ -103,11 +103,10 @@ pub fn Reading.farm(self, edit tx: Tx, staff: Staff) -> Farm {
     else fail error.new(422, "There's no such farm.", code: "unknown_farm")
 }
 
-pub fn Reading.grade(self, edit tx: Tx) -> Grade {
+pub fn Reading.grade(self, posted: Tables?) -> Grade {
   error.check(@tare_pounds < @gross_pounds, "The gross weight has to be more than the tare.")
   error.check(@delivered_on <= calendar.today(), "A load can't be dated after today.")
-  tables = postings.tables_on(edit tx, @delivered_on)
-    else fail error.conflict("No tables are posted for that day.", code: "no_tables")
+  tables = posted else fail error.conflict("No tables are posted for that day.", code: "no_tables")
 
   grading.grade(tables, @gross_pounds - @tare_pounds, @moisture, @damage) catch e {
     fail match e {
@@ -151,7 +150,7 @@ pub fn Reading.divide(
     where load_id = {load_id} and seller_id = any({shares.map(share => share.seller_id)})
       and (remaining > 0 or own > 0) and deadline >= {@delivered_on}
     """)
-  cash_price = postings.cash_price_on(edit tx, @delivered_on)
+  cash_price = postings.cash_price_seen_by_load(edit tx, staff, load_id, @delivered_on)
 
   portions.divide(grade, shares, Market { day: @delivered_on, contracts, cash_price }) catch e {
     fail match e {

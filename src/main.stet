@@ -31,6 +31,8 @@
 // 16. Rows add up: `settlements.totals_of_lines` gives both them and the totals, from the lines
 //     that rule 5 holds still.
 // 17. One row for each load: `settlements.settled_loads` groups the settlement's lines by load.
+// 18. Later postings change no load: each load's postings_version, which check_new_lines holds its
+//     cash lines to. Claims on `corrections.correct_load` keep it from reading what's now posted.
 
 import cores
 import keys

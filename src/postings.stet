@@ -1,12 +1,12 @@
 // The tables, cash prices and storage rates that the manager posts. Each stands from its day until
-// the next.
+// the next. A recorded load goes on seeing the tables and prices of its own postings_version.
 import error
 import json { AsText, Json }
 import time { Date }
 import server/db { Tx }
 import server/http
 import server/verbs { Verbs }
-import ./access { Bearer, Manager, User }
+import ./access { Bearer, Manager, Staff, User }
 import ./rules/charging { Rate }
 import ./rules/grading { Tables }
 import ./rules/units { Bid }
@@ -28,6 +28,15 @@ pub fn tables_on(edit tx: Tx, day: Date) -> Tables? {
   found.value
 }
 
+pub fn tables_seen_by_load(edit tx: Tx, staff: Staff, load_id: Int, day: Date) -> Tables? {
+  found = try tx.one<AsText<Tables>>("""
+    select tables from {staff.tables_history()} where starts_on <= {day}
+      and stood_in @> (select postings_version from {staff.loads()} where id = {load_id})
+    order by starts_on desc limit 1
+    """)
+  found.value
+}
+
 fn show_tables(_: User, edit tx: Tx, day: Date) -> Tables { error.found(tables_on(edit tx, day)) }
 
 fn post_tables(manager: Manager, edit tx: Tx, day: Date, tables: Tables) {
@@ -40,6 +49,14 @@ fn post_tables(manager: Manager, edit tx: Tx, day: Date, tables: Tables) {
 pub fn cash_price_on(edit tx: Tx, day: Date) -> Bid? {
   tx.one<Bid>("""
     select price from {access.cash_prices()} where starts_on <= {day}
+    order by starts_on desc limit 1
+    """)
+}
+
+pub fn cash_price_seen_by_load(edit tx: Tx, staff: Staff, load_id: Int, day: Date) -> Bid? {
+  tx.one<Bid>("""
+    select price from {staff.price_history()} where starts_on <= {day}
+      and stood_in @> (select postings_version from {staff.loads()} where id = {load_id})
     order by starts_on desc limit 1
     """)
 }
