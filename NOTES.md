@@ -75,6 +75,8 @@
   contract's present bushels, less what other loads and all sales have on it.
 - A manager's `use_current_contracts` moves that moment up to their correction, even one that adds
   no line, but not one that's refused.
+- If the current tables would change the discount of a load with sold bushels, a correction with
+  `use_current_postings` gets `stored_corn_sold`.
 - A correction reverses each changed portion whole and posts it again, whether or not it's settled.
   A seller's sold bushels stay in their storage portion, since the sale's own line takes them out.
 - A load with sold bushels can move to a farm where each seller still has what they've sold.

@@ -80,6 +80,11 @@ can't correct or void a load, and won't start again.
 A correction sees the tables and cash prices as they stood when its load was recorded, even if it
 changes the day or the farm.
 
+If one was posted late or wrongly, a manager can add `"use_current_postings": true` to a correction.
+That one sees them as they now stand, and the load's later corrections see them as of that moment,
+even if it added no line, but not if it was refused. An operator who sends it gets 403. It and
+`use_current_contracts` are independent. A sale always goes by the price and rate now on record.
+
 Earlier builds kept no history of these either, so **a load from before that upgrade sees them as
 they stood at the upgrade.** Correcting it can still pick up what was posted between its recording
 and the upgrade. Stop the old copies before you upgrade, since they'd go on correcting loads by the
@@ -193,8 +198,10 @@ balances, waiting loads or the shortfall report. All of that is checked or teste
 **Proved of who may do what:**
 - A seller's contracts, lines, sales and settlements are passed through a filter with that seller's
   own id. That the filter works, and what else a seller can see or learn, are only tested.
-- A correction takes the step that gives its load the current contracts only if a manager asked.
-  That nothing else changes which contracts a load sees is only tested.
+- A correction takes the step that gives its load the current contracts, or the one for the current
+  tables and prices, only if a manager asked for that one. It reads tables and prices only from
+  their history. That it finds the right ones there, and that nothing else changes which contracts
+  or postings a load sees, are only tested.
 
 **Checked by the database at each commit:**
 - A load's lines add up to its bushels, and each seller's to their percentage, within a hundredth.
@@ -204,7 +211,8 @@ balances, waiting loads or the shortfall report. All of that is checked or teste
 - A load's own new line passes over no eligible contract that has room, unless it's for stored corn
   that has all been sold. It's within its contract's period or follows its seller's choice, is at
   the contract's price or the day's cash price, and carries its load's discount. Or else it reverses
-  a whole line of the load's own. The contracts are as its load sees them, with today's room.
+  a whole line of the load's own. The cash price and the contracts are as its load sees them, with
+  today's room.
 - A sale's new lines are held to the same order, periods, prices and discount, by the sale's day and
   the contracts as they stand. They take its bushels from loads that were delivered by then, and
   each load's charge follows its rate. A void sale's lines are each reversed once.
@@ -226,8 +234,8 @@ token that the API issued is still its account's when the request's transaction 
   plain model, with several farms, sales, corrections, voids, amendments, settlements and postings.
 - Finding what's stored in each load and what's been sold from it, and which corrections get
   `stored_corn_sold`. The season compares those too.
-- That a load sees contracts as of the right moment, which loads are waiting, and who reads each
-  correction. The same season compares all three with the model.
+- That a load sees contracts, tables and prices as of the right moment, which loads are waiting, and
+  who reads each correction. The same season compares all three with the model.
 - That a settlement's rows add up to its totals, with one for each of its loads, in order and with
   the readings that it was made from. The season compares every settlement's, and reads them again
   after later corrections.

@@ -54,6 +54,7 @@ data Changes is Json {
   moisture: Percent?,
   damage: Percent?,
   use_current_contracts: Bool = false,
+  use_current_postings: Bool = false,
 }
 
 fn Changes.applied_to(self, reading: Reading) -> Reading {
@@ -68,7 +69,7 @@ fn Changes.applied_to(self, reading: Reading) -> Reading {
 }
 
 // The load is applied afresh, by the tables, cash prices and contracts as it last saw them. A
-// manager can ask for the current contracts.
+// manager can ask for the current postings, the current contracts or both.
 fn correct_load(staff: Staff, edit tx: Tx, id: Int, changes: Changes) -> LoadView {
   claim never uses access.posted_tables
   claim never uses access.cash_prices
@@ -76,11 +77,22 @@ fn correct_load(staff: Staff, edit tx: Tx, id: Int, changes: Changes) -> LoadVie
     changes.use_current_contracts and staff.user.role is :manager and load_id == id
   }
 
+  claim before adopt_current_postings(_, _, load_id) {
+    changes.use_current_postings and staff.user.role is :manager and load_id == id
+  }
+
   if changes.use_current_contracts and staff.user.role is not :manager {
     fail error.forbidden("Only a manager can use the current contracts.", code: "manager_only")
   }
 
+  if changes.use_current_postings and staff.user.role is not :manager {
+    fail error.forbidden("Only a manager can use the current postings.", code: "manager_only")
+  }
+
   (load, lines) = correctable_load(edit tx, staff, id)
+  if changes.use_current_contracts { adopt_current_contracts(edit tx, staff, id) }
+  if changes.use_current_postings { adopt_current_postings(edit tx, staff, id) }
+
   reading = changes.applied_to(load.reading.value)
   _ = reading.farm(edit tx, staff)
   grade = reading.grade(postings.tables_seen_by_load(edit tx, staff, id, reading.delivered_on))
@@ -97,7 +109,6 @@ fn correct_load(staff: Staff, edit tx: Tx, id: Int, changes: Changes) -> LoadVie
     and grade.discount == load.grade.value.discount
   if not (keeps_terms or sold.is_empty()) { fail loads.stored_corn_sold() }
 
-  if changes.use_current_contracts { adopt_current_contracts(edit tx, staff, id) }
   var wanted = reading.divide(edit tx, staff, id, grade, sold)
   for seller_id, bushels in sold { restating.keep_sold(edit wanted, seller_id, bushels) }
   restate(edit tx, staff, load, lines, changes.reason, reading.farm_id, wanted, earlier_ticket)
@@ -115,6 +126,12 @@ fn change_ticket(edit tx: Tx, staff: Staff, id: Int, ticket: Ticket) {
 fn adopt_current_contracts(edit tx: Tx, staff: Staff, id: Int) {
   tx.must_change(
     "update {staff.loads()} set contracts_version = latest_contracts_version() where id = {id}"
+  )
+}
+
+fn adopt_current_postings(edit tx: Tx, staff: Staff, id: Int) {
+  tx.must_change(
+    "update {staff.loads()} set postings_version = latest_postings_version() where id = {id}"
   )
 }
 

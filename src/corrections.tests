@@ -17,6 +17,7 @@ with Keys, keys.KeyChecks = scene.test_keys()
 const lighter: Str = "'tare_pounds': 29600"
 
 const use_current: Str = "'use_current_contracts': true"
+const use_postings: Str = "'use_current_postings': true"
 
 test "a settled load is corrected in the next settlement, and the first stays as it was" {
   with_harvest(() => {
@@ -489,7 +490,7 @@ test "of two corrections and a new load that race for one ticket, just one gets 
   })
 }
 
-test "a price that was posted after a load takes back none of its settled money" {
+test "a price that was posted after a load takes back its settled money only if a manager asks" {
   with_october(() => {
     for ticket in ["T1", "T2"] { _ = deliver(Truck { ticket, day: "2026-10-08" }) }
     expect settle(ann).json_at("amount") == "8000.00"
@@ -499,6 +500,18 @@ test "a price that was posted after a load takes back none of its settled money"
     expect settle(ann).text_at("code") == "nothing_to_settle"
     _ = correct(1, lighter)
     expect settle(ann).json_at("amount") == "-400.00"
+    repriced = correct(1, use_postings)
+    expect settle(ann).json_at("amount") == "-180.00"
+
+    set_cash_price("2026-10-08", 3.5)
+    for reply in [just_a_reason(1), correct(1, use_current)] {
+      expect lines(reply) == lines(repriced)
+    }
+
+    operator = add_operator()
+    october_truck("T3")
+    expect correct(3, use_postings, operator).status() == 403
+    expect correct(3, "'use_current_postings': false", operator).status() == 200
   })
 }
 
@@ -515,6 +528,7 @@ test "tables that were mended after a landlord's sale don't keep the tenant's co
     post_tables("2026-10-05", wet_discount: 0.15)
     expect manager().get("/waiting-loads").int_at("items.0.id") == 2
 
+    expect correct(2, use_postings).text_at("code") == "stored_corn_sold"
     expect just_a_reason(2).status() == 200
     expect manager().get("/sellers/{ann}/balance").json_at("unsettled_amount") == "2678.40"
     expect manager().get("/waiting-loads").int_at("items.size") == 0
@@ -531,6 +545,18 @@ test "a load that's moved to another day or farm sees the prices that there were
 
     post_tables("2026-08-01")
     expect correct(1, "'delivered_on': '2026-08-31'").text_at("code") == "no_tables"
+  })
+}
+
+test "using the current postings counts even if it adds no line, and brings in no contract" {
+  with_october(() => {
+    october_truck()
+    _ = october_contract(ann, 1000, 5)
+    post_tables("2026-10-05", wet_discount: 0.15)
+    expect lines(correct(1, use_postings)) == ["Ann cash 1000.00 $4000.00"]
+
+    post_tables("2026-10-05", wet_discount: 0.5)
+    expect lines(correct(1, "'moisture': 18"))[2..] == ["Ann cash 930.00 $3580.50"]
   })
 }
 

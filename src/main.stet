@@ -32,7 +32,8 @@
 //     that rule 5 holds still.
 // 17. One row for each load: `settlements.settled_loads` groups the settlement's lines by load.
 // 18. Later postings change no load: each load's postings_version, which check_new_lines holds its
-//     cash lines to. Claims on `corrections.correct_load` keep it from reading what's now posted.
+//     cash lines to. Claims on `corrections.correct_load` keep it from reading what's now posted,
+//     and say who can move that version up.
 
 import cores
 import keys

@@ -147,16 +147,17 @@ class Elevator:
         self.loads.append(load)
         return load
 
-    def correct(self, load, reason, changes, use_current_contracts):
+    def correct(self, load, reason, changes, use_current_contracts=False, use_current_postings=False):
         if load.is_void:
             raise Refused("load_void")
         reading = {**load.reading, **changes}
         contracts = deepcopy(self.contracts) if use_current_contracts else load.contracts
+        postings = self.current_postings() if use_current_postings else load.postings
         sellers = {*self.farms[load.reading["farm_id"]], *self.farms[reading["farm_id"]]}
         earlier_ticket = load.reading["ticket"] if reading["ticket"] != load.reading["ticket"] else None
-        grade = self.grade(reading, load.postings)
+        grade = self.grade(reading, postings)
         self.check_ticket(reading["ticket"], apart_from=load)
-        self.apply(load, reading, contracts, load.postings, *grade)
+        self.apply(load, reading, contracts, postings, *grade)
         load.corrections.append(Correction(reason, earlier_ticket, sellers))
         return load
 

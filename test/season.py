@@ -87,14 +87,18 @@ def record():
     change_load(lambda: model.record(reading), "/loads", reading)
 
 
-def correct_load(id, changes, use_current=False):
+def correct_load(id, changes, **options):
     reason = f"correction {len(loads[id].corrections)}"
-    body = {"reason": reason, "use_current_contracts": use_current, **changes}
-    change_load(lambda: model.correct(loads[id], reason, changes, use_current), f"/loads/{id}/corrections", body)
+    body = {"reason": reason, **options, **changes}
+    change_load(lambda: model.correct(loads[id], reason, changes, **options), f"/loads/{id}/corrections", body)
+
+
+def any_options(chance):
+    return {name: rng.random() < chance for name in ["use_current_contracts", "use_current_postings"]}
 
 
 def correct():
-    correct_load(rng.choice(list(loads)), some_of(any_reading()), use_current=rng.random() < 0.25)
+    correct_load(rng.choice(list(loads)), some_of(any_reading()), **any_options(0.25))
 
 
 # It's often the load's own ticket, or another's that may be void, in either case.
@@ -108,7 +112,7 @@ def correct_a_sold_load():
     if ids := [id for id, load in loads.items() if load.sales]:
         id, name = rng.choice(ids), rng.choice(["gross_pounds", "tare_pounds", "farm_id", "ticket"])
         before = len(loads[id].corrections)
-        correct_load(id, {name: any_reading()[name]}, use_current=rng.random() < 0.5)
+        correct_load(id, {name: any_reading()[name]}, **any_options(0.5))
         if len(loads[id].corrections) > before:
             seen["corrected after a sale"] += 1
 
@@ -130,7 +134,7 @@ def correct_nothing():
     if ids := [row["id"] for row in items("/loads") if not row["is_void"] and row not in waiting]:
         id = rng.choice(ids)
         before = call("GET", f"/loads/{id}")
-        model.correct(loads[id], "checked", {}, False)
+        model.correct(loads[id], "checked", {})
         assert call("POST", f"/loads/{id}/corrections", {"reason": "checked"}) == before, before
 
 
