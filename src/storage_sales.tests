@@ -1,6 +1,9 @@
 import keys
+import sql
 import tasks
+import server/db { Db }
 import server/scenarios { Reply }
+import server/test_db
 import ./rules/units { Bushels, Price }
 import ./scene {
   Truck, add, add_operator, amend, ann, as_seller, bo, body, deliver, in_storage, lines, manager,
@@ -169,5 +172,36 @@ test "a sale has to be of some bushels, by a known seller, and not after today" 
     huge = body("'seller_id': {ann}, 'bushels': 90000000000000000, 'sold_on': '2026-12-04'")
     expect manager().post("/storage-sales", huge).text_at("code") == "not_enough_stored"
     expect sell(ann, 1, "2027-03-01").status() == 201
+  })
+}
+
+fn run_sql(statement: sql.Statement) {
+  with db.Pool = db.new_pool(), Db = test_db.of_scene() { _ = db.execute(statement) }
+}
+
+// A sale reads the rates along with the stored corn. With this view in place of them, Postgres ends
+// the connection or cancels the statement just then.
+fn make_rates_falter() {
+  run_sql("""
+    do $$ begin
+    alter table storage_rate rename to real_rate;
+    create table mishap (is_dropped boolean);
+    create view storage_rate as select * from real_rate where not exists (
+      select from mishap where case when is_dropped
+        then pg_terminate_backend(pg_backend_pid()) else pg_cancel_backend(pg_backend_pid()) end);
+    end $$
+    """)
+}
+
+test "a sale gets 503 if the database falters while it's reading the stored corn" {
+  with_storage(() => {
+    october_truck()
+    make_rates_falter()
+    run_sql("insert into mishap values ({each(true, false)})")
+    expect sell(ann, 100).status() == 503 and in_storage(ann) == "1000.00"
+
+    run_sql("delete from mishap")
+    expect sell(ann, 1000.01).text_at("code") == "not_enough_stored"
+    expect sell(ann, 100).status() == 201
   })
 }
