@@ -11,11 +11,11 @@ PORTS = [int(os.environ["PORT"]), int(os.environ["PORT"]) + 1]
 
 
 @contextmanager
-def two_servers():
+def two_servers(**second_settings):
     servers = []
     try:
-        for port in PORTS:
-            settings = {**os.environ, "PORT": str(port), "ADMIN_TOKEN": ADMIN_TOKEN}
+        for port, own in zip(PORTS, [{}, second_settings]):
+            settings = {**os.environ, "PORT": str(port), "ADMIN_TOKEN": ADMIN_TOKEN, **own}
             servers.append(subprocess.Popen([os.environ["PROGRAM"]], env=settings, stdout=subprocess.PIPE, text=True))
             assert servers[-1].stdout.readline().startswith("ready"), "the server didn't start"
         yield
@@ -32,18 +32,23 @@ class NotFound(Exception):
     pass
 
 
-def call(method, path, body=None, port=PORTS[0], token=ADMIN_TOKEN):
+def send(method, path, body, port, token, more_headers=None):
     connection = http.client.HTTPConnection("127.0.0.1", port, timeout=60)
-    headers = {"Content-Type": "application/json", "Authorization": f"Bearer {token}"}
+    headers = {"Content-Type": "application/json", "Authorization": f"Bearer {token}", **(more_headers or {})}
     connection.request(method, path, None if body is None else json.dumps(body, default=float), headers)
     reply = connection.getresponse()
     text = reply.read()
     connection.close()
-    if reply.status in (409, 422):
+    return reply.status, text
+
+
+def call(method, path, body=None, port=PORTS[0], token=ADMIN_TOKEN):
+    status, text = send(method, path, body, port, token)
+    if status in (409, 422):
         raise Refused(json.loads(text)["code"])
-    if reply.status == 404:
+    if status == 404:
         raise NotFound(method, path)
-    assert reply.status < 300, (method, path, reply.status, text)
+    assert status < 300, (method, path, status, text)
     return json.loads(text, parse_float=Fraction) if text else None
 
 
