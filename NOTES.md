@@ -36,6 +36,7 @@
 17. A load has exactly one row in a settlement if it has a line in it, and otherwise none.
 18. Unless a manager asks for it, in a correction or by a sale, nothing that's posted or removed
     after a load was recorded alters its bushels or what it earns.
+19. A failure of the database is never answered as a refusal of the request.
 
 ## Other rules
 - "Adjusted weight" is payable bushels. A bushel is 56 pounds, and a load is rounded once, to a

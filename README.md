@@ -148,7 +148,8 @@ Send a bearer token, and JSON. An account is a `seller`'s, an `operator`'s or a 
 In a table, a reading takes the first row whose `up_to` reaches it. `shrink` is the percentage taken
 off the weight, and `discount` is dollars a bushel off the price. Lists come 200 at a time: pass a
 page's `next` as `after`. Send an `idempotency-key` header to make a write safe to retry. Each copy
-of the server takes 100 writes an hour from a seller's account, and answers any more with 429.
+of the server takes 100 writes an hour from a seller's account, and answers any more with 429. If
+the database falters, the answer is a 5xx, usually 503, and never a refusal. Retry with the same key.
 
 ## What's proved, checked and tested
 **Proved of a load:**
@@ -247,3 +248,5 @@ token that the API issued is still its account's when the request's transaction 
 - Balances, the shortfall report, and behavior under races, retries and crashes. test/harvest.py
   runs races and the largest inputs through two copies of the built server, including a sale and a
   settlement of 1,000 loads.
+- That a failure of the database isn't answered as a refusal. test/outage.py cuts the connection at
+  each round trip of one request to every route. A canceled statement is only tried on a sale.

@@ -34,6 +34,7 @@
 // 18. Later postings change no load: each load's postings_version, which check_new_lines holds its
 //     cash lines to. Claims on `corrections.correct_load` keep it from reading what's now posted,
 //     and say who can move that version up.
+// 19. A failure isn't a refusal: test/outage.py cuts off each route at each of its round trips.
 
 import cores
 import keys

@@ -15,8 +15,8 @@ import ./calendar
 import ./ledger { Line }
 import ./postings
 import ./rules/filling { OpenContract }
-import ./rules/portions { Market }
-import ./rules/selling { Stored, Wanted }
+import ./rules/portions { Market, NoCashPrice }
+import ./rules/selling { NotEnoughStored, Stored, Wanted }
 import ./rules/units { SignedBushels, Usd }
 import ./sellers
 
@@ -73,7 +73,8 @@ fn add_sale(manager: Manager, edit tx: Tx, new: NewSale) -> Created<SaleView> {
   error.check(sold_on <= calendar.today(), "A sale can't be dated after today.")
   sellers.check_exists(edit tx, manager, seller_id)
 
-  taken = selling.take_oldest(stored_loads(edit tx, manager, seller_id), sold_on, bushels) catch _ {
+  stored = stored_loads(edit tx, manager, seller_id)
+  taken = selling.take_oldest(stored, sold_on, bushels) catch NotEnoughStored(_) {
     fail error.conflict("That seller has too little corn stored.", code: "not_enough_stored")
   }
 
@@ -82,7 +83,9 @@ fn add_sale(manager: Manager, edit tx: Tx, new: NewSale) -> Created<SaleView> {
     where seller_id = {seller_id} and remaining > 0 and deadline >= {sold_on}
     """)
   market = Market { day: sold_on, contracts, cash_price: postings.cash_price_on(edit tx, sold_on) }
-  sold = selling.sell(taken, seller_id, market) catch _ { fail postings.no_cash_price() }
+  sold = selling.sell(taken, seller_id, market) catch NoCashPrice(_) {
+    fail postings.no_cash_price()
+  }
 
   id = row.required(tx.execute_one<Int>("""
     insert into {manager.storage_sales()} (seller_id, bushels, sold_on, recorded_by)
