@@ -1,6 +1,9 @@
 import keys
 import server/scenarios
-import ./scene { body, manager, set_cash_price, set_storage_rate, with_server }
+import ./scene {
+  Truck, add_operator, ann, as_seller, body, correct, deliver, lines, manager, sell, set_cash_price,
+  set_storage_rate, with_october, with_server,
+}
 
 with scenarios
 with Keys, keys.KeyChecks = scene.test_keys()
@@ -63,5 +66,44 @@ test "a storage rate that's out of range is refused" {
       rate = body("'per_day': {per_day}, 'free_days': {free_days}")
       expect manager().put("/storage-rates/2027-02-01", rate).status() == 400
     }
+  })
+}
+
+test "a storage rate for the wrong day is found and removed, and its sales stay as they were" {
+  with_october(() => {
+    set_storage_rate("2026-11-01", 0.02, 10)
+    set_storage_rate("2026-10-01", 0.002, 10)
+    october = `{"starts_on":"2026-10-01","per_day":0.0020,"free_days":10}`
+    november = `{"starts_on":"2026-11-01","per_day":0.0200,"free_days":10}`
+    expect as_seller(ann).get("/storage-rates").json_at("items") == "[{october},{november}]"
+
+    _ = manager().put("/sellers/{ann}/excess", body("'excess': 'storage'"))
+    _ = deliver(Truck { day: "2026-11-02" })
+    first = sell(ann, 500)
+    expect lines(first)[2] == "Ann storage_charge 0.00 $-220.00"
+
+    expect manager().delete("/storage-rates/2026-11-15").status() == 404
+    expect add_operator().delete("/storage-rates/2026-11-01").status() == 403
+    expect manager().delete("/storage-rates/2026-11-01").status() == 204
+    expect manager().get("/storage-rates").json_at("items") == "[{october}]"
+    expect lines(sell(ann, 500))[2] == "Ann storage_charge 0.00 $-22.00"
+    expect manager().get("/storage-sales/1").body == first.body
+  })
+}
+
+test "a cash price that's removed still stands for its loads, until a manager says otherwise" {
+  with_october(() => {
+    set_cash_price("2026-10-12", 9)
+    _ = deliver(Truck { day: "2026-10-12" })
+    expect manager().delete("/cash-prices/2026-10-12").status() == 204
+
+    for load in [manager().get("/loads/1"), correct(1, "'damage': 0")] {
+      expect lines(load) == ["Ann cash 1000.00 $9000.00"]
+    }
+
+    expect lines(deliver(Truck { ticket: "T2", day: "2026-10-12" }))
+      == ["Ann cash 1000.00 $4000.00"]
+    expect lines(correct(1, "'use_current_postings': true"))[1..]
+      == ["Ann cash -1000.00 $-9000.00", "Ann cash 1000.00 $4000.00"]
   })
 }
