@@ -238,6 +238,34 @@ def post_storage_rate(day=None):
     call("PUT", f"/storage-rates/{day}", model.storage_rates[day])
 
 
+POSTINGS = {"tables": model.tables, "cash-prices": model.cash_prices, "storage-rates": model.storage_rates}
+
+
+# Only a posting for exactly that day is removed. If it was the last of its kind, another follows,
+# or the season would stall.
+def remove_posting():
+    name, day = rng.choice(list(POSTINGS)), any_day()
+    try:
+        call("DELETE", f"/{name}/{day}")
+        del POSTINGS[name][day]
+        seen["removed", name] += 1
+    except NotFound:
+        assert day not in POSTINGS[name], (name, day)
+    check_postings()
+    for postings, post in zip(POSTINGS.values(), [post_tables, post_cash_price, post_storage_rate]):
+        if not postings:
+            post()
+
+
+def check_postings():
+    token = rng.choice(list(tokens.values()))
+    for name, postings in POSTINGS.items():
+        assert items(f"/{name}?limit=2", token) == [
+            {"starts_on": day, **({"price": posted} if name == "cash-prices" else posted)}
+            for day, posted in sorted(postings.items())
+        ], name
+
+
 def without_loads(settlement):
     return {name: value for name, value in settlement.items() if name != "loads"}
 
@@ -305,6 +333,7 @@ STEPS = {
     record: 30, correct: 22, void: 4, add_contract: 12, amend: 10, settle: 12,
     choose_excess: 3, post_tables: 3, post_cash_price: 3, change_lease: 0.5, move_a_waiting_load: 2,
     sell: 10, void_sale: 6, correct_a_sold_load: 7, post_storage_rate: 2, mend_a_ticket: 4, correct_nothing: 4,
+    remove_posting: 5,
 }  # fmt: skip
 
 with two_servers():
@@ -322,14 +351,16 @@ with two_servers():
         for seller in tokens:
             check_what_a_seller_sees(seller)
         check_waiting_loads()
+        check_postings()
 
     for id, load in loads.items():
         check_corrections(id, load)
 
 # The season has to have reached each refusal, posted and reversed each kind of line for a load
-# and for a sale, moved a waiting load, and corrected one with sold bushels.
+# and for a sale, moved a waiting load, corrected one with sold bushels, and removed each kind of posting.
 refusals = """farm_retired duplicate_ticket load_void already_delivered nothing_to_settle
     no_tables no_cash_price too_wet too_damaged not_enough_stored stored_corn_sold sale_void""".split()
 kinds = [(kind, is_posted) for kind in ["contract", "cash", "storage"] for is_posted in [True, False]]
 kinds += [(kind, how) for kind in ["contract", "cash", "storage", "storage_charge"] for how in ["sold", "voided"]]
-assert set(seen) == {*refusals, *kinds, "moved", "corrected after a sale"}, seen
+removals = [("removed", name) for name in POSTINGS]
+assert set(seen) == {*refusals, *kinds, *removals, "moved", "corrected after a sale"}, seen
