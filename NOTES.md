@@ -49,7 +49,8 @@
 - A sale takes what's stored now, even if it's dated earlier. If there's both too little corn and no
   cash price, it gets `not_enough_stored`.
 - A sale goes by the rate that's on record, when it's made, for each load's delivery day. So a rate
-  that's posted late changes what later sales of stored corn are charged, but never an earlier sale.
+  that's posted late or removed changes what later sales of stored corn are charged, but never an
+  earlier sale.
 - A charge is worked out and rounded for each load of a sale. Its reversal shows the same `per_day`
   and `days`, with a positive amount.
 - Voiding a sale is final, and moves no load. The sale keeps its `bushels`, and its `amount` becomes

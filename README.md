@@ -129,6 +129,8 @@ Send a bearer token, and JSON. An account is a `seller`'s, an `operator`'s or a 
 | `POST /farms`, `/farms/:id/retire` | manager | Adds a farm with its shares, or closes it to new loads |
 | `GET /farms`, `/farms/:id` | staff | One farm comes with its shares |
 | `PUT /tables/:day`, `/cash-prices/:day`, `/storage-rates/:day` | manager | Posts what stands from that day until the next posting |
+| `DELETE /tables/:day`, `/cash-prices/:day`, `/storage-rates/:day` | manager | Removes the posting for exactly that day, or gets 404. The one before it, if any, then stands. No recorded load or sale changes |
+| `GET /tables`, `/cash-prices`, `/storage-rates` | anyone | Lists the postings, each with its `starts_on`, earliest first |
 | `GET /tables/:day`, `/cash-prices/:day`, `/storage-rates/:day` | anyone | Shows what stands on that day |
 | `POST /contracts`, `PATCH /contracts/:id` | manager | Writes a contract, or amends its bushels, price or dates |
 | `GET /contracts`, `/contracts/:id` | anyone | Filters by `seller_id` |

@@ -6,7 +6,7 @@ import server/scenarios
 import ./scene {
   Truck, add, add_operator, ann, as_seller, bo, body, correct, deliver, lines, manager,
   new_contract, new_farm, new_seller, remaining, sell, set_storage_rate, settle, void, undo_sale,
-  in_storage, october_truck, with_storage, with_harvest,
+  in_storage, october_truck, with_storage, with_harvest, set_cash_price,
 }
 
 with scenarios
@@ -31,7 +31,12 @@ fn set_up_seller(name: Str) -> Customer {
   set_storage_rate("2027-02-01", 0.002, 10)
   expect sell(id, 100, "2027-03-01").status() == 201
   expect undo_sale(sell(id, 50, "2027-03-01").int_at("id")).status() == 200
-  for path in ["tables", "cash-prices", "storage-rates"] { _ = seller.get("/{path}/2027-03-01") }
+  set_cash_price("2027-04-01", 5)
+  set_storage_rate("2027-04-01", 0.003, 10)
+  for path in ["tables", "cash-prices", "storage-rates"] {
+    _ = seller.get("/{path}/2027-03-01")
+    expect manager().delete("/{path}/2027-04-01").status() == 204
+  }
 
   Customer {
     people: [seller],
@@ -42,9 +47,9 @@ fn set_up_seller(name: Str) -> Customer {
       "/shortfalls",
       "/waiting-loads",
       "POST PATCH /*",
-      "PUT /tables/:day",
-      "PUT /cash-prices/:day",
-      "PUT /storage-rates/:day",
+      "PUT DELETE /tables/:day",
+      "PUT DELETE /cash-prices/:day",
+      "PUT DELETE /storage-rates/:day",
     ],
     refused: [
       (operator, "POST PUT PATCH DELETE /* except /loads/* /sellers/:id/excess"),
@@ -57,8 +62,11 @@ fn set_up_seller(name: Str) -> Customer {
 test "each route keeps sellers apart, and operators to their own work" {
   set_time_limit(10m)
   access_test.run(with_elevator, set_up_seller, [
+    :shared("GET /tables"),
     :shared("GET /tables/:day"),
+    :shared("GET /cash-prices"),
     :shared("GET /cash-prices/:day"),
+    :shared("GET /storage-rates"),
     :shared("GET /storage-rates/:day"),
   ])
 }

@@ -1,4 +1,5 @@
 import keys
+import tasks
 import server/scenarios
 import ./scene {
   Truck, add_operator, ann, as_seller, body, correct, deliver, lines, manager, sell, set_cash_price,
@@ -105,5 +106,38 @@ test "a cash price that's removed still stands for its loads, until a manager sa
       == ["Ann cash 1000.00 $4000.00"]
     expect lines(correct(1, "'use_current_postings': true"))[1..]
       == ["Ann cash -1000.00 $-9000.00", "Ann cash 1000.00 $4000.00"]
+  })
+}
+
+test "tables are listed a page at a time, earliest first, however far off their days are" {
+  with_server(() => {
+    days: List<Text> = ["0001-01-01", "2027-02-01", "9999-12-31"]
+    for day in days.reversed() { expect put_tables(day, `{"up_to": 15}`) == 204 }
+
+    var after = ""
+    for day in days {
+      page = manager().get("/tables?limit=1&after={after}")
+      shown = manager().get("/tables/{day}").body
+      expect page.json_at("items") == "[\{\"starts_on\":\"{day}\",{shown[1..]}]"
+      if day != "9999-12-31" { after = page.text_at("next") }
+    }
+
+    for day in days { expect manager().delete("/tables/{day}").status() == 204 }
+    expect manager().get("/tables/9999-12-31").status() == 404
+  })
+}
+
+test "of two removals that race with a load, one gets 404, and the load keeps the price it saw" {
+  with_october(() => {
+    set_cash_price("2026-10-12", 9)
+    scale = each(0..3)
+    statuses = tasks.map_index(3, i => {
+      if i == scale { return deliver(Truck { day: "2026-10-12" }).status() }
+      manager().delete("/cash-prices/2026-10-12").status()
+    })
+
+    expect statuses.sorted() == [201, 204, 404]
+    load_id = manager().get("/loads").int_at("items.0.id")
+    expect lines(correct(load_id, "'damage': 0")).size == 1
   })
 }

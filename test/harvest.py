@@ -1,13 +1,14 @@
 #!/usr/bin/env python3
 # Runs a harvest through two copies of the built server, which share a database. It compares what
 # they pay with a plain model, has several scales work at once, and sends the largest inputs.
+import json
 import random
 import time
 from collections import Counter
 from concurrent.futures import ThreadPoolExecutor
 from fractions import Fraction
 
-from served import PORTS, Refused, call, items, two_servers
+from served import ADMIN_TOKEN, PORTS, Refused, call, items, send, two_servers
 
 
 def october(day):
@@ -253,6 +254,21 @@ def a_thousand_loads_are_settled_at_once():
     assert within_ten_seconds(lambda: call("GET", f"/settlements/{made['id']}")) == made
 
 
+def a_full_page_of_the_largest_tables_is_listed():
+    tables = {"moisture": [{"up_to": n / 100} for n in range(3600)], "damage": [{"up_to": 100}]}
+    days = [f"{year}-01-01" for year in range(1800, 2001)]
+    for day in days:
+        call("PUT", f"/tables/{day}", tables)
+
+    status, text = within_ten_seconds(lambda: send("GET", "/tables", None, PORTS[0], ADMIN_TOKEN))
+    assert status == 200, text
+    page = json.loads(text)
+    assert [(each["starts_on"], len(each["moisture"])) for each in page["items"]] == [(day, 3600) for day in days[:200]]
+    assert call("GET", f"/tables?limit=1&after={page['next']}")["items"][0]["starts_on"] == days[200]
+    for day in days:
+        call("DELETE", f"/tables/{day}")
+
+
 def the_largest_inputs_work():
     rows = [{"up_to": n / 20} for n in range(1, 2001)]
     call("PUT", "/tables/2020-11-01", {"moisture": rows, "damage": [{"up_to": 100}]})
@@ -295,4 +311,5 @@ with two_servers():
     sales_race_with_voids_and_corrections()
     a_thousand_loads_are_sold_at_once()
     a_thousand_loads_are_settled_at_once()
+    a_full_page_of_the_largest_tables_is_listed()
     the_largest_inputs_work()

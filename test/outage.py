@@ -92,6 +92,11 @@ def unsettled():
     return {"seller_id": 1}
 
 
+def posting(name):
+    call("PUT", f"/{name}/2020-11-01", POSTINGS[name])
+    return "2020-11-01"
+
+
 def mending():
     return {**REASON, **truck(), "gross_pounds": 28_000, "use_current_contracts": True, "use_current_postings": True}
 
@@ -106,6 +111,7 @@ WRITES = {
     "POST /farms": lambda: (None, {"name": "A farm", "tenant_id": 1}),
     "POST /farms/:id/retire": lambda: (farm(), None),
     **{f"PUT /{name}/:day": lambda body=body: (DAY, body) for name, body in POSTINGS.items()},
+    **{f"DELETE /{name}/:day": lambda name=name: (posting(name), None) for name in POSTINGS},
     "POST /contracts": lambda: (None, terms()),
     "PATCH /contracts/:id": lambda: (1, {"price": 6}),
     "POST /loads": lambda: (None, truck()),
