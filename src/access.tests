@@ -70,6 +70,12 @@ test "a tenant can't tell whether the landlord has sold stored corn" {
       sell(bo, 100, "2027-03-01")
     })
 
-    worlds.also_get(["/sellers/{bo}/balance", "/storage-sales?seller_id={bo}", "/storage-sales/1"])
+    worlds.also_get([
+      "/sellers/{bo}/balance",
+      "/storage-sales?seller_id={bo}",
+      "/storage-sales/1",
+      "/lines?load_id=1",
+      "/lines?storage_sale_id=1",
+    ])
   })
 }

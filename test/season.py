@@ -5,9 +5,10 @@ import os
 import random
 from collections import Counter
 from fractions import Fraction
+from urllib.parse import urlencode
 
 from model import CENT, Elevator, Line, stored, totals
-from served import NotFound, Refused, call, items, two_servers
+from served import ADMIN_TOKEN, NotFound, Refused, call, items, two_servers
 
 rng = random.Random(int(os.environ.get("SEED", 1)))
 model = Elevator()
@@ -319,6 +320,25 @@ def check_waiting_loads():
         assert items(f"/waiting-loads?seller_id={seller}") == [row for row in rows if seller in waiting[row["id"]]]
 
 
+LINE_FILTERS = ["seller_id", "contract_id", "settlement_id", "load_id", "storage_sale_id"]
+
+
+# Whatever filters are given together, a caller gets just those of their lines that match them all.
+# The values come from any line, so they're often another seller's, or match nothing together.
+def check_line_filters():
+    everyones = items("/lines")
+    for token in [ADMIN_TOKEN, rng.choice(list(tokens.values()))]:
+        own = [{**row, "is_settled": "settlement_id" in row} for row in items("/lines", token)]
+        for _ in range(15):
+            samples = [rng.choice(everyones)] * 3 + [rng.choice(everyones)]
+            wanted = some_of({name: rng.choice(samples).get(name) for name in LINE_FILTERS})
+            wanted = {name: value for name, value in wanted.items() if value}
+            wanted |= some_of({"is_settled": rng.random() < 0.5})
+            query = urlencode({**wanted, "unknown_id": 1}).lower()
+            ids = [row["id"] for row in own if wanted.items() <= row.items()]
+            assert [row["id"] for row in items(f"/lines?{query}", token)] == ids, query
+
+
 def check_corrections(id, load):
     for seller, token in tokens.items():
         try:
@@ -352,6 +372,7 @@ with two_servers():
             check_what_a_seller_sees(seller)
         check_waiting_loads()
         check_postings()
+        check_line_filters()
 
     for id, load in loads.items():
         check_corrections(id, load)
