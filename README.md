@@ -141,7 +141,7 @@ Send a bearer token, and JSON. An account is a `seller`'s, an `operator`'s or a 
 | `GET /waiting-loads` | staff | Lists loads whose corn passed over a contract that now has room. Filters by `seller_id` |
 | `POST /storage-sales`, `/storage-sales/:id/void` | manager | Sells a seller's stored corn, or takes a `reason` and reverses the sale |
 | `GET /storage-sales`, `/storage-sales/:id` | anyone | Filters by `seller_id`. One sale comes with its lines |
-| `GET /lines` | anyone | Filters by `seller_id`, `contract_id`, `settlement_id` or `is_settled` |
+| `GET /lines` | anyone | Filters by any of `load_id`, `storage_sale_id`, `seller_id`, `contract_id`, `settlement_id` and `is_settled` together. Any other name is ignored |
 | `POST /settlements` | manager | Settles all of a seller's open lines, and replies with the totals and loads |
 | `GET /settlements`, `/settlements/:id` | anyone | Shows totals. Filters by `seller_id`. One settlement comes with its loads |
 | `GET /shortfalls` | manager | Lists contracts that will be short at each seller's pace over the last `days` (7). `short_after_storage` is what their stored corn wouldn't cover |

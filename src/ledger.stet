@@ -36,6 +36,8 @@ pub Line is Json
 pub Line is Row
 
 data Filter is http.Query {
+  load_id: Int?,
+  storage_sale_id: Int?,
   seller_id: Int?,
   contract_id: Int?,
   settlement_id: Int?,
@@ -44,6 +46,8 @@ data Filter is http.Query {
 
 fn list_lines(user: User, edit tx: Tx, filter: Filter, paging: Paging) -> Page<Line> {
   var rows = user.lines()
+  if filter.load_id is some(id) { rows = rows.where("load_id = {id}") }
+  if filter.storage_sale_id is some(id) { rows = rows.where("storage_sale_id = {id}") }
   if filter.seller_id is some(id) { rows = rows.where("seller_id = {id}") }
   if filter.contract_id is some(id) { rows = rows.where("contract_id = {id}") }
   if filter.settlement_id is some(id) { rows = rows.where("settlement_id = {id}") }
