@@ -1,11 +1,7 @@
 # Notes
 
 ## Open questions
-- **Should a settlement's row follow a correction that's made after it?** It doesn't today. The
-  ticket asks for the readings "just as the load shows them", but by rule 5 a settlement never
-  changes. So a row has them as the load showed them when that settlement was made.
-- **Should a seller's row show readings that were corrected after the load left their farm?** It
-  does today, if that was before they were settled. They still can't read that correction.
+None.
 
 ## Rules that must always hold
 1. No grain is lost or made up. A load's lines, with those of its sales, add up to its payable
@@ -91,9 +87,11 @@
   its day takes it off that one, whether or not it's listed.
 - Voiding a load is final, and frees its ticket. Tickets are compared without regard to case.
 - A correction has an `earlier_ticket` only if it changed the ticket, if only in its case.
-- A settlement's rows keep the days, readings and order that they had when it was made. A later
-  correction's readings show in the next settlement that has a line for that load, if there is one.
- a bill, and isn't carried into the next. A manager who wants it netted
+- A settlement's rows keep the tickets, days, readings and order that they had when it was made. A
+  later correction shows in the next settlement that has a line for that load, if there is one.
+- A seller's row shows a ticket and readings that were corrected after the load left their farm, if
+  that was before they were settled. They still can't read that correction.
+- A negative settlement is a bill, and isn't carried into the next. A manager who wants it netted
   waits to settle. The service moves no money, and deducts no checkoff, and no fee but storage.
 - A contract is likely to finish short if bushels would remain at its deadline were its seller to
   deliver, from tomorrow, their daily average of the last 7 days. Someone who began hauling today is
