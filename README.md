@@ -235,6 +235,7 @@ token that the API issued is still its account's when the request's transaction 
 - Finding the day's tables, saving a load's grade and its sellers' choices, and who gets an odd
   hundredth of a bushel. test/season.py takes 1,600 random steps on both the built server and a
   plain model, with several farms, sales, corrections, voids, amendments, settlements and postings.
+- Mending a ticket, listing and removing postings, and filtering lines. The season compares each.
 - Finding what's stored in each load and what's been sold from it, and which corrections get
   `stored_corn_sold`. The season compares those too.
 - That a load sees contracts, tables and prices as of the right moment, which loads are waiting, and

@@ -6,9 +6,10 @@ import random
 import time
 from collections import Counter
 from concurrent.futures import ThreadPoolExecutor
+from contextlib import suppress
 from fractions import Fraction
 
-from served import ADMIN_TOKEN, PORTS, Refused, call, items, send, two_servers
+from served import ADMIN_TOKEN, PORTS, NotFound, Refused, call, items, send, two_servers
 
 
 def october(day):
@@ -185,6 +186,47 @@ def loads_keep_the_terms_that_they_raced_with():
         assert call("POST", f"/loads/{load['id']}/corrections", {"reason": "checked"}) == load
 
 
+def loads_keep_the_postings_that_they_raced_with():
+    farm, day = add_farm(add_seller("cash"), {}), "2020-11-15"
+
+    def work(n):
+        port, moisture = PORTS[n % 2], [{"up_to": 20, "shrink": Fraction(n, 100)}]
+        name, posting = [
+            ("cash-prices", {"price": Fraction(500 + n, 100)}),
+            ("tables", {"moisture": moisture, "damage": [{"up_to": 5}]}),
+        ][n // 2 % 2]
+        call("PUT", f"/{name}/{day}", posting, port)
+        load = deliver(f"posted-{n}", farm, day, 56_000, port=port)
+        with suppress(NotFound):  # Another clerk may have removed it.
+            call("DELETE", f"/{name}/{day}", port=port)
+        return load
+
+    with ThreadPoolExecutor(4) as clerks:
+        loads = list(clerks.map(work, range(100)))
+
+    for load in loads:
+        assert call("POST", f"/loads/{load['id']}/corrections", {"reason": "checked"}) == load
+
+
+def one_load_gets_each_ticket():
+    farm = add_farm(add_seller("cash"), {})
+    loads = [deliver(f"mistyped-{n}", farm, october(5), 56_000)["id"] for n in range(100)]
+
+    # Two corrections and two new loads want each ticket.
+    def work(n):
+        ticket, port = f"wanted-{n // 4}", PORTS[n % 2]
+        try:
+            if n % 4 in [0, 3]:
+                return deliver(ticket, farm, october(5), 56_000, port=port)
+            return call("POST", f"/loads/{loads[n]}/corrections", {"reason": "mistyped", "ticket": ticket}, port)
+        except Refused as refusal:
+            assert str(refusal) == "duplicate_ticket", refusal
+
+    with ThreadPoolExecutor(4) as clerks:
+        tickets = [load["ticket"] for load in clerks.map(work, range(100)) if load]
+    assert tickets == [f"wanted-{n}" for n in range(25)], tickets
+
+
 def sales_race_with_voids_and_corrections():
     seller = add_seller("storage")
     farm = add_farm(seller, {})
@@ -236,6 +278,7 @@ def a_thousand_loads_are_sold_at_once():
     for amount in [4_300_000, 4_900_000]:
         sale = within_ten_seconds(lambda: sell(seller, 1_000_000, day))
         assert (sale["amount"], in_storage(seller)) == (amount, 0)
+        assert items(f"/lines?storage_sale_id={sale['id']}") == sale["lines"]
         assert call("POST", "/settlements", {"seller_id": seller})["storage_charges"] == 100_000
         assert (within_ten_seconds(lambda: void_sale(sale))["amount"], in_storage(seller)) == (0, 1_000_000)
         assert call("POST", "/settlements", {"seller_id": seller})["amount"] == -amount
@@ -287,13 +330,15 @@ def the_largest_inputs_work():
         call("PATCH", f"/contracts/{id}", {"bushels": 100_000_000, "price": 500})
     assert items(f"/waiting-loads?seller_id={sellers[-1]}")[0]["id"] == load["id"]
     for use_current, amount in [(False, 17_857_140), (True, 8_928_570)]:
-        changes = {"reason": "x" * 500, "use_current_contracts": use_current}
+        options = {"use_current_contracts": use_current, "use_current_postings": use_current}
+        changes = {"reason": "x" * 500, "ticket": "y" * 40, **options}
         corrected = call("POST", f"/loads/{load['id']}/corrections", changes)
         assert sum(line["amount"] for line in corrected["lines"]) == amount
         assert load["id"] not in [each["id"] for each in items("/waiting-loads")]
 
     voided = call("POST", f"/loads/{load['id']}/void", {"reason": "x" * 500})
     assert sum(line["amount"] for line in voided["lines"]) == 0
+    assert items(f"/lines?load_id={load['id']}") == voided["lines"]
     assert call("GET", "/shortfalls")["contracts"][-1]["likely_short"] == 100_000_000
 
 
@@ -308,6 +353,8 @@ with two_servers():
     four_scales_fill_contracts_in_order()
     the_office_works_while_the_scales_do()
     loads_keep_the_terms_that_they_raced_with()
+    loads_keep_the_postings_that_they_raced_with()
+    one_load_gets_each_ticket()
     sales_race_with_voids_and_corrections()
     a_thousand_loads_are_sold_at_once()
     a_thousand_loads_are_settled_at_once()
