@@ -86,7 +86,7 @@ None.
   waiting only if an eligible contract with room comes before that one. Any correction that keeps
   its day takes it off that one, whether or not it's listed.
 - Voiding a load is final, and frees its ticket. Tickets are compared without regard to case.
-- A correction has an `earlier_ticket` only if it changed the ticket, if only in its case.
+- A correction has an `earlier_ticket` only if it changed the ticket. A change of case counts.
 - A settlement's rows keep the tickets, days, readings and order that they had when it was made. A
   later correction shows in the next settlement that has a line for that load, if there is one.
 - A seller's row shows a ticket and readings that were corrected after the load left their farm, if

@@ -57,7 +57,7 @@ earlier settlements from their loads' corrections.
 ## Mending a ticket number
 A correction takes `ticket`, in the same form as a new load's, even if the load has sold bushels. It
 gets 409 `duplicate_ticket` if another live load has that number. The old one is freed, and the
-correction's record shows it as `earlier_ticket`. Settlements that were already made keep the old one.
+correction's record shows it as `earlier_ticket`. Earlier settlements keep the old one.
 
 ## Corrections and contracts
 A correction sees contracts as they stood when its load was recorded, apart from their room. One
@@ -80,15 +80,17 @@ can't correct or void a load, and won't start again.
 A correction sees the tables and cash prices as they stood when its load was recorded, even if it
 changes the day or the farm.
 
-If one was posted late or wrongly, a manager can add `"use_current_postings": true` to a correction.
+If either was posted late or wrongly, a manager can add `"use_current_postings": true` to a correction.
 That one sees them as they now stand, and the load's later corrections see them as of that moment,
 even if it added no line, but not if it was refused. An operator who sends it gets 403. It and
 `use_current_contracts` are independent. A sale always goes by the price and rate now on record.
 
 Earlier builds kept no history of these either, so **a load from before that upgrade sees them as
 they stood at the upgrade.** Correcting it can still pick up what was posted between its recording
-and the upgrade. Stop the old copies before you upgrade, since they'd go on correcting loads by the
-latest tables. They won't start again.
+and the upgrade. If that changes the discount of sold bushels, it gets `stored_corn_sold`, until the
+sale is voided, or the old tables are posted again and used with `use_current_postings`. Stop the
+old copies before you upgrade, since they'd go on correcting loads by the latest tables. They won't
+start again.
 
 ## Selling stored corn
 Bo's share is in storage. With a rate posted for his load's day, this sells 100 bushels of it for
@@ -151,7 +153,7 @@ In a table, a reading takes the first row whose `up_to` reaches it. `shrink` is 
 off the weight, and `discount` is dollars a bushel off the price. Lists come 200 at a time: pass a
 page's `next` as `after`. Send an `idempotency-key` header to make a write safe to retry. Each copy
 of the server takes 100 writes an hour from a seller's account, and answers any more with 429. If
-the database falters, the answer is a 5xx, usually 503, and never a refusal. Retry with the same key.
+the database falters, the answer is a 5xx, usually 503, and never a refusal, so try again.
 
 ## What's proved, checked and tested
 **Proved of a load:**
