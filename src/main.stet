@@ -4,37 +4,33 @@
 // What enforces each rule in NOTES.md, with the database's names for its own:
 // 1. Portions add up: claims on `portions.divide`, `restating.keep_sold` and `selling.sell`, and
 //    portions_add_up.
-// 2. Deadline order: a claim on `portions.divide`, and deadline_order in check_new_lines.
-// 3. Only one's own contracts: claims on `portions.divide`, fills_own_contract and
-//    sellers_get_their_shares.
-// 4. No overfilling: a claim on `portions.divide`, never_overfilled and deliveries_add_up.
-// 5. Settlements are final: settlement_is_final, settlement_adds_up, settled_bushels_add_up,
+// 2. One's own contracts, in deadline order: claims on `portions.divide` and `selling.sell`,
+//    fills_own_contract, sellers_get_their_shares, and deadline_order in both check_new_lines and
+//    check_sale_lines.
+// 3. No overfilling: claims on `portions.divide` and `selling.sell`, never_overfilled and
+//    deliveries_add_up.
+// 4. The bargain is kept: each load's contracts_version and postings_version, which check_new_lines
+//    holds its contract and cash lines to. Claims on `corrections.correct_load` say who can move
+//    those up, and keep it from reading what's now posted.
+// 5. Waiting loads: one query in waiting.stet, which test/season.py compares with the model.
+// 6. No overselling: a claim on `selling.take_oldest`, and never_oversold.
+// 7. A sale stands until it's void: sale_adds_up, sale_changes_only_by_voiding,
+//    line_keeps_its_sale, sold_load_keeps_its_terms, and sale_only_takes and
+//    void_reverses_each_line in check_sale_lines.
+// 8. Settlements are final: settlement_is_final, settlement_adds_up, settled_bushels_add_up,
 //    settled_charges_add_up, line_is_kept and line_changes_only_by_settling. Claims on
 //    `restating.further_lines` cover corrections, as does reverses_a_whole_line in check_new_lines.
-//    For their tickets: keep_tickets, settled_ticket_is_final and settled_ticket_is_kept.
-// 6. Nobody is paid twice: recorded_once, for a new ticket and a mended one alike, and a line's one
-//    settlement_id, which is set only once.
-// 7. Sellers are kept apart: access.stet narrows each table, main.tests tries each route, and
-//    access.tests looks for any reply that depends on another seller's business.
-// 8. Ended tokens stay ended: `access.user_of` admits every caller, as package.stet makes sure.
-// 9. Waiting loads: one query in waiting.stet, which test/season.py compares with the model.
-// 10. Who reads a correction: `access.User.corrections`, which test/season.py also compares.
-// 11. The bargain is kept: each load's contracts_version, which check_new_lines holds its lines to.
-//     A claim on `corrections.correct_load` says who can move it up.
-// 12. No overselling: a claim on `selling.take_oldest`, and never_oversold.
-// 13. Stored corn's order: claims on `selling.sell`, fills_own_contract, and deadline_order in
-//     check_sale_lines.
-// 14. A sale stands until it's void: sale_adds_up, sale_changes_only_by_voiding,
-//     line_keeps_its_sale, sold_load_keeps_its_terms, and sale_only_takes and
-//     void_reverses_each_line in check_sale_lines.
-// 15. A refusal records nothing: each write is one `router.change`, which a failure rolls back.
-// 16. Rows add up: `settlements.totals_of_lines` gives both them and the totals, from the lines
-//     that rule 5 holds still.
-// 17. One row for each load: `settlements.settled_loads` groups the settlement's lines by load.
-// 18. Later postings change no load: each load's postings_version, which check_new_lines holds its
-//     cash lines to. Claims on `corrections.correct_load` keep it from reading what's now posted,
-//     and say who can move that version up.
-// 19. A failure isn't a refusal: test/outage.py cuts off each route at each of its round trips.
+//    For their rows: keep_tickets, settled_ticket_is_final and settled_ticket_is_kept.
+// 9. A row for each load, and they add up: `settlements.settled_loads` groups the lines that rule 8
+//    holds still, and `settlements.totals_of_lines` gives both the rows and the totals.
+// 10. Nobody is paid twice: recorded_once, for a new ticket and a mended one alike, and a line's
+//     one settlement_id, which is set only once.
+// 11. Sellers are kept apart: access.stet narrows each table, main.tests tries each route, and
+//     access.tests looks for any reply that depends on another seller's business. test/season.py
+//     compares `access.User.corrections` with the model.
+// 12. Ended tokens stay ended: `access.user_of` admits every caller, as package.stet makes sure.
+// 13. A refusal records nothing: each write is one `router.change`, which a failure rolls back.
+// 14. A failure isn't a refusal: test/outage.py cuts off each route at each of its round trips.
 
 import cores
 import keys
