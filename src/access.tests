@@ -3,14 +3,12 @@ import keys
 import server/scenarios { Reply }
 import server/two_worlds
 import ./scene {
-  Truck, ann, as_seller, bo, body, correct, deliver, manager, new_contract, new_seller, settle,
-  with_harvest, sell, set_storage_rate, undo_sale,
+  Truck, ann, as_seller, bo, body, correct, deliver, manager, new_contract, new_seller, sell,
+  set_storage_rate, settle, undo_sale, winter, with_harvest,
 }
 
 with scenarios
 with Keys, keys.KeyChecks = scene.test_keys()
-
-fn with_elevator(scene: fn()) { with_harvest(scene) }
 
 // Each seller's contract has the same id as they do.
 fn arrange(seller_id: Int, terms: Str, excess: Str) -> Reply {
@@ -21,8 +19,8 @@ fn arrange(seller_id: Int, terms: Str, excess: Str) -> Reply {
 test "nobody else can tell a seller's terms, their choice or their money, even on the same farm" {
   set_time_limit(10m)
   (owner_id, partner_id) = each([(ann, bo), (bo, ann)])
-  two_worlds.run(with_elevator, worlds => {
-    for id in [ann, bo] { expect new_contract(id, 100, 4.5, "2027-03-31") == id }
+  two_worlds.run(with_harvest, worlds => {
+    for id in [ann, bo] { expect new_contract(id, 100, 4.5, winter) == id }
     _ = worlds.secretly_either(
       owner: as_seller(owner_id),
       outsiders: [as_seller(partner_id), as_seller(new_seller("Cy"))],
@@ -46,11 +44,11 @@ test "nobody else can tell a seller's terms, their choice or their money, even o
 
 test "a landlord can't tell whether the tenant has a contract or has been paid" {
   set_time_limit(10m)
-  two_worlds.run(with_elevator, worlds => {
+  two_worlds.run(with_harvest, worlds => {
     (tenant, landlord) = (as_seller(ann), as_seller(bo))
     _ = deliver(Truck {})
     _ = worlds.secretly(owner: tenant, outsiders: [landlord], () => {
-      _ = new_contract(ann, 5000, 4.5, "2027-03-31")
+      _ = new_contract(ann, 5000, 4.5, winter)
       settle(ann)
     })
 
@@ -61,7 +59,7 @@ test "a landlord can't tell whether the tenant has a contract or has been paid" 
 
 test "a tenant can't tell whether the landlord has sold stored corn" {
   set_time_limit(10m)
-  two_worlds.run(with_elevator, worlds => {
+  two_worlds.run(with_harvest, worlds => {
     (tenant, landlord) = (as_seller(ann), as_seller(bo))
     set_storage_rate("2027-02-01", 0.002, 10)
     _ = deliver(Truck { day: "2027-02-01" })

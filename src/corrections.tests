@@ -4,10 +4,10 @@ import tasks
 import server/scenarios { Reply, TestClient }
 import server/test_db
 import ./scene {
-  Truck, add_operator, ann, as_seller, bo, body, correct, deliver, lines, manager, new_contract,
-  new_farm, new_seller, remaining, set_cash_price, settle, settled_lines, void, with_harvest,
-  with_upgrade, with_october, october_contract, october_truck, amend, in_storage, sell,
-  set_storage_rate, undo_sale, with_storage, post_tables, two_wet_trucks,
+  Truck, add_operator, amend, ann, as_seller, bo, body, correct, deliver, in_storage, lines,
+  manager, new_contract, new_farm, new_seller, october, october_truck, post_tables, remaining, sell,
+  set_cash_price, set_storage_rate, settle, settled_lines, two_wet_trucks, undo_sale, void, winter,
+  with_harvest, with_october, with_storage, with_upgrade,
 }
 
 with scenarios
@@ -21,7 +21,7 @@ const use_postings: Str = "'use_current_postings': true"
 
 test "a settled load is corrected in the next settlement, and the first stays as it was" {
   with_harvest(() => {
-    _ = new_contract(ann, 500, 4.5, "2027-03-31")
+    _ = new_contract(ann, 500, 4.5, winter)
     _ = deliver(Truck {})
     first = settle(ann)
 
@@ -38,7 +38,7 @@ test "a settled load is corrected in the next settlement, and the first stays as
 
 test "bushels that a correction takes off a contract are owed again" {
   with_harvest(() => {
-    id = new_contract(ann, 600, 4.5, "2027-03-31")
+    id = new_contract(ann, 600, 4.5, winter)
     _ = deliver(Truck {})
     _ = correct(1, lighter)
     expect remaining(id) == "60.00"
@@ -58,7 +58,7 @@ test "a correction ignores later prices, and a seller's later choice for excess"
 
 test "a correction picks up a full contract's mended price only if a manager asks" {
   with_harvest(() => {
-    id = new_contract(ann, 600, 45, "2027-03-31")
+    id = new_contract(ann, 600, 45, winter)
     _ = deliver(Truck {})
     _ = manager().patch("/contracts/{id}", body("'price': 4.5"))
     corrected = manager().post("/loads/1/corrections", body("'reason': 'wrong price'"))
@@ -109,7 +109,7 @@ test "an upgrade takes each seller's choice to have stood for all earlier loads"
 
 test "voiding takes everything back once, and frees the ticket" {
   with_harvest(() => {
-    id = new_contract(ann, 500, 4.5, "2027-03-31")
+    id = new_contract(ann, 500, 4.5, winter)
     _ = deliver(Truck {})
     _ = settle(ann)
     _ = correct(1, lighter)
@@ -145,10 +145,10 @@ test "two corrections that race with a settlement both count, once each" {
 
 test "a contract that was entered after a load takes none of it in a correction" {
   with_october(() => {
-    _ = october_contract(ann, 1000, 5)
+    _ = new_contract(ann, 1000, 5, october)
     october_truck()
     expect settle(ann).json_at("amount") == "5000.00"
-    _ = october_contract(ann, 1000, 3, due: 20)
+    _ = new_contract(ann, 1000, 3, october.until("2026-10-20"))
     expect lines(correct(1, "'damage': 1")) == ["Ann #1 1000.00 $5000.00"]
     expect settle(ann).status() == 409
   })
@@ -156,7 +156,7 @@ test "a contract that was entered after a load takes none of it in a correction"
 
 test "a correction keeps the price and period that a contract had at the scale" {
   with_october(() => {
-    id = october_contract(ann, 1000, 5)
+    id = new_contract(ann, 1000, 5, october)
     october_truck()
     amend(id, "'price': 5.5, 'opens_on': '2026-11-01', 'deadline': '2026-11-30'")
 
@@ -171,10 +171,10 @@ test "a correction keeps the price and period that a contract had at the scale" 
 
 test "a load that's moved sees its new seller's contracts as they stood at the scale" {
   with_october(() => {
-    id = october_contract(bo, 400, 5)
+    id = new_contract(bo, 400, 5, october)
     october_truck()
     amend(id, "'price': 6")
-    _ = october_contract(bo, 1000, 4.5)
+    _ = new_contract(bo, 1000, 4.5, october)
     expect lines(correct(1, "'farm_id': {bo}"))[1..]
       == ["Ann cash -1000.00 $-4000.00", "Bo #1 400.00 $2000.00", "Bo cash 600.00 $2400.00"]
   })
@@ -182,10 +182,10 @@ test "a load that's moved sees its new seller's contracts as they stood at the s
 
 test "once a manager has used the current contracts, later corrections see them as of then" {
   with_october(() => {
-    _ = october_contract(ann, 1000, 5)
+    _ = new_contract(ann, 1000, 5, october)
     october_truck()
     _ = settle(ann)
-    id = october_contract(ann, 1000, 3, due: 20)
+    id = new_contract(ann, 1000, 3, october.until("2026-10-20"))
     expect lines(correct(1, use_current))[1..]
       == ["Ann #1 -1000.00 $-5000.00", "Ann #2 1000.00 $3000.00"]
 
@@ -198,8 +198,9 @@ test "once a manager has used the current contracts, later corrections see them 
 
 test "a correction to another day goes by the periods and the order from the scale" {
   with_october(() => {
-    _ = october_contract(ann, 1000, 5, due: 10)
-    (last, next) = (october_contract(ann, 1000, 3), october_contract(ann, 400, 4.5, due: 20))
+    _ = new_contract(ann, 1000, 5, october.until("2026-10-10"))
+    last = new_contract(ann, 1000, 3, october)
+    next = new_contract(ann, 400, 4.5, october.until("2026-10-20"))
     october_truck()
     amend(1, "'deadline': '2026-10-15'")
     amend(last, "'deadline': '2026-10-16'")
@@ -211,7 +212,7 @@ test "a correction to another day goes by the periods and the order from the sca
 
 test "a correction has the room that a contract has today" {
   with_october(() => {
-    id = october_contract(ann, 400, 5)
+    id = new_contract(ann, 400, 5, october)
     october_truck()
     amend(id, "'bushels': 1700, 'price': 6")
     october_truck("T2")
@@ -222,12 +223,12 @@ test "a correction has the room that a contract has today" {
 
 test "a load that races with changes to contracts keeps just those that it saw" {
   with_october(() => {
-    id = october_contract(ann, 100, 5)
+    id = new_contract(ann, 100, 5, october)
     first = each(0..4)
     _ = tasks.map_index(4, i => match (first + i) % 4 {
       0 => amend(id, "'price': 6")
-      1 => { _ = october_contract(ann, 100, 3, due: 20) }
-      2 => { _ = october_contract(bo, 100, 3) }
+      1 => { _ = new_contract(ann, 100, 3, october.until("2026-10-20")) }
+      2 => { _ = new_contract(bo, 100, 3, october) }
       else => october_truck()
     })
 
@@ -258,7 +259,7 @@ const old_rows: sql.Sql = """
 test "a load from before the upgrade sees contracts as they stood at the upgrade" {
   with_upgrade(steps_run: 26, [old_rows], () => {
     amend(1, "'price': 7")
-    _ = october_contract(ann, 1000, 3, due: 20)
+    _ = new_contract(ann, 1000, 3, october.until("2026-10-20"))
     expect lines(correct(1, "'damage': 1"))[2..]
       == ["Ann #1 -400.00 $-2000.00", "Ann #1 400.00 $2400.00"]
   })
@@ -397,7 +398,7 @@ test "a load can move to a farm where its seller still has what they've sold" {
 test "what a sale has put on a contract isn't room, even for the load that it came from" {
   with_storage(() => {
     october_truck()
-    id = october_contract(ann, 700, 5)
+    id = new_contract(ann, 700, 5, october)
     _ = sell(ann, 600, "2026-10-10")
     expect lines(correct(1, use_current))[3..]
       == ["Ann storage -1000.00 $0.00", "Ann #1 100.00 $500.00", "Ann storage 900.00 $0.00"]
@@ -426,9 +427,9 @@ fn new_ticket(load_id: Int, ticket: Str, client: TestClient = manager()) -> Repl
 test "a mistyped ticket is mended without repricing its load, and is then free" {
   with_october(() => {
     operator = add_operator()
-    _ = october_contract(ann, 1000, 5)
+    _ = new_contract(ann, 1000, 5, october)
     october_truck("1010")
-    _ = october_contract(ann, 1000, 3, due: 20)
+    _ = new_contract(ann, 1000, 3, october.until("2026-10-20"))
 
     mended = new_ticket(1, "1001", operator)
     expect mended.status() == 200 and mended.text_at("ticket") == "1001"
@@ -521,7 +522,7 @@ fn just_a_reason(load_id: Int) -> Reply {
 
 test "tables that were mended after a landlord's sale don't keep the tenant's corn waiting" {
   with_october(() => {
-    _ = october_contract(ann, 558, 5)
+    _ = new_contract(ann, 558, 5, october)
     two_wet_trucks()
     _ = void(1)
     expect sell(bo, 10).status() == 201
@@ -551,7 +552,7 @@ test "a load that's moved to another day or farm sees the prices that there were
 test "using the current postings counts even if it adds no line, and brings in no contract" {
   with_october(() => {
     october_truck()
-    _ = october_contract(ann, 1000, 5)
+    _ = new_contract(ann, 1000, 5, october)
     post_tables("2026-10-05", wet_discount: 0.15)
     expect lines(correct(1, use_postings)) == ["Ann cash 1000.00 $4000.00"]
 

@@ -8,8 +8,8 @@ import server/test_db
 import ./rules/units { Price, SignedBushels, Usd }
 import ./scene {
   Truck, amend, ann, bo, body, correct, deliver, lines, manager, new_contract, new_farm, new_seller,
-  set_cash_price, settle, settled_lines, with_harvest, october_truck, sell, october_contract,
-  undo_sale, with_storage,
+  october, october_truck, sell, set_cash_price, settle, settled_lines, undo_sale, winter,
+  with_harvest, with_storage,
 }
 
 with scenarios
@@ -34,8 +34,8 @@ fn expect_refused(rule: Str, take statement: sql.Statement) {
 
 test "the database itself refuses a write that breaks a rule" {
   with_harvest(() => {
-    _ = new_contract(ann, 1000, 4.5, "2027-03-31")
-    _ = new_contract(bo, 1000, 4.5, "2027-03-31")
+    _ = new_contract(ann, 1000, 4.5, winter)
+    _ = new_contract(bo, 1000, 4.5, winter)
     _ = deliver(Truck {})
     _ = settle(ann)
     _ = deliver(Truck { ticket: "T2" })
@@ -88,7 +88,7 @@ test "no line or settlement can be deleted, and no line can be paid again" {
 
 test "a settlement keeps each of its tickets once, and none can be changed or deleted" {
   with_harvest(() => {
-    _ = new_contract(ann, 100, 4.5, "2027-03-31")
+    _ = new_contract(ann, 100, 4.5, winter)
     _ = deliver(Truck {})
     _ = settle(ann)
     _ = correct(1, "'tare_pounds': 29600")
@@ -114,7 +114,7 @@ fn forge_settlement(sold: SignedBushels, stored: SignedBushels) -> Text {
 
 test "a settlement's bushels have to be those of its lines" {
   with_harvest(() => {
-    _ = new_contract(bo, 100, 4.5, "2027-03-31")
+    _ = new_contract(bo, 100, 4.5, winter)
     _ = deliver(Truck {})
     expect forge_settlement(100, 0).contains("settled_bushels_add_up")
     expect forge_settlement(0, 300).contains("settled_bushels_add_up")
@@ -208,7 +208,7 @@ fn forge_load(lines: [Forged]) -> Text {
 
 test "one seller's bushels can't be saved as another's" {
   with_harvest(() => {
-    id = new_contract(ann, 5000, 4.5, "2027-03-31")
+    id = new_contract(ann, 5000, 4.5, winter)
     cy = new_seller("Cy")
     rule = "sellers_get_their_shares"
     expect forge_load([on_contract(id, ann, 1000)]).contains(rule)
@@ -239,9 +239,9 @@ test "a line's amount has to follow from its bushels and price" {
 
 test "a line can't pass over an eligible contract that has room" {
   with_harvest(() => {
-    late = new_contract(ann, 1000, 4.5, "2027-03-31")
-    early = new_contract(ann, 100, 4.5, "2027-03-01")
-    tied = new_contract(ann, 1000, 4.5, "2027-03-31")
+    late = new_contract(ann, 1000, 4.5, winter)
+    early = new_contract(ann, 100, 4.5, winter.until("2027-03-01"))
+    tied = new_contract(ann, 1000, 4.5, winter)
     (first, bos) = (on_contract(early, ann, 100), stored(bo, 400))
     rule = "deadline_order"
     expect forge_load([cash(ann, 600), bos]).contains(rule)
@@ -255,8 +255,8 @@ test "a line can't pass over an eligible contract that has room" {
 
 test "a line can't go on a contract outside its period" {
   with_harvest(() => {
-    closed = new_contract(ann, 1000, 4.5, "2027-02-28")
-    unopened = new_contract(ann, 1000, 4.5, "2027-03-31")
+    closed = new_contract(ann, 1000, 4.5, winter.until("2027-02-28"))
+    unopened = new_contract(ann, 1000, 4.5, winter)
     _ = manager().patch("/contracts/{unopened}", body("'opens_on': '2027-03-02'"))
     bos = stored(bo, 400)
     expect forge_load([on_contract(closed, ann, 600), bos]).contains("contract_is_open")
@@ -267,7 +267,7 @@ test "a line can't go on a contract outside its period" {
 
 test "a line has to follow its seller's choice, the price on record and its load's discount" {
   with_harvest(() => {
-    id = new_contract(ann, 100, 4.5, "2027-03-31")
+    id = new_contract(ann, 100, 4.5, winter)
     set_cash_price("2027-01-01", 3)
     set_cash_price("2027-03-02", 5)
     (filled, anns, bos) = (on_contract(id, ann, 100), cash(ann, 500), stored(bo, 400))
@@ -295,13 +295,13 @@ test "a line that takes bushels back has to reverse one that stands" {
 
 test "a further line has to follow the contracts as its load saw them" {
   with_harvest(() => {
-    first = new_contract(ann, 1000, 4.5, "2027-03-15")
-    second = new_contract(ann, 1000, 4.5, "2027-03-31")
+    first = new_contract(ann, 1000, 4.5, winter.until("2027-03-15"))
+    second = new_contract(ann, 1000, 4.5, winter)
     (sold, back) = (on_contract(first, ann, 600), on_contract(first, ann, -600))
     expect forge_load([sold, stored(bo, 400)]) == "saved"
 
     amend(first, "'price': 5, 'opens_on': '2027-04-01', 'deadline': '2027-04-30'")
-    since = new_contract(ann, 1000, 4.5, "2027-03-01")
+    since = new_contract(ann, 1000, 4.5, winter.until("2027-03-01"))
     for (line, rule) in [
       (on_contract(since, ann, 600), "contract_was_entered"),
       (on_contract(first, ann, 600, 5), "sold_at_agreed_price"),
@@ -339,8 +339,8 @@ fn extend_slowly(id: Int) {
 
 test "an amendment that's slow to commit can't turn up behind a load that didn't see it" {
   with_harvest(() => {
-    anns = new_contract(ann, 100, 3, "2027-02-28")
-    cys = new_contract(new_seller("Cy"), 100, 3, "2027-02-28")
+    anns = new_contract(ann, 100, 3, winter.until("2027-02-28"))
+    cys = new_contract(new_seller("Cy"), 100, 3, winter.until("2027-02-28"))
     _ = tasks.map_index(2, i => {
       if i == 0 { return extend_slowly(anns) }
       amend(cys, "'price': 5")
@@ -383,8 +383,9 @@ test "a sale has to take what it says, from corn that its seller had stored" {
 test "a sale has to follow the contracts, the cash price and the rate" {
   with_storage(() => {
     october_truck()
-    (closed, late) = (october_contract(ann, 50, 4.5, due: 24), october_contract(ann, 50, 4.5))
-    early = october_contract(ann, 50, 4.5, due: 25)
+    closed = new_contract(ann, 50, 4.5, october.until("2026-10-24"))
+    late = new_contract(ann, 50, 4.5, october)
+    early = new_contract(ann, 50, 4.5, october.until("2026-10-25"))
     (first, second, fee) = (on_contract(early, ann, 50), on_contract(late, ann, 50), charge(-3))
     rest = cash(ann, 50)
     forgeries: List<(List<Forged>, Text)> = [
@@ -438,7 +439,7 @@ test "nothing but a whole void changes a sale" {
 
 test "a correction can't store unsold corn while a contract has room" {
   with_storage(() => {
-    id = october_contract(ann, 100, 4.5)
+    id = new_contract(ann, 100, 4.5, october)
     october_truck()
     _ = sell(ann, 600, "2026-10-05")
     amend(id, "'bushels': 1000")

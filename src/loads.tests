@@ -3,7 +3,7 @@ import tasks
 import server/scenarios
 import ./scene {
   Truck, add_operator, ann, as_seller, bo, body, deliver, lines, manager, new_contract, new_seller,
-  remaining, with_harvest,
+  remaining, set_up_harvest, winter, with_harvest, with_server,
 }
 
 with scenarios
@@ -11,10 +11,10 @@ with Keys, keys.KeyChecks = scene.test_keys()
 
 test "a wet load is shrunk, divided, and applied by deadline" {
   with_harvest(() => {
-    _ = new_contract(ann, 200, 4.8, "2027-03-31")
-    _ = new_contract(ann, 300, 4.5, "2027-03-01")
-    _ = new_contract(ann, 900, 5, "2027-02-28")
-    _ = new_contract(bo, 100, 4.6, "2027-03-31")
+    _ = new_contract(ann, 200, 4.8, winter)
+    _ = new_contract(ann, 300, 4.5, winter.until("2027-03-01"))
+    _ = new_contract(ann, 900, 5, winter.until("2027-02-28"))
+    _ = new_contract(bo, 100, 4.6, winter)
 
     load = deliver(Truck { moisture: 18, damage: 6 }, add_operator())
     expect load.json_at("bushels") == "930.00"
@@ -52,7 +52,8 @@ test "a load that's refused leaves nothing behind" {
 }
 
 test "today is the elevator's, where it's still February 28" {
-  with_harvest(settings: ["TIME_ZONE=Pacific/Honolulu"], () => {
+  with_server(settings: ["TIME_ZONE=Pacific/Honolulu"], () => {
+    set_up_harvest()
     expect deliver(Truck { day: "2027-03-01" }).status() == 400
     expect deliver(Truck { day: "2027-02-28" }).status() == 201
   })
@@ -68,7 +69,7 @@ test "a ticket is recorded once, even by two scales at the same time" {
 
 test "trucks on three scales at once don't overfill a contract" {
   with_harvest(() => {
-    id = new_contract(ann, 1000, 4.5, "2027-03-31")
+    id = new_contract(ann, 1000, 4.5, winter)
     expect tasks.map_index(3, i => deliver(Truck { ticket: "T{i}" }).status()) == [201, 201, 201]
     expect lines(manager().get("/lines?contract_id={id}"), "items")
       == ["Ann #1 600.00 $2700.00", "Ann #1 400.00 $1800.00"]
@@ -77,7 +78,7 @@ test "trucks on three scales at once don't overfill a contract" {
 
 test "a contract can be cut to what's been delivered, and no further" {
   with_harvest(() => {
-    id = new_contract(ann, 1000, 4.5, "2027-03-31")
+    id = new_contract(ann, 1000, 4.5, winter)
     _ = deliver(Truck {})
     expect manager().patch("/contracts/{id}", body("'bushels': 599.99")).status() == 409
     expect manager().patch("/contracts/{id}", body("'bushels': 600")).status() == 200

@@ -4,20 +4,18 @@ import server/access_test { Customer }
 import server/request_search
 import server/scenarios
 import ./scene {
-  Truck, add, add_operator, ann, as_seller, bo, body, correct, deliver, lines, manager,
-  new_contract, new_farm, new_seller, remaining, sell, set_storage_rate, settle, void, undo_sale,
-  in_storage, october_truck, with_storage, with_harvest, set_cash_price,
+  Truck, add, add_operator, ann, as_seller, bo, body, correct, deliver, in_storage, lines, manager,
+  new_contract, new_farm, new_seller, october_truck, remaining, sell, set_cash_price,
+  set_storage_rate, settle, undo_sale, void, winter, with_harvest, with_storage,
 }
 
 with scenarios
 with Keys, keys.KeyChecks = scene.test_keys()
 
-fn with_elevator(scene: fn()) { with_harvest(scene) }
-
 fn set_up_seller(name: Str) -> Customer {
   id = new_seller(name)
   (seller, operator, farm_id) = (as_seller(id), add_operator(), new_farm(id, bo, 40))
-  contract_id = new_contract(id, 1000, 4.5, "2027-03-31")
+  contract_id = new_contract(id, 1000, 4.5, winter)
   _ = manager().patch("/contracts/{contract_id}", body("'bushels': 900"))
 
   load_id = deliver(Truck { ticket: name, farm_id }).int_at("id")
@@ -61,7 +59,7 @@ fn set_up_seller(name: Str) -> Customer {
 
 test "each route keeps sellers apart, and operators to their own work" {
   set_time_limit(10m)
-  access_test.run(with_elevator, set_up_seller, [
+  access_test.run(with_harvest, set_up_seller, [
     :shared("GET /tables"),
     :shared("GET /tables/:day"),
     :shared("GET /cash-prices"),
@@ -73,13 +71,13 @@ test "each route keeps sellers apart, and operators to their own work" {
 
 test "no request breaks a rule or gets a 500" (seed: request_search.Seed) {
   set_time_limit(10m)
-  request_search.run(with_elevator, seed, set_up_seller)
+  request_search.run(with_harvest, seed, set_up_seller)
 }
 
 test "whatever fails, a load and its correction are each applied once" {
   set_time_limit(10m)
   with_harvest(() => {
-    id = new_contract(ann, 1000, 4.5, "2027-03-31")
+    id = new_contract(ann, 1000, 4.5, winter)
     _ = simulate(() => deliver_and_correct())
     expect deliver_and_correct() == [201, 200]
     expect lines(manager().get("/lines?seller_id={ann}"), "items")

@@ -7,6 +7,7 @@ import server/scenarios { Reply, TestClient, as_user }
 import server/test_db
 import ./database
 import ./main
+import ./rules/portions { Excess }
 import ./rules/units { Bushels, Percent, Price }
 
 const admin_token: Str = "the admin's token for tests"
@@ -69,10 +70,22 @@ pub fn set_storage_rate(day: Str, per_day: Price, free_days: Int) {
   expect manager().put("/storage-rates/{day}", rate).status() == 204
 }
 
-// It opens on February 1.
-pub fn new_contract(seller_id: Int, bushels: Bushels, price: Price, deadline: Str) -> Int {
-  period = "'opens_on': '2027-02-01', 'deadline': '{deadline}'"
-  add("/contracts", "'seller_id': {seller_id}, 'bushels': {bushels}, 'price': {price}, {period}")
+pub data Period { opens_on: Text, deadline: Text }
+
+pub const october = Period { opens_on: "2026-10-01", deadline: "2026-10-31" }
+pub const december = Period { opens_on: "2026-12-01", deadline: "2026-12-31" }
+pub const winter = Period { opens_on: "2027-02-01", deadline: "2027-03-31" }
+
+pub fn Period.until(self, deadline: Str) -> Period { Period { opens_on: @opens_on, deadline } }
+
+pub fn new_contract(seller_id: Int, bushels: Bushels, price: Price, period: Period) -> Int {
+  add(
+    "/contracts",
+    """
+      'seller_id': {seller_id}, 'bushels': {bushels}, 'price': {price},
+      'opens_on': '{period.opens_on}', 'deadline': '{period.deadline}'
+      """,
+  )
 }
 
 pub fn remaining(contract_id: Int) -> Text {
@@ -92,13 +105,41 @@ pub const bo = 2
 
 // Ann rents farm 1 from Bo, who gets 40%. She sells her excess, at $4 since February, and he stores
 // his.
-pub fn with_harvest(settings: [Str] = [], scene: fn()) {
-  with_server(settings, () => {
-    post_tables("2027-01-01")
-    set_cash_price("2027-02-01", 4)
-    expect add("/sellers", "'name': 'Ann', 'excess': 'cash'") == ann
-    expect new_seller("Bo") == bo
-    expect new_farm(ann, bo, 40) == 1
+pub fn set_up_harvest() {
+  post_tables("2027-01-01")
+  set_cash_price("2027-02-01", 4)
+  expect add("/sellers", "'name': 'Ann', 'excess': 'cash'") == ann
+  expect new_seller("Bo") == bo
+  expect new_farm(ann, bo, 40) == 1
+}
+
+pub fn with_harvest(scene: fn()) {
+  with_server(() => {
+    set_up_harvest()
+    scene()
+  })
+}
+
+// Ann and Bo each farm alone, on a farm with the same id as they have. The tables stand from
+// September 1, 2026, and cash is $4 from October 1.
+pub fn with_october(excess: Excess = :cash, scene: fn()) {
+  with_server(() => {
+    post_tables("2026-09-01")
+    set_cash_price("2026-10-01", 4)
+    for (id, name) in [(ann, "Ann"), (bo, "Bo")] {
+      expect add("/sellers", "'name': '{name}', 'excess': '{excess}'") == id
+      expect add("/farms", "'name': 'Home', 'tenant_id': {id}") == id
+    }
+
+    scene()
+  })
+}
+
+// The same, but both store their excess, at $0.002 a day after 10 days. Cash is $4.40 in December.
+pub fn with_storage(scene: fn()) {
+  with_october(excess: :storage, () => {
+    set_cash_price("2026-12-01", 4.4)
+    set_storage_rate("2026-10-01", 0.002, 10)
     scene()
   })
 }
@@ -148,20 +189,6 @@ pub fn void(load_id: Int, client: TestClient = manager()) -> Reply {
   client.post("/loads/{load_id}/void", body("'reason': 'keyed twice'"))
 }
 
-// Ann and Bo each farm alone, on a farm with the same id as they have, and sell their excess at $4.
-pub fn with_october(scene: fn()) {
-  with_server(() => {
-    post_tables("2026-09-01")
-    set_cash_price("2026-09-01", 4)
-    for (id, name) in [(ann, "Ann"), (bo, "Bo")] {
-      expect add("/sellers", "'name': '{name}', 'excess': 'cash'") == id
-      expect add("/farms", "'name': 'Home', 'tenant_id': {id}") == id
-    }
-
-    scene()
-  })
-}
-
 // Ann rents farm 3 from Bo, who gets 40% and stores it. Records two trucks of 930 bushels from
 // there on October 5, each at 20 cents off.
 pub fn two_wet_trucks() {
@@ -172,12 +199,6 @@ pub fn two_wet_trucks() {
   }
 }
 
-// It opens on October 1.
-pub fn october_contract(seller_id: Int, bushels: Bushels, price: Price, due: Int = 31) -> Int {
-  period = "'opens_on': '2026-10-01', 'deadline': '2026-10-{due.zero_pad(2)}'"
-  add("/contracts", "'seller_id': {seller_id}, 'bushels': {bushels}, 'price': {price}, {period}")
-}
-
 // Records 1,000 bushels on October 5.
 pub fn october_truck(ticket: Str = "T1", farm_id: Int = ann) {
   expect deliver(Truck { ticket, farm_id, day: "2026-10-05" }).status() == 201
@@ -185,23 +206,6 @@ pub fn october_truck(ticket: Str = "T1", farm_id: Int = ann) {
 
 pub fn amend(contract_id: Int, members: Str) {
   expect manager().patch("/contracts/{contract_id}", body(members)).status() == 200
-}
-
-// Ann and Bo each farm alone, on a farm with the same id as they have, and store their excess. From
-// October 1, cash is $4, and storage is $0.002 a day after 10 days. From December 1, cash is $4.40.
-pub fn with_storage(scene: fn()) {
-  with_server(() => {
-    post_tables("2026-09-01")
-    set_cash_price("2026-10-01", 4)
-    set_cash_price("2026-12-01", 4.4)
-    set_storage_rate("2026-10-01", 0.002, 10)
-    for (id, name) in [(ann, "Ann"), (bo, "Bo")] {
-      expect new_seller(name) == id
-      expect add("/farms", "'name': 'Home', 'tenant_id': {id}") == id
-    }
-
-    scene()
-  })
 }
 
 pub fn sell(

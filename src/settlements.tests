@@ -4,9 +4,9 @@ import tasks
 import server/scenarios { Reply }
 import server/test_db
 import ./scene {
-  Truck, ann, as_seller, bo, body, deliver, manager, new_contract, settle, settled_lines,
-  with_harvest, correct, october_truck, sell, undo_sale, void, with_october, with_storage, new_farm,
-  october_contract, with_upgrade,
+  Truck, ann, as_seller, bo, body, correct, deliver, manager, new_contract, new_farm, october,
+  october_truck, sell, settle, settled_lines, undo_sale, void, winter, with_harvest, with_october,
+  with_storage, with_upgrade,
 }
 
 with scenarios
@@ -14,7 +14,7 @@ with Keys, keys.KeyChecks = scene.test_keys()
 
 test "the tenant and the landlord are settled apart, and each line only once" {
   with_harvest(() => {
-    _ = new_contract(bo, 100, 4.5, "2027-03-31")
+    _ = new_contract(bo, 100, 4.5, winter)
     _ = deliver(Truck {})
     expect settle(ann).json_at("amount") == "2400.00"
     expect settle(ann).text_at("code") == "nothing_to_settle"
@@ -34,7 +34,7 @@ test "a seller sees their own balance and settlements, and nobody else's" {
     balance = "/sellers/{bo}/balance"
     expect landlord.get(balance).body == `{"stored_bushels":0.00,"unsettled_amount":0.00}`
 
-    _ = new_contract(bo, 100, 4.5, "2027-03-31")
+    _ = new_contract(bo, 100, 4.5, winter)
     _ = deliver(Truck {})
     expect landlord.get(balance).body == `{"stored_bushels":300.00,"unsettled_amount":450.00}`
     expect landlord.get("/lines?is_settled=false").int_at("items.size") == 2
@@ -87,7 +87,7 @@ fn wet_truck(ticket: Str) {
 test "each seller's settlement shows the whole ticket, beside their own part of it" {
   with_october(() => {
     _ = manager().put("/sellers/{bo}/excess", body("'excess': 'storage'"))
-    _ = october_contract(ann, 500, 4.5)
+    _ = new_contract(ann, 500, 4.5, october)
     farm_id = new_farm(ann, bo, 40)
     _ = deliver(Truck { ticket: "1001", farm_id, day: "2026-10-05", moisture: 18, damage: 2 })
 

@@ -1,8 +1,8 @@
 import keys
 import server/scenarios
 import ./scene {
-  Truck, ann, bo, body, deliver, manager, new_contract, new_seller, void, with_harvest, amend,
-  october_truck, sell, with_storage,
+  Truck, amend, ann, bo, body, deliver, manager, new_contract, new_seller, october_truck, sell,
+  void, winter, with_harvest, with_storage,
 }
 
 with scenarios
@@ -17,11 +17,11 @@ fn report(query: Str = "") -> List<Text> {
 test "the report has each open contract that's behind, earliest deadline first" {
   with_harvest(() => {
     cy = new_seller("Cy")
-    _ = new_contract(ann, 2000, 4.5, "2027-03-11")
-    _ = new_contract(bo, 1360, 4.5, "2027-03-11")
-    _ = new_contract(cy, 500, 4.5, "2027-03-05")
-    _ = new_contract(ann, 300, 4.5, "2027-02-28")
-    next_fall = new_contract(cy, 500, 4.5, "2027-11-30")
+    _ = new_contract(ann, 2000, 4.5, winter.until("2027-03-11"))
+    _ = new_contract(bo, 1360, 4.5, winter.until("2027-03-11"))
+    _ = new_contract(cy, 500, 4.5, winter.until("2027-03-05"))
+    _ = new_contract(ann, 300, 4.5, winter.until("2027-02-28"))
+    next_fall = new_contract(cy, 500, 4.5, winter.until("2027-11-30"))
     _ = manager().patch("/contracts/{next_fall}", body("'opens_on': '2027-10-01'"))
 
     // 1,400 bushels in a week is 120 a day for Ann, and 80 for Bo, which is just enough for him.
@@ -37,7 +37,7 @@ test "the pace leaves out loads that are old or void" {
   with_harvest(() => {
     _ = deliver(Truck { day: "2027-02-22" })
     _ = void(deliver(Truck { ticket: "T2" }).int_at("id"))
-    _ = new_contract(ann, 1000, 4.5, "2027-03-11")
+    _ = new_contract(ann, 1000, 4.5, winter.until("2027-03-11"))
     expect report() == ["#1 Ann 1000.00 of 1000.00 not_delivering"]
     expect report("?days=8") == ["#1 Ann 250.00 of 1000.00 behind_pace"]
   })
@@ -51,11 +51,11 @@ fn before_and_after_storage() -> List<Text> {
 test "stored corn covers its own seller's shortfalls once, in order, unless they're overdue" {
   with_storage(() => {
     october_truck()
-    _ = new_contract(ann, 700, 5, "2027-03-21")
-    _ = new_contract(ann, 700, 5, "2027-03-11")
-    _ = new_contract(ann, 500, 5, "2027-02-28")
-    _ = new_contract(bo, 100, 5, "2027-03-01")
-    amend(new_contract(ann, 900, 5, "2027-03-05"), "'opens_on': '2027-03-02'")
+    _ = new_contract(ann, 700, 5, winter.until("2027-03-21"))
+    _ = new_contract(ann, 700, 5, winter.until("2027-03-11"))
+    _ = new_contract(ann, 500, 5, winter.until("2027-02-28"))
+    _ = new_contract(bo, 100, 5, winter.until("2027-03-01"))
+    amend(new_contract(ann, 900, 5, winter.until("2027-03-05")), "'opens_on': '2027-03-02'")
     expect before_and_after_storage()
       == ["#3 500.00 500.00", "#4 100.00 100.00", "#2 700.00 0.00", "#1 700.00 400.00"]
 
@@ -68,7 +68,7 @@ test "stored corn covers its own seller's shortfalls once, in order, unless they
 test "a sale uses up stored corn, and leaves the pace as it was" {
   with_storage(() => {
     _ = deliver(Truck { net: 39_200 })  // 700 bushels in a week is 100 a day.
-    _ = new_contract(ann, 2000, 5, "2027-03-11")
+    _ = new_contract(ann, 2000, 5, winter.until("2027-03-11"))
     expect before_and_after_storage() == ["#1 1000.00 300.00"]
     _ = sell(ann, 400, "2027-03-01")
     expect before_and_after_storage() == ["#1 600.00 300.00"]

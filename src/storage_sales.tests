@@ -4,11 +4,10 @@ import tasks
 import server/db { Db }
 import server/scenarios { Reply }
 import server/test_db
-import ./rules/units { Bushels, Price }
 import ./scene {
-  Truck, add, add_operator, amend, ann, as_seller, bo, body, deliver, in_storage, lines, manager,
-  new_farm, october_contract, october_truck, remaining, sell, set_storage_rate, settle, undo_sale,
-  set_cash_price, with_storage,
+  Truck, add_operator, amend, ann, as_seller, bo, body, december, deliver, in_storage, lines,
+  manager, new_contract, new_farm, october, october_truck, remaining, sell, set_cash_price,
+  set_storage_rate, settle, undo_sale, with_storage,
 }
 
 with scenarios
@@ -93,22 +92,18 @@ test "voiding a settled sale reverses each line once, and stores the corn again"
 test "of two voids at once, one frees the contract and the other is refused" {
   with_storage(() => {
     october_truck()
-    id = october_contract(ann, 400, 5)
+    id = new_contract(ann, 400, 5, october)
     _ = sell(ann, 600, "2026-10-31")
     expect tasks.map_index(2, _ => undo_sale(1).status()).sorted() == [200, 409]
     expect remaining(id) == "400.00" and in_storage(ann) == "1000.00"
   })
 }
 
-fn december_contract(bushels: Bushels, price: Price, due: Int) -> Int {
-  period = "'opens_on': '2026-12-01', 'deadline': '2026-12-{due}'"
-  add("/contracts", "'seller_id': {ann}, 'bushels': {bushels}, 'price': {price}, {period}")
-}
-
 test "stored corn fills only its own seller's contracts, earliest deadline first" {
   with_storage(() => {
     october_truck(farm_id: new_farm(ann, bo, 40))
-    (a, b) = (december_contract(300, 5, due: 31), december_contract(200, 4.8, due: 15))
+    a = new_contract(ann, 300, 5, december)
+    b = new_contract(ann, 200, 4.8, december.until("2026-12-15"))
     expect lines(sell(bo, 400))[1..]
       == ["Bo cash 400.00 $1760.00", "Bo storage_charge 0.00 $-40.00"]
 
@@ -135,9 +130,9 @@ test "stored corn fills only its own seller's contracts, earliest deadline first
 
 test "a sale sees contracts as they now stand" {
   with_storage(() => {
-    id = october_contract(ann, 400, 5)
+    id = new_contract(ann, 400, 5, october)
     october_truck()
-    _ = october_contract(ann, 400, 3)
+    _ = new_contract(ann, 400, 3, october)
     amend(id, "'bushels': 500, 'price': 6, 'deadline': '2026-12-04'")
     expect lines(sell(ann, 150))[1..3] == ["Ann #1 100.00 $600.00", "Ann cash 50.00 $220.00"]
   })

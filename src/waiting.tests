@@ -1,9 +1,9 @@
 import keys
 import server/scenarios
 import ./scene {
-  add_operator, amend, ann, as_seller, bo, body, correct, lines, manager, new_farm, new_seller,
-  october_contract, october_truck, settle, void, with_october, in_storage, remaining, sell,
-  undo_sale, with_storage,
+  add_operator, amend, ann, as_seller, bo, body, correct, in_storage, lines, manager, new_contract,
+  new_farm, new_seller, october, october_truck, remaining, sell, settle, undo_sale, void,
+  with_october, with_storage,
 }
 
 with scenarios
@@ -20,8 +20,8 @@ fn reapply(load_id: Int) -> List<Text> {
 
 test "a void leaves later loads waiting, each until it's corrected" {
   with_october(() => {
-    _ = october_contract(ann, 1000, 5, due: 20)
-    _ = october_contract(ann, 500, 4.5)
+    _ = new_contract(ann, 1000, 5, october.until("2026-10-20"))
+    _ = new_contract(ann, 500, 4.5, october)
     for ticket in ["T1", "T2", "T3"] { october_truck(ticket) }
     expect waiting() == []
 
@@ -41,10 +41,11 @@ test "a void leaves later loads waiting, each until it's corrected" {
 
 test "a load doesn't wait for a contract that was entered, extended or brought forward since" {
   with_october(() => {
-    _ = october_contract(ann, 1000, 5, due: 25)
-    (closed, later) = (october_contract(ann, 1000, 5, due: 4), october_contract(ann, 1000, 5))
+    _ = new_contract(ann, 1000, 5, october.until("2026-10-25"))
+    closed = new_contract(ann, 1000, 5, october.until("2026-10-04"))
+    later = new_contract(ann, 1000, 5, october)
     october_truck()
-    _ = october_contract(ann, 1000, 3, due: 20)
+    _ = new_contract(ann, 1000, 3, october.until("2026-10-20"))
     for id in [closed, later] { amend(id, "'deadline': '2026-10-10'") }
     expect waiting() == []
   })
@@ -52,8 +53,8 @@ test "a load doesn't wait for a contract that was entered, extended or brought f
 
 test "a settled load waits for an earlier contract, even one that's been put off since" {
   with_october(() => {
-    first = october_contract(ann, 100, 5, due: each(5, 31))
-    _ = october_contract(ann, 5000, 4.5)
+    first = new_contract(ann, 100, 5, october.until(each("2026-10-05", "2026-10-31")))
+    _ = new_contract(ann, 5000, 4.5, october)
     october_truck()
     _ = settle(ann)
     amend(first, "'bushels': 100.01, 'opens_on': '2026-11-01', 'deadline': '2026-11-30'")
@@ -67,8 +68,9 @@ test "a settled load waits for an earlier contract, even one that's been put off
 test "a load is listed once, and for just the sellers whose own corn is waiting" {
   with_october(() => {
     cy = new_seller("Cy")  // Cy stores their excess.
-    (anns, cys) = (october_contract(ann, 100, 5), october_contract(cy, 100, 5))
-    _ = october_contract(bo, 100, 5)
+    anns = new_contract(ann, 100, 5, october)
+    cys = new_contract(cy, 100, 5, october)
+    _ = new_contract(bo, 100, 5, october)
     october_truck(farm_id: new_farm(ann, cy, 40))
 
     amend(cys, "'bushels': 200")
@@ -81,7 +83,7 @@ test "a load is listed once, and for just the sellers whose own corn is waiting"
 
 test "waiting loads come in the same pages as all loads" {
   with_october(() => {
-    id = october_contract(ann, 100, 5)
+    id = new_contract(ann, 100, 5, october)
     for ticket in ["T1", "T2", "T3"] { october_truck(ticket) }
     amend(id, "'bushels': 200")
 
@@ -95,7 +97,7 @@ test "waiting loads come in the same pages as all loads" {
 
 test "a load waits only for the corn that hasn't been sold" {
   with_storage(() => {
-    id = october_contract(ann, 1000, 5)
+    id = new_contract(ann, 1000, 5, october)
     for ticket in ["T1", "T2"] { october_truck(ticket) }
     sale = sell(ann, 600, "2026-10-10")
     expect sale.json_at("amount") == "2400.00"
@@ -114,8 +116,8 @@ test "a load waits only for the corn that hasn't been sold" {
 
 test "corn that a sale put on a later contract isn't waiting for an earlier one" {
   with_storage(() => {
-    (first, later) =
-      (october_contract(ann, 100, 5, due: 20), october_contract(ann, 1000, 5, due: 4))
+    first = new_contract(ann, 100, 5, october.until("2026-10-20"))
+    later = new_contract(ann, 1000, 5, october.until("2026-10-04"))
     october_truck()
     amend(later, "'deadline': '2026-10-31'")
     expect lines(sell(ann, 900, "2026-10-10"))[1] == "Ann #2 900.00 $4500.00"
