@@ -3,8 +3,8 @@ import keys
 import server/scenarios { Reply }
 import server/two_worlds
 import ./scene {
-  Truck, ann, as_seller, bo, body, correct, deliver, manager, new_contract, new_seller, sell,
-  set_storage_rate, settle, undo_sale, winter, with_harvest,
+  Truck, amend, ann, as_seller, bo, body, correct, deliver, manager, new_contract, new_seller, sell,
+  set_storage_rate, settle, void_storage_sale, winter, with_harvest,
 }
 
 with scenarios
@@ -12,7 +12,7 @@ with Keys, keys.KeyChecks = scene.test_keys()
 
 // Each seller's contract has the same id as they do.
 fn arrange(seller_id: Int, terms: Str, excess: Str) -> Reply {
-  expect manager().patch("/contracts/{seller_id}", body(terms)).status() == 200
+  amend(seller_id, terms)
   manager().put("/sellers/{seller_id}/excess", body("'excess': '{excess}'"))
 }
 
@@ -64,7 +64,7 @@ test "a tenant can't tell whether the landlord has sold stored corn" {
     set_storage_rate("2027-02-01", 0.002, 10)
     _ = deliver(Truck { day: "2027-02-01" })
     _ = worlds.secretly(owner: landlord, outsiders: [tenant], () => {
-      _ = undo_sale(sell(bo, 50, "2027-03-01").int_at("id"))
+      _ = void_storage_sale(sell(bo, 50, "2027-03-01").int_at("id"))
       sell(bo, 100, "2027-03-01")
     })
 

@@ -4,20 +4,15 @@ import tasks
 import server/scenarios { Reply, TestClient }
 import server/test_db
 import ./scene {
-  Truck, add_operator, amend, ann, as_seller, bo, body, correct, deliver, in_storage, lines,
-  manager, new_contract, new_farm, new_seller, october, october_truck, post_tables, remaining, sell,
-  set_cash_price, set_storage_rate, settle, settled_lines, two_wet_trucks, undo_sale, void, winter,
+  Truck, add_operator, amend, ann, as_seller, bo, body, correct, deliver, first_load_id, in_storage,
+  lighter, lines, manager, new_contract, new_farm, new_seller, october, october_truck, post_tables,
+  reapply, remaining, sell, set_cash_price, set_excess, set_storage_rate, settle, settled_lines,
+  two_wet_trucks, use_current_contracts, use_current_postings, void, void_storage_sale, winter,
   with_harvest, with_october, with_storage, with_upgrade,
 }
 
 with scenarios
 with Keys, keys.KeyChecks = scene.test_keys()
-
-// This makes the usual truck 900 bushels, and not 1,000.
-const lighter: Str = "'tare_pounds': 29600"
-
-const use_current: Str = "'use_current_contracts': true"
-const use_postings: Str = "'use_current_postings': true"
 
 test "a settled load is corrected in the next settlement, and the first stays as it was" {
   with_harvest(() => {
@@ -50,7 +45,7 @@ test "a correction ignores later prices, and a seller's later choice for excess"
   with_harvest(() => {
     before = lines(deliver(Truck { day: "2027-02-20" }))
     set_cash_price("2027-02-21", 5)
-    _ = manager().put("/sellers/{bo}/excess", body("'excess': 'cash'"))
+    set_excess(bo, :cash)
     expect lines(correct(1, "'moisture': 14")) == before
     expect lines(deliver(Truck { ticket: "T2" }))[1] == "Bo cash 400.00 $2000.00"
   })
@@ -60,11 +55,10 @@ test "a correction picks up a full contract's mended price only if a manager ask
   with_harvest(() => {
     id = new_contract(ann, 600, 45, winter)
     _ = deliver(Truck {})
-    _ = manager().patch("/contracts/{id}", body("'price': 4.5"))
-    corrected = manager().post("/loads/1/corrections", body("'reason': 'wrong price'"))
-    expect lines(corrected).size == 2
+    amend(id, "'price': 4.5")
+    expect lines(reapply(1)).size == 2
     expect lines(correct(1, "'use_current_contracts': false")).size == 2
-    expect lines(correct(1, use_current))[2..]
+    expect lines(correct(1, use_current_contracts))[2..]
       == ["Ann #1 -600.00 $-27000.00", "Ann #1 600.00 $2700.00"]
   })
 }
@@ -85,7 +79,7 @@ test "a moved load follows the choice that its new seller had when it came in" {
     cy = new_seller("Cy")
     farm_id = new_farm(ann, cy, 40)
     _ = deliver(Truck {})
-    _ = manager().put("/sellers/{cy}/excess", body("'excess': 'cash'"))
+    set_excess(cy, :cash)
     expect lines(correct(1, "'farm_id': {farm_id}"))[3..] == ["Cy storage 400.00 $0.00"]
   })
 }
@@ -95,7 +89,7 @@ test "a load that's moved to a seller who was added since follows their present 
     _ = deliver(Truck {})
     cy = new_seller("Cy")
     _ = deliver(Truck { ticket: "T2" })
-    _ = manager().put("/sellers/{cy}/excess", body("'excess': 'cash'"))
+    set_excess(cy, :cash)
     expect lines(correct(1, "'farm_id': {new_farm(ann, cy, 40)}"))[3..]
       == ["Cy cash 400.00 $1600.00"]
   })
@@ -161,7 +155,7 @@ test "a correction keeps the price and period that a contract had at the scale" 
     amend(id, "'price': 5.5, 'opens_on': '2026-11-01', 'deadline': '2026-11-30'")
 
     operator = add_operator()
-    expect correct(1, use_current, operator).status() == 403
+    expect correct(1, use_current_contracts, operator).status() == 403
     expect operator.get("/loads/1/corrections").int_at("items.size") == 0
     expect correct(1, "'use_current_contracts': false", operator).status() == 200
     expect lines(correct(1, "'tare_pounds': 18400", operator))
@@ -186,11 +180,11 @@ test "once a manager has used the current contracts, later corrections see them 
     october_truck()
     _ = settle(ann)
     id = new_contract(ann, 1000, 3, october.until("2026-10-20"))
-    expect lines(correct(1, use_current))[1..]
+    expect lines(correct(1, use_current_contracts))[1..]
       == ["Ann #1 -1000.00 $-5000.00", "Ann #2 1000.00 $3000.00"]
 
     amend(id, "'price': 3.5")
-    expect correct(1, "{use_current}, 'moisture': 21").text_at("code") == "too_wet"
+    expect correct(1, "{use_current_contracts}, 'moisture': 21").text_at("code") == "too_wet"
     expect lines(correct(1, lighter))[3..]
       == ["Ann #2 -1000.00 $-3000.00", "Ann #2 900.00 $2700.00"]
   })
@@ -232,7 +226,7 @@ test "a load that races with changes to contracts keeps just those that it saw" 
       else => october_truck()
     })
 
-    load_id = manager().get("/loads").int_at("items.0.id")  // A conflict uses up an id.
+    load_id = first_load_id()
     at_the_scale = lines(manager().get("/loads/{load_id}"))
     expect lines(correct(load_id, "'damage': 1")) == at_the_scale
   })
@@ -270,7 +264,7 @@ test "a load from before the upgrade sees tables and prices as they stood at the
     set_cash_price(each("2026-09-01", "2026-10-05"), 9)
     post_tables("2026-09-01")
     expect correct(1, "'moisture': 18").text_at("code") == "too_wet"
-    expect lines(just_a_reason(1)).filter(line => line.contains("cash"))[1..]
+    expect lines(reapply(1)).filter(line => line.contains("cash"))[1..]
       == ["Ann cash -600.00 $-2400.00", "Ann cash 600.00 $2700.00"]
   })
 }
@@ -329,18 +323,14 @@ test "a correction that races with a move is read by the sellers of the farm tha
     october_truck()
     mover = each(0, 1)
     _ = tasks.map_index(2, i => {
-      if i == mover {
-        move_load(bo, "moved")
-      } else {
-        expect correct(1, "'damage': 0").status() == 200
-      }
+      if i == mover { move_load(bo, "moved") } else { expect reapply(1).status() == 200 }
     })
 
-    at = reasons(manager()).find("misread") else panic("it was answered with 200")
+    at = reasons(manager()).find("checked") else panic("it was answered with 200")
     found = manager().get("/loads/1/corrections").int_at("items.{at}.earlier_reading.farm_id")
     for id in [ann, bo] {
       seen = reasons(as_seller(id))
-      expect seen.has("moved") and seen.has("misread") == (id == found)
+      expect seen.has("moved") and seen.has("checked") == (id == found)
     }
   })
 }
@@ -378,7 +368,7 @@ test "a correction leaves sold bushels alone, and is refused if it can't" {
     expect manager().get("/loads/1").body == corrected.body and reasons(manager()).size == 2
     expect manager().get("/storage-sales/1").body == sale.body
 
-    _ = undo_sale(1)
+    _ = void_storage_sale(1)
     expect correct(1, lighter).status() == 200 and in_storage(ann) == "900.00"
     expect correct(1, "'damage': 8, 'delivered_on': '2026-10-06'").status() == 200
     expect void(1).status() == 200 and in_storage(ann) == "0.00"
@@ -400,7 +390,7 @@ test "what a sale has put on a contract isn't room, even for the load that it ca
     october_truck()
     id = new_contract(ann, 700, 5, october)
     _ = sell(ann, 600, "2026-10-10")
-    expect lines(correct(1, use_current))[3..]
+    expect lines(correct(1, use_current_contracts))[3..]
       == ["Ann storage -1000.00 $0.00", "Ann #1 100.00 $500.00", "Ann storage 900.00 $0.00"]
     expect remaining(id) == "0.00" and in_storage(ann) == "300.00"
   })
@@ -501,23 +491,19 @@ test "a price that was posted after a load takes back its settled money only if 
     expect settle(ann).text_at("code") == "nothing_to_settle"
     _ = correct(1, lighter)
     expect settle(ann).json_at("amount") == "-400.00"
-    repriced = correct(1, use_postings)
+    repriced = correct(1, use_current_postings)
     expect settle(ann).json_at("amount") == "-180.00"
 
     set_cash_price("2026-10-08", 3.5)
-    for reply in [just_a_reason(1), correct(1, use_current)] {
+    for reply in [reapply(1), correct(1, use_current_contracts)] {
       expect lines(reply) == lines(repriced)
     }
 
     operator = add_operator()
     october_truck("T3")
-    expect correct(3, use_postings, operator).status() == 403
+    expect correct(3, use_current_postings, operator).status() == 403
     expect correct(3, "'use_current_postings': false", operator).status() == 200
   })
-}
-
-fn just_a_reason(load_id: Int) -> Reply {
-  manager().post("/loads/{load_id}/corrections", body("'reason': 'checked'"))
 }
 
 test "tables that were mended after a landlord's sale don't keep the tenant's corn waiting" {
@@ -529,8 +515,8 @@ test "tables that were mended after a landlord's sale don't keep the tenant's co
     post_tables("2026-10-05", wet_discount: 0.15)
     expect manager().get("/waiting-loads").int_at("items.0.id") == 2
 
-    expect correct(2, use_postings).text_at("code") == "stored_corn_sold"
-    expect just_a_reason(2).status() == 200
+    expect correct(2, use_current_postings).text_at("code") == "stored_corn_sold"
+    expect reapply(2).status() == 200
     expect manager().get("/sellers/{ann}/balance").json_at("unsettled_amount") == "2678.40"
     expect manager().get("/waiting-loads").int_at("items.size") == 0
   })
@@ -554,7 +540,7 @@ test "using the current postings counts even if it adds no line, and brings in n
     october_truck()
     _ = new_contract(ann, 1000, 5, october)
     post_tables("2026-10-05", wet_discount: 0.15)
-    expect lines(correct(1, use_postings)) == ["Ann cash 1000.00 $4000.00"]
+    expect lines(correct(1, use_current_postings)) == ["Ann cash 1000.00 $4000.00"]
 
     post_tables("2026-10-05", wet_discount: 0.5)
     expect lines(correct(1, "'moisture': 18"))[2..] == ["Ann cash 930.00 $3580.50"]
@@ -567,11 +553,11 @@ test "a load that races with postings keeps just those that it saw" {
     _ = tasks.map_index(3, i => match (first + i) % 3 {
       0 => set_cash_price("2026-10-05", 5)
       1 => post_tables("2026-09-01", wet_discount: 0.15)
-      else => expect deliver(Truck { day: "2026-10-05", moisture: 18 }).status() == 201
+      else => october_truck(moisture: 18)
     })
 
-    load_id = manager().get("/loads").int_at("items.0.id")
+    load_id = first_load_id()
     at_the_scale = manager().get("/loads/{load_id}")
-    expect just_a_reason(load_id).body == at_the_scale.body
+    expect reapply(load_id).body == at_the_scale.body
   })
 }

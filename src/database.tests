@@ -7,9 +7,9 @@ import server/scenarios
 import server/test_db
 import ./rules/units { Price, SignedBushels, Usd }
 import ./scene {
-  Truck, amend, ann, bo, body, correct, deliver, lines, manager, new_contract, new_farm, new_seller,
-  october, october_truck, sell, set_cash_price, settle, settled_lines, undo_sale, winter,
-  with_harvest, with_storage,
+  Truck, amend, ann, bo, correct, deliver, first_load_id, lighter, lines, manager, new_contract,
+  new_farm, new_seller, october, october_truck, sell, set_cash_price, settle, settled_lines,
+  void_storage_sale, winter, with_harvest, with_storage,
 }
 
 with scenarios
@@ -91,7 +91,7 @@ test "a settlement keeps each of its tickets once, and none can be changed or de
     _ = new_contract(ann, 100, 4.5, winter)
     _ = deliver(Truck {})
     _ = settle(ann)
-    _ = correct(1, "'tare_pounds': 29600")
+    _ = correct(1, lighter)
     _ = settle(bo)
     expect test_db.rows("select settlement_id, ticket, tare_pounds from settled_ticket order by 1")
       == [["1", "T1", "24000"], ["2", "T1", "29600"]]
@@ -257,7 +257,7 @@ test "a line can't go on a contract outside its period" {
   with_harvest(() => {
     closed = new_contract(ann, 1000, 4.5, winter.until("2027-02-28"))
     unopened = new_contract(ann, 1000, 4.5, winter)
-    _ = manager().patch("/contracts/{unopened}", body("'opens_on': '2027-03-02'"))
+    amend(unopened, "'opens_on': '2027-03-02'")
     bos = stored(bo, 400)
     expect forge_load([on_contract(closed, ann, 600), bos]).contains("contract_is_open")
     expect forge_load([on_contract(unopened, ann, 600), bos]).contains("contract_is_open")
@@ -347,7 +347,7 @@ test "an amendment that's slow to commit can't turn up behind a load that didn't
       expect deliver(Truck {}).status() == 201
     })
 
-    load_id = manager().get("/loads").int_at("items.0.id")
+    load_id = first_load_id()
     recorded = lines(manager().get("/loads/{load_id}"))
     expect lines(correct(load_id, "'damage': 1")) == recorded
   })
@@ -432,7 +432,7 @@ test "nothing but a whole void changes a sale" {
       .contains("void_reverses_each_line")
     expect outcome(voiding + posting([back, cash(ann, -600, 3), refund], 1, 1))
       .contains("void_reverses_each_line")
-    expect undo_sale(1).status() == 200
+    expect void_storage_sale(1).status() == 200
     expect_refused("sale_changes_only_by_voiding", "update storage_sale set reason = 'other'")
   })
 }

@@ -4,9 +4,10 @@ import server/access_test { Customer }
 import server/request_search
 import server/scenarios
 import ./scene {
-  Truck, add, add_operator, ann, as_seller, bo, body, correct, deliver, in_storage, lines, manager,
-  new_contract, new_farm, new_seller, october_truck, remaining, sell, set_cash_price,
-  set_storage_rate, settle, undo_sale, void, winter, with_harvest, with_storage,
+  Truck, add, add_operator, amend, ann, as_seller, bo, body, correct, deliver, first_load_id,
+  in_storage, lines, manager, new_contract, new_farm, new_seller, october_truck, remaining, sell,
+  set_cash_price, set_storage_rate, settle, void, void_storage_sale, winter, with_harvest,
+  with_storage,
 }
 
 with scenarios
@@ -16,7 +17,7 @@ fn set_up_seller(name: Str) -> Customer {
   id = new_seller(name)
   (seller, operator, farm_id) = (as_seller(id), add_operator(), new_farm(id, bo, 40))
   contract_id = new_contract(id, 1000, 4.5, winter)
-  _ = manager().patch("/contracts/{contract_id}", body("'bushels': 900"))
+  amend(contract_id, "'bushels': 900")
 
   load_id = deliver(Truck { ticket: name, farm_id }).int_at("id")
   _ = settle(id)
@@ -28,7 +29,7 @@ fn set_up_seller(name: Str) -> Customer {
   _ = manager().put("/tables/2027-04-01", body("'moisture': {rows}, 'damage': {rows}"))
   set_storage_rate("2027-02-01", 0.002, 10)
   expect sell(id, 100, "2027-03-01").status() == 201
-  expect undo_sale(sell(id, 50, "2027-03-01").int_at("id")).status() == 200
+  expect void_storage_sale(sell(id, 50, "2027-03-01").int_at("id")).status() == 200
   set_cash_price("2027-04-01", 5)
   set_storage_rate("2027-04-01", 0.003, 10)
   for path in ["tables", "cash-prices", "storage-rates"] {
@@ -82,12 +83,10 @@ test "whatever fails, a load and its correction are each applied once" {
     expect deliver_and_correct() == [201, 200]
     expect lines(manager().get("/lines?seller_id={ann}"), "items")
       == ["Ann #1 600.00 $2700.00", "Ann #1 -600.00 $-2700.00", "Ann #1 558.00 $2399.40"]
-    expect manager().get("/loads/{load_id()}/corrections").int_at("items.size") == 1
+    expect manager().get("/loads/{first_load_id()}/corrections").int_at("items.size") == 1
     expect remaining(id) == "442.00"
   })
 }
-
-fn load_id() -> Int { manager().get("/loads").int_at("items.0.id") }
 
 // Returns the statuses that it got as far as.
 fn deliver_and_correct() -> List<Int> {
@@ -116,5 +115,9 @@ fn sell_and_void() -> List<Int> {
   sale = sell(ann, 100, client: manager().with_header("idempotency-key", "sale"))
   if sale.end is not :status(201) { return [] }
   client = manager().with_header("idempotency-key", "void")
-  if undo_sale(sale.int_at("id"), client).end is :status(status) { [201, status] } else { [201] }
+  if void_storage_sale(sale.int_at("id"), client).end is :status(status) {
+    [201, status]
+  } else {
+    [201]
+  }
 }

@@ -2,8 +2,9 @@ import keys
 import tasks
 import server/scenarios
 import ./scene {
-  Truck, add_operator, ann, as_seller, body, correct, deliver, lines, manager, sell, set_cash_price,
-  set_storage_rate, with_october, with_server,
+  Truck, add_operator, ann, as_seller, body, correct, deliver, first_load_id, lines, manager,
+  reapply, sell, set_cash_price, set_excess, set_storage_rate, use_current_postings, with_october,
+  with_server,
 }
 
 with scenarios
@@ -78,7 +79,7 @@ test "a storage rate for the wrong day is found and removed, and its sales stay 
     november = `{"starts_on":"2026-11-01","per_day":0.0200,"free_days":10}`
     expect as_seller(ann).get("/storage-rates").json_at("items") == "[{october},{november}]"
 
-    _ = manager().put("/sellers/{ann}/excess", body("'excess': 'storage'"))
+    set_excess(ann, :storage)
     _ = deliver(Truck { day: "2026-11-02" })
     first = sell(ann, 500)
     expect lines(first)[2] == "Ann storage_charge 0.00 $-220.00"
@@ -98,13 +99,13 @@ test "a cash price that's removed still stands for its loads, until a manager sa
     _ = deliver(Truck { day: "2026-10-12" })
     expect manager().delete("/cash-prices/2026-10-12").status() == 204
 
-    for load in [manager().get("/loads/1"), correct(1, "'damage': 0")] {
+    for load in [manager().get("/loads/1"), reapply(1)] {
       expect lines(load) == ["Ann cash 1000.00 $9000.00"]
     }
 
     expect lines(deliver(Truck { ticket: "T2", day: "2026-10-12" }))
       == ["Ann cash 1000.00 $4000.00"]
-    expect lines(correct(1, "'use_current_postings': true"))[1..]
+    expect lines(correct(1, use_current_postings))[1..]
       == ["Ann cash -1000.00 $-9000.00", "Ann cash 1000.00 $4000.00"]
   })
 }
@@ -137,7 +138,7 @@ test "of two removals that race with a load, one gets 404, and the load keeps th
     })
 
     expect statuses.sorted() == [201, 204, 404]
-    load_id = manager().get("/loads").int_at("items.0.id")
-    expect lines(correct(load_id, "'damage': 0")).size == 1
+    load_id = first_load_id()
+    expect lines(reapply(load_id)).size == 1
   })
 }

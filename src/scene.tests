@@ -10,6 +10,8 @@ import ./main
 import ./rules/portions { Excess }
 import ./rules/units { Bushels, Percent, Price }
 
+// ## The server and its callers
+
 const admin_token: Str = "the admin's token for tests"
 
 // The test database accepts any client, so its password is empty.
@@ -50,15 +52,31 @@ fn sign_in(name: Str, members: Str) -> TestClient {
 pub fn add_operator() -> TestClient { sign_in("operator", "'role': 'operator'") }
 pub fn add_manager() -> TestClient { sign_in("second manager", "'role': 'manager'") }
 
-pub fn new_seller(name: Str) -> Int { add("/sellers", "'name': '{name}'") }
-
 pub fn as_seller(id: Int) -> TestClient {
   sign_in("seller {id}", "'role': 'seller', 'seller_id': {id}")
+}
+
+// ## Sellers and farms
+
+pub fn new_seller(name: Str) -> Int { add("/sellers", "'name': '{name}'") }
+
+pub fn set_excess(seller_id: Int, excess: Excess) {
+  expect manager().put("/sellers/{seller_id}/excess", body("'excess': '{excess}'")).status() == 204
 }
 
 pub fn new_farm(tenant_id: Int, landlord_id: Int, percent: Percent) -> Int {
   landlord = body("'seller_id': {landlord_id}, 'percent': {percent}")
   add("/farms", "'name': 'Home', 'tenant_id': {tenant_id}, 'landlords': [{landlord}]")
+}
+
+// ## Postings
+
+// With no discount given, these are README.md's.
+pub fn post_tables(day: Str, wet_discount: Price = 0.2) {
+  moisture = "[\{'up_to': 15}, \{'up_to': 20, 'shrink': 7, 'discount': {wet_discount}}]"
+  damage = `[{"up_to": 5}, {"up_to": 10, "discount": 0.10}]`
+  tables = body("'moisture': {moisture}, 'damage': {damage}")
+  expect manager().put("/tables/{day}", tables).status() == 204
 }
 
 pub fn set_cash_price(day: Str, price: Price) {
@@ -69,6 +87,8 @@ pub fn set_storage_rate(day: Str, per_day: Price, free_days: Int) {
   rate = body("'per_day': {per_day}, 'free_days': {free_days}")
   expect manager().put("/storage-rates/{day}", rate).status() == 204
 }
+
+// ## Contracts
 
 pub data Period { opens_on: Text, deadline: Text }
 
@@ -88,17 +108,15 @@ pub fn new_contract(seller_id: Int, bushels: Bushels, price: Price, period: Peri
   )
 }
 
+pub fn amend(contract_id: Int, members: Str) {
+  expect manager().patch("/contracts/{contract_id}", body(members)).status() == 200
+}
+
 pub fn remaining(contract_id: Int) -> Text {
   manager().get("/contracts/{contract_id}").json_at("remaining")
 }
 
-// With no discount given, these are README.md's.
-pub fn post_tables(day: Str, wet_discount: Price = 0.2) {
-  moisture = "[\{'up_to': 15}, \{'up_to': 20, 'shrink': 7, 'discount': {wet_discount}}]"
-  damage = `[{"up_to": 5}, {"up_to": 10, "discount": 0.10}]`
-  tables = body("'moisture': {moisture}, 'damage': {damage}")
-  expect manager().put("/tables/{day}", tables).status() == 204
-}
+// ## Scenes to start from
 
 pub const ann = 1
 pub const bo = 2
@@ -144,6 +162,8 @@ pub fn with_storage(scene: fn()) {
   })
 }
 
+// ## Loads
+
 // As it stands, this is 1,000 bushels of dry corn.
 pub data Truck {
   ticket: Text = "T1",
@@ -162,6 +182,21 @@ pub fn deliver(truck: Truck, operator: TestClient = manager()) -> Reply {
     """))
 }
 
+// Records a truck on October 5. It's 1,000 bushels, or at 18 moisture, 930 at 20 cents off.
+pub fn october_truck(ticket: Str = "T1", farm_id: Int = ann, moisture: Percent = 15) {
+  expect deliver(Truck { ticket, farm_id, day: "2026-10-05", moisture }).status() == 201
+}
+
+// Has Ann rent farm 3 from Bo, who gets 40% and stores it, and records two wet trucks from there.
+pub fn two_wet_trucks() {
+  set_excess(bo, :storage)
+  farm_id = new_farm(ann, bo, 40)
+  for ticket in ["T1", "T2"] { october_truck(ticket, farm_id, moisture: 18) }
+}
+
+// After a race or a failure it may not be 1, since a transaction that's rolled back uses up an id.
+pub fn first_load_id() -> Int { manager().get("/loads").int_at("items.0.id") }
+
 // Describes each line in a reply by its seller, its contract or kind, its bushels and its amount.
 pub fn lines(reply: Reply, field: Str = "lines") -> List<Text> {
   List.filled_by(reply.int_at("{field}.size"), i => {
@@ -173,40 +208,28 @@ pub fn lines(reply: Reply, field: Str = "lines") -> List<Text> {
   })
 }
 
-pub fn settle(seller_id: Int, client: TestClient = manager()) -> Reply {
-  client.post("/settlements", body("'seller_id': {seller_id}"))
-}
+// ## Corrections
 
-pub fn settled_lines(settlement_id: Int) -> List<Text> {
-  lines(manager().get("/lines?settlement_id={settlement_id}"), "items")
-}
+// This makes the usual truck 900 bushels, and not 1,000.
+pub const lighter: Str = "'tare_pounds': 29600"
+
+pub const use_current_contracts: Str = "'use_current_contracts': true"
+pub const use_current_postings: Str = "'use_current_postings': true"
 
 pub fn correct(load_id: Int, members: Str, client: TestClient = manager()) -> Reply {
   client.post("/loads/{load_id}/corrections", body("'reason': 'misread', {members}"))
+}
+
+// Sends a correction with just a reason, which applies the load afresh.
+pub fn reapply(load_id: Int) -> Reply {
+  manager().post("/loads/{load_id}/corrections", body("'reason': 'checked'"))
 }
 
 pub fn void(load_id: Int, client: TestClient = manager()) -> Reply {
   client.post("/loads/{load_id}/void", body("'reason': 'keyed twice'"))
 }
 
-// Ann rents farm 3 from Bo, who gets 40% and stores it. Records two trucks of 930 bushels from
-// there on October 5, each at 20 cents off.
-pub fn two_wet_trucks() {
-  expect manager().put("/sellers/{bo}/excess", body("'excess': 'storage'")).status() == 204
-  farm_id = new_farm(ann, bo, 40)
-  for ticket in ["T1", "T2"] {
-    expect deliver(Truck { ticket, farm_id, day: "2026-10-05", moisture: 18 }).status() == 201
-  }
-}
-
-// Records 1,000 bushels on October 5.
-pub fn october_truck(ticket: Str = "T1", farm_id: Int = ann) {
-  expect deliver(Truck { ticket, farm_id, day: "2026-10-05" }).status() == 201
-}
-
-pub fn amend(contract_id: Int, members: Str) {
-  expect manager().patch("/contracts/{contract_id}", body(members)).status() == 200
-}
+// ## Storage
 
 pub fn sell(
   seller_id: Int,
@@ -218,10 +241,26 @@ pub fn sell(
   client.post("/storage-sales", sale)
 }
 
-pub fn undo_sale(id: Int, client: TestClient = manager()) -> Reply {
+pub fn void_storage_sale(id: Int, client: TestClient = manager()) -> Reply {
   client.post("/storage-sales/{id}/void", body("'reason': 'wrong seller'"))
 }
 
 pub fn in_storage(seller_id: Int) -> Text {
   manager().get("/sellers/{seller_id}/balance").json_at("stored_bushels")
+}
+
+// ## Settlements
+
+pub fn settle(seller_id: Int, client: TestClient = manager()) -> Reply {
+  client.post("/settlements", body("'seller_id': {seller_id}"))
+}
+
+pub fn settled_lines(settlement_id: Int) -> List<Text> {
+  lines(manager().get("/lines?settlement_id={settlement_id}"), "items")
+}
+
+pub const total_names: [Str; 4] = ["sold_bushels", "stored_bushels", "storage_charges", "amount"]
+
+pub fn totals(settlement: Reply) -> Text {
+  total_names.map(name => settlement.json_at(name)).join(" ")
 }

@@ -4,9 +4,9 @@ import tasks
 import server/scenarios { Reply }
 import server/test_db
 import ./scene {
-  Truck, ann, as_seller, bo, body, correct, deliver, manager, new_contract, new_farm, october,
-  october_truck, sell, settle, settled_lines, undo_sale, void, winter, with_harvest, with_october,
-  with_storage, with_upgrade,
+  Truck, ann, as_seller, bo, correct, deliver, lighter, manager, new_contract, new_farm, october,
+  october_truck, sell, set_excess, settle, settled_lines, total_names, totals, void,
+  void_storage_sale, winter, with_harvest, with_october, with_storage, with_upgrade,
 }
 
 with scenarios
@@ -22,9 +22,7 @@ test "the tenant and the landlord are settled apart, and each line only once" {
     _ = deliver(Truck { ticket: "T2", net: 28_000 })
     expect settled_lines(settle(ann).int_at("id")) == ["Ann cash 300.00 $1200.00"]
 
-    settlement = settle(bo)
-    expect ["sold_bushels", "stored_bushels", "amount"].map(field => settlement.json_at(field))
-      == ["100.00", "500.00", "450.00"]
+    expect totals(settle(bo)) == "100.00 500.00 0.00 450.00"
   })
 }
 
@@ -64,7 +62,7 @@ test "a retried settlement is the first one, even if a reply was lost" {
     _ = simulate(only: [:lost_reply], () => settle(ann, client))
     retried = settle(ann, client)
     expect retried.json_at("amount") == "2400.00"
-    expect totals(retried) == ["T1 600.00 0.00 0.00 2400.00"]
+    expect row_totals(retried) == ["T1 600.00 0.00 0.00 2400.00"]
     expect manager().get("/settlements").int_at("items.size") == 1
   })
 }
@@ -76,17 +74,11 @@ fn columns(settlement: Reply, names: [Str]) -> List<Text> {
   })
 }
 
-fn totals(settlement: Reply) -> List<Text> {
-  columns(settlement, ["sold_bushels", "stored_bushels", "storage_charges", "amount"])
-}
-
-fn wet_truck(ticket: Str) {
-  expect deliver(Truck { ticket, day: "2026-10-05", moisture: 18 }).status() == 201
-}
+fn row_totals(settlement: Reply) -> List<Text> { columns(settlement, total_names) }
 
 test "each seller's settlement shows the whole ticket, beside their own part of it" {
   with_october(() => {
-    _ = manager().put("/sellers/{bo}/excess", body("'excess': 'storage'"))
+    set_excess(bo, :storage)
     _ = new_contract(ann, 500, 4.5, october)
     farm_id = new_farm(ann, bo, 40)
     _ = deliver(Truck { ticket: "1001", farm_id, day: "2026-10-05", moisture: 18, damage: 2 })
@@ -115,7 +107,7 @@ test "each seller's settlement shows the whole ticket, beside their own part of 
 test "rows go by delivery day and then as recorded, and leave out loads with no line" {
   with_october(() => {
     _ = deliver(Truck { ticket: "T3", day: "2026-10-15" })
-    wet_truck("T2")
+    october_truck("T2", moisture: 18)
     october_truck("T1")
     first = settle(ann)
     expect columns(first, ["amount"]) == ["T2 3534.00", "T1 4000.00", "T3 4000.00"]
@@ -129,7 +121,7 @@ test "rows go by delivery day and then as recorded, and leave out loads with no 
 test "a load that's corrected and then settled has one row, as corrected" {
   with_october(() => {
     october_truck()
-    _ = correct(1, "'tare_pounds': 29600")
+    _ = correct(1, lighter)
     expect columns(settle(ann), ["tare_pounds", "sold_bushels", "amount"])
       == ["T1 29600 900.00 3600.00"]
   })
@@ -138,14 +130,14 @@ test "a load that's corrected and then settled has one row, as corrected" {
 test "a sale, and then its void, show on the row of each load that it took from" {
   with_storage(() => {
     _ = deliver(Truck { ticket: "dry", day: "2026-10-15" })
-    wet_truck("wet")
+    october_truck("wet", moisture: 18)
     _ = settle(ann)
     _ = sell(ann, 1200)
-    expect totals(settle(ann))
+    expect row_totals(settle(ann))
       == ["wet 930.00 -930.00 93.00 3813.00", "dry 270.00 -270.00 21.60 1166.40"]
 
-    _ = undo_sale(1)
-    expect totals(settle(ann))
+    _ = void_storage_sale(1)
+    expect row_totals(settle(ann))
       == ["wet -930.00 930.00 -93.00 -3813.00", "dry -270.00 270.00 -21.60 -1166.40"]
   })
 }
@@ -154,8 +146,8 @@ test "a void load has a row of its own, though its ticket was used again" {
   with_october(() => {
     october_truck("X9")
     _ = void(1)
-    wet_truck("X9")
-    expect totals(settle(ann)) == ["X9 0.00 0.00 0.00 0.00", "X9 930.00 0.00 0.00 3534.00"]
+    october_truck("X9", moisture: 18)
+    expect row_totals(settle(ann)) == ["X9 0.00 0.00 0.00 0.00", "X9 930.00 0.00 0.00 3534.00"]
   })
 }
 
@@ -164,8 +156,8 @@ test "a seller reads the row of a load that was moved to a stranger's farm" {
     october_truck()
     _ = correct(1, "'farm_id': {bo}")
     for id in [ann, bo] { _ = settle(id) }
-    expect totals(as_seller(ann).get("/settlements/1")) == ["T1 0.00 0.00 0.00 0.00"]
-    expect totals(as_seller(bo).get("/settlements/2")) == ["T1 1000.00 0.00 0.00 4000.00"]
+    expect row_totals(as_seller(ann).get("/settlements/1")) == ["T1 0.00 0.00 0.00 0.00"]
+    expect row_totals(as_seller(bo).get("/settlements/2")) == ["T1 1000.00 0.00 0.00 4000.00"]
   })
 }
 
@@ -198,7 +190,7 @@ test "a settlement that races with a correction shows the weight that it paid fo
     october_truck()
     settler = each(0, 1)
     replies = tasks.map_index(2, i => {
-      if i == settler { settle(ann) } else { correct(1, "'tare_pounds': 29600") }
+      if i == settler { settle(ann) } else { correct(1, lighter) }
     })
 
     made = replies[settler]

@@ -1,8 +1,8 @@
 import keys
 import server/scenarios
 import ./scene {
-  Truck, amend, ann, bo, body, deliver, manager, new_contract, new_seller, october_truck, sell,
-  void, winter, with_harvest, with_storage,
+  Truck, amend, ann, bo, deliver, manager, new_contract, new_seller, october_truck, sell, void,
+  winter, with_harvest, with_storage,
 }
 
 with scenarios
@@ -22,13 +22,13 @@ test "the report has each open contract that's behind, earliest deadline first" 
     _ = new_contract(cy, 500, 4.5, winter.until("2027-03-05"))
     _ = new_contract(ann, 300, 4.5, winter.until("2027-02-28"))
     next_fall = new_contract(cy, 500, 4.5, winter.until("2027-11-30"))
-    _ = manager().patch("/contracts/{next_fall}", body("'opens_on': '2027-10-01'"))
+    amend(next_fall, "'opens_on': '2027-10-01'")
 
     // 1,400 bushels in a week is 120 a day for Ann, and 80 for Bo, which is just enough for him.
     _ = deliver(Truck { net: 78_400 })
     expect report() == ["#4 Ann 300.00 of 300.00 overdue", "#3 Cy 500.00 of 500.00 not_delivering"]
 
-    _ = manager().patch("/contracts/1", body("'deadline': '2027-03-10'"))
+    amend(1, "'deadline': '2027-03-10'")
     expect report()[2..] == ["#1 Ann 80.00 of 1160.00 behind_pace"]
   })
 }

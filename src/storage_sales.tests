@@ -7,7 +7,7 @@ import server/test_db
 import ./scene {
   Truck, add_operator, amend, ann, as_seller, bo, body, december, deliver, in_storage, lines,
   manager, new_contract, new_farm, october, october_truck, remaining, sell, set_cash_price,
-  set_storage_rate, settle, undo_sale, with_storage,
+  set_storage_rate, settle, totals, void_storage_sale, with_storage,
 }
 
 with scenarios
@@ -16,13 +16,7 @@ with Keys, keys.KeyChecks = scene.test_keys()
 // Ann stores 1,000 dry bushels from October 15, and then 930 wet ones from October 5.
 fn store_dry_and_wet() {
   expect deliver(Truck { day: "2026-10-15" }).status() == 201
-  expect deliver(Truck { ticket: "T2", day: "2026-10-05", moisture: 18 }).status() == 201
-}
-
-fn totals(settlement: Reply) -> List<Text> {
-  ["amount", "sold_bushels", "stored_bushels", "storage_charges"].map(
-    name => settlement.json_at(name)
-  )
+  october_truck("T2", moisture: 18)
 }
 
 test "a sale takes the oldest corn, with each load's own discount and charge" {
@@ -48,7 +42,7 @@ test "a sale takes the oldest corn, with each load's own discount and charge" {
     expect manager().get("/storage-sales/1").body == sale.body
     expect manager().get("/sellers/{ann}/balance").body
       == `{"stored_bushels":730.00,"unsettled_amount":4979.40}`
-    expect totals(settle(ann)) == ["4979.40", "1200.00", "730.00", "114.60"]
+    expect totals(settle(ann)) == "1200.00 730.00 114.60 4979.40"
 
     expect sell(ann, 730.01).text_at("code") == "not_enough_stored"
     expect sell(ann, 730).status() == 201 and in_storage(ann) == "0.00"
@@ -65,7 +59,7 @@ test "voiding a settled sale reverses each line once, and stores the corn again"
     set_cash_price("2026-12-01", 9)
     set_storage_rate("2026-10-01", 0.5, 10)
 
-    voided = undo_sale(1)
+    voided = void_storage_sale(1)
     expect voided.status() == 200 and voided.text_at("reason") == "wrong seller"
     expect ["is_void", "bushels", "amount", "lines.8.per_day", "lines.8.days"].map(
       name => voided.json_at(name)
@@ -78,11 +72,12 @@ test "voiding a settled sale reverses each line once, and stores the corn again"
       "Ann cash -270.00 $-1188.00",
       "Ann storage_charge 0.00 $21.60",
     ]
-    expect undo_sale(1).text_at("code") == "sale_void" and undo_sale(2).status() == 404
+    expect void_storage_sale(1).text_at("code") == "sale_void"
+      and void_storage_sale(2).status() == 404
     expect as_seller(ann).get("/storage-sales/1").body == voided.body
 
     expect in_storage(ann) == "1930.00" and manager().get("/settlements/1").body == first.body
-    expect totals(settle(ann)) == ["-4979.40", "-1200.00", "1200.00", "-114.60"]
+    expect totals(settle(ann)) == "-1200.00 1200.00 -114.60 -4979.40"
     expect sell(ann, 931, "2026-10-14").text_at("code") == "not_enough_stored"
     expect lines(sell(ann, 100, "2026-10-15"))
       == ["Ann storage -100.00 $0.00", "Ann cash 100.00 $380.00"]
@@ -94,7 +89,7 @@ test "of two voids at once, one frees the contract and the other is refused" {
     october_truck()
     id = new_contract(ann, 400, 5, october)
     _ = sell(ann, 600, "2026-10-31")
-    expect tasks.map_index(2, _ => undo_sale(1).status()).sorted() == [200, 409]
+    expect tasks.map_index(2, _ => void_storage_sale(1).status()).sorted() == [200, 409]
     expect remaining(id) == "400.00" and in_storage(ann) == "1000.00"
   })
 }
@@ -109,7 +104,8 @@ test "stored corn fills only its own seller's contracts, earliest deadline first
 
     tenant = as_seller(ann)
     for client in [tenant, add_operator()] {
-      expect sell(ann, 600, client: client).status() == 403 and undo_sale(1, client).status() == 403
+      expect sell(ann, 600, client: client).status() == 403
+        and void_storage_sale(1, client).status() == 403
     }
 
     expect lines(sell(ann, 600))[1..] == [

@@ -1,9 +1,9 @@
 import keys
 import server/scenarios
 import ./scene {
-  add_operator, amend, ann, as_seller, bo, body, correct, in_storage, lines, manager, new_contract,
-  new_farm, new_seller, october, october_truck, remaining, sell, settle, undo_sale, void,
-  with_october, with_storage,
+  add_operator, amend, ann, as_seller, bo, correct, in_storage, lines, manager, new_contract,
+  new_farm, new_seller, october, october_truck, reapply, remaining, sell, settle,
+  use_current_contracts, void, void_storage_sale, with_october, with_storage,
 }
 
 with scenarios
@@ -12,10 +12,6 @@ with Keys, keys.KeyChecks = scene.test_keys()
 fn waiting(query: Str = "") -> List<Int> {
   page = manager().get("/waiting-loads?{query}")
   List.filled_by(page.int_at("items.size"), i => page.int_at("items.{i}.id"))
-}
-
-fn reapply(load_id: Int) -> List<Text> {
-  lines(manager().post("/loads/{load_id}/corrections", body("'reason': 'room was freed'")))
 }
 
 test "a void leaves later loads waiting, each until it's corrected" {
@@ -31,9 +27,9 @@ test "a void leaves later loads waiting, each until it's corrected" {
       == ["Ann #2 500.00 $2250.00", "Ann cash 500.00 $2000.00"]
     expect lines(manager().get("/loads/3")) == ["Ann cash 1000.00 $4000.00"]
 
-    expect reapply(2)[4..] == ["Ann #1 1000.00 $5000.00"]
+    expect lines(reapply(2))[4..] == ["Ann #1 1000.00 $5000.00"]
     expect waiting() == [3]
-    expect reapply(3)[2..] == ["Ann #2 500.00 $2250.00", "Ann cash 500.00 $2000.00"]
+    expect lines(reapply(3))[2..] == ["Ann #2 500.00 $2250.00", "Ann cash 500.00 $2000.00"]
     expect waiting() == []
     expect as_seller(ann).get("/waiting-loads?seller_id={ann}").status() == 403
   })
@@ -60,7 +56,7 @@ test "a settled load waits for an earlier contract, even one that's been put off
     amend(first, "'bushels': 100.01, 'opens_on': '2026-11-01', 'deadline': '2026-11-30'")
     expect waiting() == [1]
 
-    _ = correct(1, "'use_current_contracts': true")
+    _ = correct(1, use_current_contracts)
     expect waiting() == []
   })
 }
@@ -104,12 +100,12 @@ test "a load waits only for the corn that hasn't been sold" {
     _ = void(1)
     expect waiting() == [2]
 
-    expect reapply(2)[3..]
+    expect lines(reapply(2))[3..]
       == ["Ann storage -1000.00 $0.00", "Ann #1 400.00 $2000.00", "Ann storage 600.00 $0.00"]
     expect manager().get("/storage-sales/1").body == sale.body and in_storage(ann) == "0.00"
     expect waiting() == [] and remaining(id) == "600.00"
 
-    _ = undo_sale(1)
+    _ = void_storage_sale(1)
     expect waiting() == [2]
   })
 }
