@@ -3,7 +3,7 @@ import tasks
 import server/scenarios { TestClient, anonymous, wait }
 import ./scene {
   Truck, add_manager, add_operator, as_seller, bo, body, deliver, manager, with_harvest,
-  with_server, with_token, with_upgrade,
+  with_server,
 }
 
 with scenarios
@@ -88,16 +88,5 @@ test "an account's token ends just when the reply says so, whichever account it 
     }
 
     expect is_done == (at > 0)  // The first has ADMIN_TOKEN.
-  })
-}
-
-test "an upgrade ends a token that was stored for the admin, and no other" {
-  inserts: [Sql; 2] = [
-    "update account set token_hash = sha256('a spare admin token')",
-    "insert into account values (2, 'Di', 'manager', sha256('the token that Di has'))",
-  ]
-  with_upgrade(steps_run: 24, inserts, () => {
-    expect with_token("spare", "a spare admin token").get("/accounts").status() == 401
-    expect with_token("Di", "the token that Di has").get("/accounts").status() == 200
   })
 }

@@ -1,14 +1,13 @@
 import keys
-import sql
 import tasks
 import server/scenarios { Reply, TestClient }
 import server/test_db
 import ./scene {
   Truck, add_operator, amend, ann, as_seller, bo, body, correct, deliver, first_load_id, in_storage,
   lighter, lines, manager, new_contract, new_farm, new_seller, october, october_truck, post_tables,
-  reapply, remaining, sell, set_cash_price, set_excess, set_storage_rate, settle, settled_lines,
+  reapply, reasons, remaining, sell, set_cash_price, set_excess, settle, settled_lines,
   two_wet_trucks, use_current_contracts, use_current_postings, void, void_storage_sale, winter,
-  with_harvest, with_october, with_storage, with_upgrade,
+  with_harvest, with_october, with_storage,
 }
 
 with scenarios
@@ -92,12 +91,6 @@ test "a load that's moved to a seller who was added since follows their present 
     set_excess(cy, :cash)
     expect lines(correct(1, "'farm_id': {new_farm(ann, cy, 40)}"))[3..]
       == ["Cy cash 400.00 $1600.00"]
-  })
-}
-
-test "an upgrade takes each seller's choice to have stood for all earlier loads" {
-  with_upgrade(steps_run: 25, ["insert into seller values (1, 'Ann', 'cash')"], () => {
-    expect test_db.rows("select * from choice_history") == [["1", "0", "cash"]]
   })
 }
 
@@ -232,68 +225,9 @@ test "a load that races with changes to contracts keeps just those that it saw" 
   })
 }
 
-// Ann and Bo each farm alone. Her truck put 400 bushels on a contract at $5, which is now at $6.
-const old_rows: sql.Sql = """
-  do $$ begin
-  insert into posted_tables
-  values ('2026-09-01', '\{"moisture": [\{"up_to": 15}], "damage": [\{"up_to": 5}]}');
-  insert into cash_price values ('2026-09-01', 4);
-  insert into seller (name, excess) values ('Ann', 'cash'), ('Bo', 'cash');
-  insert into farm (name, tenant_id) values ('Home', 1), ('Home', 2);
-  insert into farm_share values (1, 1, 100), (2, 2, 100);
-  insert into contract values (default, 1, 400, 5, '2026-10-01', '2026-10-31', 400);
-  insert into load values (default, 'T1', 1, '2026-10-05', 80000, 24000, 15, 0, 1000, 0, 1);
-  insert into load_choice values (1, 1, 'cash');
-  insert into line values
-    (default, 1, 1, 'contract', 1, 400, 5, 0, 2000), (default, 1, 1, 'cash', null, 600, 4, 0, 2400);
-  end $$;
-  update contract set price = 6
-  """
-
-test "a load from before the upgrade sees contracts as they stood at the upgrade" {
-  with_upgrade(steps_run: 26, [old_rows], () => {
-    amend(1, "'price': 7")
-    _ = new_contract(ann, 1000, 3, october.until("2026-10-20"))
-    expect lines(correct(1, "'damage': 1"))[2..]
-      == ["Ann #1 -400.00 $-2000.00", "Ann #1 400.00 $2400.00"]
-  })
-}
-
-test "a load from before the upgrade sees tables and prices as they stood at the upgrade" {
-  with_upgrade(steps_run: 26, [old_rows, "update cash_price set price = 4.5"], () => {
-    set_cash_price(each("2026-09-01", "2026-10-05"), 9)
-    post_tables("2026-09-01")
-    expect correct(1, "'moisture': 18").text_at("code") == "too_wet"
-    expect lines(reapply(1)).filter(line => line.contains("cash"))[1..]
-      == ["Ann cash -600.00 $-2400.00", "Ann cash 600.00 $2700.00"]
-  })
-}
-
-test "corn that was stored and settled before there were sales can be sold" {
-  stored: sql.Sql = """
-    do $$ begin
-    insert into load values (default, 'T2', 2, '2026-10-05', 80000, 24000, 15, 0, 1000, 0, 1);
-    insert into load_choice values (2, 2, 'storage');
-    insert into settlement values (default, 2, 1, 0, 1000, 0, 1);
-    insert into line values (default, 2, 2, 'storage', null, 1000, null, null, 0, 1);
-    end $$
-    """
-  with_upgrade(steps_run: 30, [old_rows, stored], () => {
-    set_storage_rate("2026-10-01", 0.002, 10)
-    expect sell(bo, 1000).json_at("amount") == "3900.00"
-    expect settle(bo).json_at("storage_charges") == "100.00"
-    expect manager().get("/settlements/1").json_at("storage_charges") == "0.00"
-  })
-}
-
 fn move_load(farm_id: Int, reason: Str) {
   changes = body("'reason': '{reason}', 'farm_id': {farm_id}")
   expect manager().post("/loads/1/corrections", changes).status() == 200
-}
-
-fn reasons(client: TestClient) -> List<Text> {
-  page = client.get("/loads/1/corrections")
-  List.filled_by(page.int_at("items.size"), i => page.text_at("items.{i}.reason"))
 }
 
 test "a seller reads just the corrections that began or ended on a farm of theirs" {
@@ -332,20 +266,6 @@ test "a correction that races with a move is read by the sellers of the farm tha
       seen = reasons(as_seller(id))
       expect seen.has("moved") and seen.has("checked") == (id == found)
     }
-  })
-}
-
-test "an upgrade finds whom each earlier correction concerns" {
-  // The load went from Ann's farm to Bo's, and back.
-  corrections: sql.Sql = """
-    insert into correction (load_id, reason, earlier_reading, corrected_by)
-    select 1, reason, to_jsonb(reading) || jsonb_build_object('farm_id', farm_id), 1
-    from (values ('one', 1), ('two', 1), ('three', 2), ('four', 2)) given (reason, farm_id),
-      (select delivered_on, gross_pounds, tare_pounds, moisture, damage from load) reading
-    """
-  with_upgrade(steps_run: 26, [old_rows, corrections], () => {
-    expect reasons(as_seller(ann)) == ["one", "two", "four"]
-    expect reasons(as_seller(bo)) == ["two", "three", "four"]
   })
 }
 

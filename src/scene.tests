@@ -229,6 +229,12 @@ pub fn void(load_id: Int, client: TestClient = manager()) -> Reply {
   client.post("/loads/{load_id}/void", body("'reason': 'keyed twice'"))
 }
 
+// The reasons for those of load 1's corrections that the client can read.
+pub fn reasons(client: TestClient) -> List<Text> {
+  page = client.get("/loads/1/corrections")
+  List.filled_by(page.int_at("items.size"), i => page.text_at("items.{i}.reason"))
+}
+
 // ## Storage
 
 pub fn sell(
@@ -263,4 +269,12 @@ pub const total_names: [Str; 4] = ["sold_bushels", "stored_bushels", "storage_ch
 
 pub fn totals(settlement: Reply) -> Text {
   total_names.map(name => settlement.json_at(name)).join(" ")
+}
+
+// Describes each of a settlement's rows by its ticket and these fields.
+pub fn columns(settlement: Reply, names: [Str]) -> List<Text> {
+  List.filled_by(settlement.int_at("loads.size"), i => {
+    values = names.map(name => settlement.json_at("loads.{i}.{name}"))
+    "{settlement.text_at("loads.{i}.ticket")} {values.join(" ")}"
+  })
 }

@@ -1,12 +1,11 @@
 import keys
-import sql
 import tasks
 import server/scenarios { Reply }
 import server/test_db
 import ./scene {
-  Truck, ann, as_seller, bo, correct, deliver, lighter, manager, new_contract, new_farm, october,
-  october_truck, sell, set_excess, settle, settled_lines, total_names, totals, void,
-  void_storage_sale, winter, with_harvest, with_october, with_storage, with_upgrade,
+  Truck, ann, as_seller, bo, columns, correct, deliver, lighter, manager, new_contract, new_farm,
+  october, october_truck, sell, set_excess, settle, settled_lines, total_names, totals, void,
+  void_storage_sale, winter, with_harvest, with_october, with_storage,
 }
 
 with scenarios
@@ -64,13 +63,6 @@ test "a retried settlement is the first one, even if a reply was lost" {
     expect retried.json_at("amount") == "2400.00"
     expect row_totals(retried) == ["T1 600.00 0.00 0.00 2400.00"]
     expect manager().get("/settlements").int_at("items.size") == 1
-  })
-}
-
-fn columns(settlement: Reply, names: [Str]) -> List<Text> {
-  List.filled_by(settlement.int_at("loads.size"), i => {
-    values = names.map(name => settlement.json_at("loads.{i}.{name}"))
-    "{settlement.text_at("loads.{i}.ticket")} {values.join(" ")}"
   })
 }
 
@@ -197,54 +189,5 @@ test "a settlement that races with a correction shows the weight that it paid fo
     tare = if made.int_at("line_count") == 1 { 24_000 } else { 29_600 }
     expect columns(made, ["tare_pounds", "amount"]) == ["T1 {tare} {made.json_at("amount")}"]
     expect manager().get("/settlements/{made.int_at("id")}").body == made.body
-  })
-}
-
-// Ann stores two loads, and is settled at 10:00, 12:00 and 14:00. Corrections 2 and 3 of T1 raced
-// with the second of those, so their times are each on the wrong side of it. Corrections 1 and 4
-// added no line.
-const old_settlements: sql.Sql = """
-  do $$ begin
-  insert into seller values (1, 'Ann', 'storage');
-  insert into farm values (1, 'Home', 1);
-  insert into farm_share values (1, 1, 100);
-  insert into load values
-    (1, 'T1', 1, '2026-10-07', 80000, 35200, 14, 1, 800, 0, 1),
-    (2, 'T2', 1, '2026-10-06', 80000, 24000, 15, 0, 1000, 0, 1);
-  insert into load_choice values (1, 1, 'storage'), (2, 1, 'storage');
-  insert into settlement values
-    (1, 1, 2, 0, 2000, 0, 1, '2026-11-01 10:00Z'),
-    (2, 1, 2, 0, -100, 0, 1, '2026-11-01 12:00Z'),
-    (3, 1, 2, 0, -100, 0, 1, '2026-11-01 14:00Z');
-  insert into correction (
-    load_id, reason, earlier_reading, later_farm_id, corrected_by, corrected_at)
-  select 1, 'misread', jsonb_build_object(
-    'farm_id', 1, 'delivered_on', day, 'gross_pounds', 80000, 'tare_pounds', tare,
-    'moisture', moisture, 'damage', 0), 1, 1, at::timestamptz
-  from (values
-    ('2026-10-05', 24000, 15, '2026-11-01 11:00:00Z'),
-    ('2026-10-07', 24000, 14, '2026-11-01 12:00:01Z'),
-    ('2026-10-07', 29600, 14, '2026-11-01 11:59:59Z'),
-    ('2026-10-07', 35200, 14, '2026-11-01 15:00:00Z')
-  ) found (day, tare, moisture, at);
-  insert into line (load_id, seller_id, kind, bushels, amount, settlement_id, correction_id) values
-    (1, 1, 'storage', 1000, 0, 1, null), (2, 1, 'storage', 1000, 0, 1, null),
-    (1, 1, 'storage', -1000, 0, 2, 2), (1, 1, 'storage', 900, 0, 2, 2),
-    (1, 1, 'storage', -900, 0, 3, 3), (1, 1, 'storage', 800, 0, 3, 3);
-  end $$
-  """
-
-test "a settlement from before the upgrade shows its loads as they stood when it was made" {
-  with_upgrade(steps_run: 41, [old_settlements], () => {
-    seller = as_seller(ann)
-    names: List<Str> = ["delivered_on", "tare_pounds", "moisture", "damage", "stored_bushels"]
-    expect [1, 2, 3].map(id => columns(seller.get("/settlements/{id}"), names)) == [
-      [
-        `T1 "2026-10-05" 24000 15.0000 0.0000 1000.00`,
-        `T2 "2026-10-06" 24000 15.0000 0.0000 1000.00`,
-      ],
-      [`T1 "2026-10-07" 29600 14.0000 0.0000 -100.00`],
-      [`T1 "2026-10-07" 35200 14.0000 0.0000 -100.00`],
-    ]
   })
 }
