@@ -1,17 +1,19 @@
+// For the choices, contracts, tables and prices that a correction goes by, see history.tests.
 import keys
 import tasks
 import server/scenarios { Reply, TestClient }
 import server/test_db
 import ./scene {
-  Truck, add_operator, amend, ann, as_seller, bo, body, correct, deliver, first_load_id, in_storage,
-  lighter, lines, manager, new_contract, new_farm, new_seller, october, october_truck, post_tables,
-  reapply, reasons, remaining, sell, set_cash_price, set_excess, settle, settled_lines,
-  two_wet_trucks, use_current_contracts, use_current_postings, void, void_storage_sale, winter,
-  with_harvest, with_october, with_storage,
+  Truck, add_operator, ann, as_seller, bo, body, correct, deliver, in_storage, lighter, lines,
+  manager, new_contract, new_farm, new_seller, october, october_truck, reapply, reasons, remaining,
+  sell, settle, settled_lines, use_current_contracts, void, void_storage_sale, winter, with_harvest,
+  with_october, with_storage,
 }
 
 with scenarios
 with Keys, keys.KeyChecks = scene.test_keys()
+
+// ## Further lines
 
 test "a settled load is corrected in the next settlement, and the first stays as it was" {
   with_harvest(() => {
@@ -40,28 +42,6 @@ test "bushels that a correction takes off a contract are owed again" {
   })
 }
 
-test "a correction ignores later prices, and a seller's later choice for excess" {
-  with_harvest(() => {
-    before = lines(deliver(Truck { day: "2027-02-20" }))
-    set_cash_price("2027-02-21", 5)
-    set_excess(bo, :cash)
-    expect lines(correct(1, "'moisture': 14")) == before
-    expect lines(deliver(Truck { ticket: "T2" }))[1] == "Bo cash 400.00 $2000.00"
-  })
-}
-
-test "a correction picks up a full contract's mended price only if a manager asks" {
-  with_harvest(() => {
-    id = new_contract(ann, 600, 45, winter)
-    _ = deliver(Truck {})
-    amend(id, "'price': 4.5")
-    expect lines(reapply(1)).size == 2
-    expect lines(correct(1, "'use_current_contracts': false")).size == 2
-    expect lines(correct(1, use_current_contracts))[2..]
-      == ["Ann #1 -600.00 $-27000.00", "Ann #1 600.00 $2700.00"]
-  })
-}
-
 test "a load that went to the wrong farm is moved to the right sellers" {
   with_harvest(() => {
     farm_id = new_farm(ann, new_seller("Cy"), 40)
@@ -70,27 +50,6 @@ test "a load that went to the wrong farm is moved to the right sellers" {
     expect lines(correct(1, "'farm_id': {farm_id}"))[2..]
       == ["Bo storage -400.00 $0.00", "Cy storage 400.00 $0.00"]
     expect as_seller(bo).get("/loads/1").status() == 404
-  })
-}
-
-test "a moved load follows the choice that its new seller had when it came in" {
-  with_harvest(() => {
-    cy = new_seller("Cy")
-    farm_id = new_farm(ann, cy, 40)
-    _ = deliver(Truck {})
-    set_excess(cy, :cash)
-    expect lines(correct(1, "'farm_id': {farm_id}"))[3..] == ["Cy storage 400.00 $0.00"]
-  })
-}
-
-test "a load that's moved to a seller who was added since follows their present choice" {
-  with_harvest(() => {
-    _ = deliver(Truck {})
-    cy = new_seller("Cy")
-    _ = deliver(Truck { ticket: "T2" })
-    set_excess(cy, :cash)
-    expect lines(correct(1, "'farm_id': {new_farm(ann, cy, 40)}"))[3..]
-      == ["Cy cash 400.00 $1600.00"]
   })
 }
 
@@ -107,16 +66,6 @@ test "voiding takes everything back once, and frees the ticket" {
   })
 }
 
-test "an operator can correct a load only until part of it is settled" {
-  with_harvest(() => {
-    operator = add_operator()
-    _ = deliver(Truck {}, operator)
-    expect correct(1, lighter, operator).status() == 200
-    _ = settle(bo)
-    expect correct(1, "'damage': 6", operator).status() == 403 and void(1, operator).status() == 403
-  })
-}
-
 test "two corrections that race with a settlement both count, once each" {
   with_harvest(() => {
     _ = deliver(Truck {})
@@ -130,98 +79,15 @@ test "two corrections that race with a settlement both count, once each" {
   })
 }
 
-test "a contract that was entered after a load takes none of it in a correction" {
-  with_october(() => {
-    _ = new_contract(ann, 1000, 5, october)
-    october_truck()
-    expect settle(ann).json_at("amount") == "5000.00"
-    _ = new_contract(ann, 1000, 3, october.until("2026-10-20"))
-    expect lines(correct(1, "'damage': 1")) == ["Ann #1 1000.00 $5000.00"]
-    expect settle(ann).status() == 409
-  })
-}
+// ## Who makes and reads a correction
 
-test "a correction keeps the price and period that a contract had at the scale" {
-  with_october(() => {
-    id = new_contract(ann, 1000, 5, october)
-    october_truck()
-    amend(id, "'price': 5.5, 'opens_on': '2026-11-01', 'deadline': '2026-11-30'")
-
+test "an operator can correct a load only until part of it is settled" {
+  with_harvest(() => {
     operator = add_operator()
-    expect correct(1, use_current_contracts, operator).status() == 403
-    expect operator.get("/loads/1/corrections").int_at("items.size") == 0
-    expect correct(1, "'use_current_contracts': false", operator).status() == 200
-    expect lines(correct(1, "'tare_pounds': 18400", operator))
-      == ["Ann #1 1000.00 $5000.00", "Ann cash 100.00 $400.00"]
-  })
-}
-
-test "a load that's moved sees its new seller's contracts as they stood at the scale" {
-  with_october(() => {
-    id = new_contract(bo, 400, 5, october)
-    october_truck()
-    amend(id, "'price': 6")
-    _ = new_contract(bo, 1000, 4.5, october)
-    expect lines(correct(1, "'farm_id': {bo}"))[1..]
-      == ["Ann cash -1000.00 $-4000.00", "Bo #1 400.00 $2000.00", "Bo cash 600.00 $2400.00"]
-  })
-}
-
-test "once a manager has used the current contracts, later corrections see them as of then" {
-  with_october(() => {
-    _ = new_contract(ann, 1000, 5, october)
-    october_truck()
-    _ = settle(ann)
-    id = new_contract(ann, 1000, 3, october.until("2026-10-20"))
-    expect lines(correct(1, use_current_contracts))[1..]
-      == ["Ann #1 -1000.00 $-5000.00", "Ann #2 1000.00 $3000.00"]
-
-    amend(id, "'price': 3.5")
-    expect correct(1, "{use_current_contracts}, 'moisture': 21").text_at("code") == "too_wet"
-    expect lines(correct(1, lighter))[3..]
-      == ["Ann #2 -1000.00 $-3000.00", "Ann #2 900.00 $2700.00"]
-  })
-}
-
-test "a correction to another day goes by the periods and the order from the scale" {
-  with_october(() => {
-    _ = new_contract(ann, 1000, 5, october.until("2026-10-10"))
-    last = new_contract(ann, 1000, 3, october)
-    next = new_contract(ann, 400, 4.5, october.until("2026-10-20"))
-    october_truck()
-    amend(1, "'deadline': '2026-10-15'")
-    amend(last, "'deadline': '2026-10-16'")
-    amend(next, "'opens_on': '2026-10-18'")
-    expect lines(correct(1, "'delivered_on': '2026-10-15'"))[1..]
-      == ["Ann #1 -1000.00 $-5000.00", "Ann #3 400.00 $1800.00", "Ann #2 600.00 $1800.00"]
-  })
-}
-
-test "a correction has the room that a contract has today" {
-  with_october(() => {
-    id = new_contract(ann, 400, 5, october)
-    october_truck()
-    amend(id, "'bushels': 1700, 'price': 6")
-    october_truck("T2")
-    expect lines(correct(1, "'damage': 1"))[4..]
-      == ["Ann #1 700.00 $3500.00", "Ann cash 300.00 $1200.00"]
-  })
-}
-
-test "a load that races with changes to contracts keeps just those that it saw" {
-  with_october(() => {
-    id = new_contract(ann, 100, 5, october)
-    first = each(0..4)
-    _ = tasks.map_index(4, i => match (first + i) % 4 {
-      0 => amend(id, "'price': 6")
-      1 => { _ = new_contract(ann, 100, 3, october.until("2026-10-20")) }
-      2 => { _ = new_contract(bo, 100, 3, october) }
-      else => october_truck()
-    })
-
-    load_id = first_load_id()
-    at_the_scale = lines(manager().get("/loads/{load_id}"))
-    expect lines(correct(load_id, "'damage': 1")) == at_the_scale
+    _ = deliver(Truck {}, operator)
+    expect correct(1, lighter, operator).status() == 200
+    _ = settle(bo)
+    expect correct(1, "'damage': 6", operator).status() == 403 and void(1, operator).status() == 403
   })
 }
 
@@ -269,66 +135,7 @@ test "a correction that races with a move is read by the sellers of the farm tha
   })
 }
 
-test "a correction leaves sold bushels alone, and is refused if it can't" {
-  with_storage(() => {
-    october_truck()
-    sale = sell(ann, 950)
-    expect sale.json_at("amount") == "4085.00"
-    expect lines(correct(1, "'damage': 1"))[4..] == []
-    corrected = correct(1, "'tare_pounds': 25120")
-    expect lines(corrected)[4..] == ["Ann storage -1000.00 $0.00", "Ann storage 980.00 $0.00"]
-    expect manager().get("/sellers/{ann}/balance").body
-      == `{"stored_bushels":30.00,"unsettled_amount":4085.00}`
-
-    for changes in [lighter, "'damage': 8", "'delivered_on': '2026-10-06'", "'farm_id': {bo}"] {
-      expect correct(1, changes).text_at("code") == "stored_corn_sold"
-    }
-
-    expect void(1).text_at("code") == "stored_corn_sold"
-    expect manager().get("/loads/1").body == corrected.body and reasons(manager()).size == 2
-    expect manager().get("/storage-sales/1").body == sale.body
-
-    _ = void_storage_sale(1)
-    expect correct(1, lighter).status() == 200 and in_storage(ann) == "900.00"
-    expect correct(1, "'damage': 8, 'delivered_on': '2026-10-06'").status() == 200
-    expect void(1).status() == 200 and in_storage(ann) == "0.00"
-  })
-}
-
-test "a load can move to a farm where its seller still has what they've sold" {
-  with_storage(() => {
-    october_truck()
-    _ = sell(ann, 600)
-    expect correct(1, "'farm_id': {new_farm(ann, bo, 40.001)}").status() == 409
-    expect correct(1, "'farm_id': {new_farm(ann, bo, 40)}").status() == 200
-    expect [ann, bo].map(in_storage) == ["0.00", "400.00"]
-  })
-}
-
-test "what a sale has put on a contract isn't room, even for the load that it came from" {
-  with_storage(() => {
-    october_truck()
-    id = new_contract(ann, 700, 5, october)
-    _ = sell(ann, 600, "2026-10-10")
-    expect lines(correct(1, use_current_contracts))[3..]
-      == ["Ann storage -1000.00 $0.00", "Ann #1 100.00 $500.00", "Ann storage 900.00 $0.00"]
-    expect remaining(id) == "0.00" and in_storage(ann) == "300.00"
-  })
-}
-
-test "of a sale and a correction that race for the same corn, one is refused" {
-  with_storage(() => {
-    october_truck()
-    seller = each(0, 1)
-    replies =
-      tasks.map_index(2, i => if i == seller { sell(ann, 950) } else { correct(1, lighter) })
-    expect (replies[seller].status(), replies[1 - seller].status(), in_storage(ann)) is (
-      201,
-      409,
-      "50.00",
-    ) | (409, 200, "900.00")
-  })
-}
+// ## Tickets
 
 fn new_ticket(load_id: Int, ticket: Str, client: TestClient = manager()) -> Reply {
   correct(load_id, "'ticket': '{ticket}'", client)
@@ -401,83 +208,65 @@ test "of two corrections and a new load that race for one ticket, just one gets 
   })
 }
 
-test "a price that was posted after a load takes back its settled money only if a manager asks" {
-  with_october(() => {
-    for ticket in ["T1", "T2"] { _ = deliver(Truck { ticket, day: "2026-10-08" }) }
-    expect settle(ann).json_at("amount") == "8000.00"
+// ## Sold bushels
 
-    set_cash_price("2026-10-08", 3.8)
-    expect lines(correct(1, "'damage': 1")) == ["Ann cash 1000.00 $4000.00"]
-    expect settle(ann).text_at("code") == "nothing_to_settle"
-    _ = correct(1, lighter)
-    expect settle(ann).json_at("amount") == "-400.00"
-    repriced = correct(1, use_current_postings)
-    expect settle(ann).json_at("amount") == "-180.00"
+test "a correction leaves sold bushels alone, and is refused if it can't" {
+  with_storage(() => {
+    october_truck()
+    sale = sell(ann, 950)
+    expect sale.json_at("amount") == "4085.00"
+    expect lines(correct(1, "'damage': 1"))[4..] == []
+    corrected = correct(1, "'tare_pounds': 25120")
+    expect lines(corrected)[4..] == ["Ann storage -1000.00 $0.00", "Ann storage 980.00 $0.00"]
+    expect manager().get("/sellers/{ann}/balance").body
+      == `{"stored_bushels":30.00,"unsettled_amount":4085.00}`
 
-    set_cash_price("2026-10-08", 3.5)
-    for reply in [reapply(1), correct(1, use_current_contracts)] {
-      expect lines(reply) == lines(repriced)
+    for changes in [lighter, "'damage': 8", "'delivered_on': '2026-10-06'", "'farm_id': {bo}"] {
+      expect correct(1, changes).text_at("code") == "stored_corn_sold"
     }
 
-    operator = add_operator()
-    october_truck("T3")
-    expect correct(3, use_current_postings, operator).status() == 403
-    expect correct(3, "'use_current_postings': false", operator).status() == 200
+    expect void(1).text_at("code") == "stored_corn_sold"
+    expect manager().get("/loads/1").body == corrected.body and reasons(manager()).size == 2
+    expect manager().get("/storage-sales/1").body == sale.body
+
+    _ = void_storage_sale(1)
+    expect correct(1, lighter).status() == 200 and in_storage(ann) == "900.00"
+    expect correct(1, "'damage': 8, 'delivered_on': '2026-10-06'").status() == 200
+    expect void(1).status() == 200 and in_storage(ann) == "0.00"
   })
 }
 
-test "tables that were mended after a landlord's sale don't keep the tenant's corn waiting" {
-  with_october(() => {
-    _ = new_contract(ann, 558, 5, october)
-    two_wet_trucks()
-    _ = void(1)
-    expect sell(bo, 10).status() == 201
-    post_tables("2026-10-05", wet_discount: 0.15)
-    expect manager().get("/waiting-loads").int_at("items.0.id") == 2
-
-    expect correct(2, use_current_postings).text_at("code") == "stored_corn_sold"
-    expect reapply(2).status() == 200
-    expect manager().get("/sellers/{ann}/balance").json_at("unsettled_amount") == "2678.40"
-    expect manager().get("/waiting-loads").int_at("items.size") == 0
-  })
-}
-
-test "a load that's moved to another day or farm sees the prices that there were at the scale" {
-  with_october(() => {
-    set_cash_price("2026-10-06", 4.1)
+test "a load can move to a farm where its seller still has what they've sold" {
+  with_storage(() => {
     october_truck()
-    set_cash_price("2026-10-06", 4.2)
-    expect lines(correct(1, "'delivered_on': '2026-10-06'"))[2..] == ["Ann cash 1000.00 $4100.00"]
-    expect lines(correct(1, "'farm_id': {bo}"))[4..] == ["Bo cash 1000.00 $4100.00"]
-
-    post_tables("2026-08-01")
-    expect correct(1, "'delivered_on': '2026-08-31'").text_at("code") == "no_tables"
+    _ = sell(ann, 600)
+    expect correct(1, "'farm_id': {new_farm(ann, bo, 40.001)}").status() == 409
+    expect correct(1, "'farm_id': {new_farm(ann, bo, 40)}").status() == 200
+    expect [ann, bo].map(in_storage) == ["0.00", "400.00"]
   })
 }
 
-test "using the current postings counts even if it adds no line, and brings in no contract" {
-  with_october(() => {
+test "what a sale has put on a contract isn't room, even for the load that it came from" {
+  with_storage(() => {
     october_truck()
-    _ = new_contract(ann, 1000, 5, october)
-    post_tables("2026-10-05", wet_discount: 0.15)
-    expect lines(correct(1, use_current_postings)) == ["Ann cash 1000.00 $4000.00"]
-
-    post_tables("2026-10-05", wet_discount: 0.5)
-    expect lines(correct(1, "'moisture': 18"))[2..] == ["Ann cash 930.00 $3580.50"]
+    id = new_contract(ann, 700, 5, october)
+    _ = sell(ann, 600, "2026-10-10")
+    expect lines(correct(1, use_current_contracts))[3..]
+      == ["Ann storage -1000.00 $0.00", "Ann #1 100.00 $500.00", "Ann storage 900.00 $0.00"]
+    expect remaining(id) == "0.00" and in_storage(ann) == "300.00"
   })
 }
 
-test "a load that races with postings keeps just those that it saw" {
-  with_october(() => {
-    first = each(0..3)
-    _ = tasks.map_index(3, i => match (first + i) % 3 {
-      0 => set_cash_price("2026-10-05", 5)
-      1 => post_tables("2026-09-01", wet_discount: 0.15)
-      else => october_truck(moisture: 18)
-    })
-
-    load_id = first_load_id()
-    at_the_scale = manager().get("/loads/{load_id}")
-    expect reapply(load_id).body == at_the_scale.body
+test "of a sale and a correction that race for the same corn, one is refused" {
+  with_storage(() => {
+    october_truck()
+    seller = each(0, 1)
+    replies =
+      tasks.map_index(2, i => if i == seller { sell(ann, 950) } else { correct(1, lighter) })
+    expect (replies[seller].status(), replies[1 - seller].status(), in_storage(ann)) is (
+      201,
+      409,
+      "50.00",
+    ) | (409, 200, "900.00")
   })
 }
