@@ -6,8 +6,8 @@ import server/test_db
 import ./scene {
   Truck, add_operator, ann, as_seller, bo, body, correct, deliver, in_storage, lighter, lines,
   manager, new_contract, new_farm, new_seller, october, october_truck, reapply, reasons, remaining,
-  sell, settle, settled_lines, use_current_contracts, void, void_storage_sale, winter, with_harvest,
-  with_october, with_storage,
+  sell, settle, settled_lines, use_current_contracts, use_current_postings, void, void_storage_sale,
+  winter, with_harvest, with_october, with_storage,
 }
 
 with scenarios
@@ -50,6 +50,21 @@ test "a load that went to the wrong farm is moved to the right sellers" {
     expect lines(correct(1, "'farm_id': {farm_id}"))[2..]
       == ["Bo storage -400.00 $0.00", "Cy storage 400.00 $0.00"]
     expect as_seller(bo).get("/loads/1").status() == 404
+  })
+}
+
+test "a settled load can move to a retired farm, and the bill for it isn't carried over" {
+  with_october(() => {
+    october_truck()
+    expect settle(ann).json_at("amount") == "4000.00"
+    expect manager().post("/farms/{bo}/retire", "").status() == 204
+    refused = deliver(Truck { ticket: "T2", farm_id: bo, day: "2026-10-05" })
+    expect refused.status() == 409 and refused.text_at("code") == "farm_retired"
+
+    expect correct(1, "'farm_id': {bo}").status() == 200
+    expect [ann, bo].map(id => settle(id).json_at("amount")) == ["-4000.00", "4000.00"]
+    october_truck("T3")
+    expect settle(ann).json_at("amount") == "4000.00"
   })
 }
 
@@ -132,6 +147,30 @@ test "a correction that races with a move is read by the sellers of the farm tha
       seen = reasons(as_seller(id))
       expect seen.has("moved") and seen.has("checked") == (id == found)
     }
+  })
+}
+
+// ## Refusals
+
+test "a correction with several faults is refused for the first, and changes nothing" {
+  with_october(excess: :storage, () => {
+    for ticket in ["T1", "T2"] { october_truck(ticket) }
+    expect sell(ann, 10).status() == 201
+    (operator, before) = (add_operator(), manager().get("/loads/1").body)
+
+    faults: List<(Str, Int, Str)> = [
+      (use_current_postings, 403, "manager_only"),
+      ("'farm_id': 9", 422, "unknown_farm"),
+      ("'moisture': 21", 422, "too_wet"),
+      ("'ticket': 't2'", 409, "duplicate_ticket"),
+      ("'delivered_on': '2026-10-06'", 409, "stored_corn_sold"),
+    ]
+    for at, (_, status, code) in faults {
+      reply = correct(1, faults[at..].map(fault => fault.0).join(", "), operator)
+      expect reply.status() == status and reply.text_at("code") == code
+    }
+
+    expect manager().get("/loads/1").body == before and reasons(manager()) == []
   })
 }
 

@@ -222,6 +222,51 @@ test "using the current postings counts even if it adds no line, and brings in n
   })
 }
 
+test "tables that are removed still stand for their loads, until a manager says otherwise" {
+  with_october(() => {
+    october_truck()
+    expect manager().delete("/tables/2026-09-01").status() == 204
+    new_load = deliver(Truck { ticket: "T2", day: "2026-10-05" })
+    for refused in [new_load, correct(1, use_current_postings)] {
+      expect refused.status() == 409 and refused.text_at("code") == "no_tables"
+    }
+
+    expect lines(correct(1, "'moisture': 18"))[1..]
+      == ["Ann cash -1000.00 $-4000.00", "Ann cash 930.00 $3534.00"]
+  })
+}
+
+test "a load moves to a day whose price was posted late only if a manager asks" {
+  with_october(() => {
+    october_truck()
+    set_cash_price("2026-09-15", 3.9)
+    earlier_day = "'delivered_on': '2026-09-20'"
+    refused = correct(1, earlier_day)
+    expect refused.status() == 409 and refused.text_at("code") == "no_cash_price"
+    expect lines(correct(1, "{earlier_day}, {use_current_postings}"))[1..]
+      == ["Ann cash -1000.00 $-4000.00", "Ann cash 1000.00 $3900.00"]
+  })
+}
+
+test "one correction can mend the ticket, and use both the current contracts and postings" {
+  with_october(() => {
+    october_truck("A1", moisture: 18)
+    _ = new_contract(ann, 500, 5, october)
+    set_cash_price("2026-10-05", 4.2)
+    post_tables("2026-10-05", wet_discount: 0.15)
+
+    corrected = correct(1, "'ticket': 'A2', {use_current_contracts}, {use_current_postings}")
+    expect corrected.text_at("ticket") == "A2"
+    expect lines(corrected) == [
+      "Ann cash 930.00 $3534.00",
+      "Ann cash -930.00 $-3534.00",
+      "Ann #1 500.00 $2425.00",
+      "Ann cash 430.00 $1741.50",
+    ]
+    expect manager().get("/loads/1/corrections").text_at("items.0.earlier_ticket") == "A1"
+  })
+}
+
 test "a load that races with postings keeps just those that it saw" {
   with_october(() => {
     first = each(0..3)

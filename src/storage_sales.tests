@@ -7,7 +7,7 @@ import server/test_db
 import ./scene {
   Truck, add_operator, amend, ann, as_seller, bo, body, december, deliver, in_storage, lines,
   manager, new_contract, new_farm, october, october_truck, remaining, sell, set_cash_price,
-  set_storage_rate, settle, totals, void_storage_sale, with_storage,
+  set_storage_rate, settle, totals, void_storage_sale, with_october, with_storage,
 }
 
 with scenarios
@@ -163,6 +163,15 @@ test "a sale has to be of some bushels, by a known seller, and not after today" 
     huge = body("'seller_id': {ann}, 'bushels': 90000000000000000, 'sold_on': '2026-12-04'")
     expect manager().post("/storage-sales", huge).text_at("code") == "not_enough_stored"
     expect sell(ann, 1, "2027-03-01").status() == 201
+  })
+}
+
+test "too little corn is refused ahead of a missing cash price" {
+  with_october(excess: :storage, () => {
+    expect deliver(Truck { day: "2026-09-20" }).status() == 201
+    (too_much, all) = (sell(ann, 1000.01, "2026-09-25"), sell(ann, 1000, "2026-09-25"))
+    expect too_much.status() == 409 and too_much.text_at("code") == "not_enough_stored"
+    expect all.status() == 409 and all.text_at("code") == "no_cash_price"
   })
 }
 
