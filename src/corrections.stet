@@ -195,7 +195,7 @@ fn restate(
   recorded = lines
     .filter(line => line.entry.value.storage_sale_id is none)
     .map(line => line.entry.value.portion())
-  ledger.post(
+  ledger.add_portions(
     edit tx,
     staff,
     load.id.value,

@@ -169,7 +169,7 @@ fn on_contract(id: Int, seller_id: Int, bushels: SignedBushels, price: Price = 4
 
 const forged_load = 99
 
-fn posting(
+fn inserts_for(
   lines: [Forged],
   load_id: Int = forged_load,
   sale_id: Int? = none,
@@ -203,7 +203,7 @@ fn forge_load(lines: [Forged]) -> Text {
       """,
     "insert into load_choice select {forged_load}, id, excess from seller",
   ]
-  outcome(load + posting(lines))
+  outcome(load + inserts_for(lines))
 }
 
 test "one seller's bushels can't be saved as another's" {
@@ -286,10 +286,10 @@ test "a line that takes bushels back has to reverse one that stands" {
   with_harvest(() => {
     (sold, back, rule) = (cash(ann, 600), cash(ann, -600), "reverses_a_whole_line")
     expect forge_load([sold, stored(bo, 400)]) == "saved"
-    expect outcome(posting([cash(ann, -600, 5), sold])).contains(rule)
-    expect outcome(posting([cash(ann, -100), cash(ann, 50), cash(ann, 50)])).contains(rule)
-    expect outcome(posting([back, back, cash(ann, 1200)])).contains(rule)
-    expect outcome(posting([back, sold])) == "saved"
+    expect outcome(inserts_for([cash(ann, -600, 5), sold])).contains(rule)
+    expect outcome(inserts_for([cash(ann, -100), cash(ann, 50), cash(ann, 50)])).contains(rule)
+    expect outcome(inserts_for([back, back, cash(ann, 1200)])).contains(rule)
+    expect outcome(inserts_for([back, sold])) == "saved"
   })
 }
 
@@ -308,10 +308,10 @@ test "a further line has to follow the contracts as its load saw them" {
       (on_contract(second, ann, 600), "deadline_order"),
       (cash(ann, 600), "deadline_order"),
     ] {
-      expect outcome(posting([back, line])).contains(rule)
+      expect outcome(inserts_for([back, line])).contains(rule)
     }
 
-    expect outcome(posting([back, sold])) == "saved"
+    expect outcome(inserts_for([back, sold])) == "saved"
   })
 }
 
@@ -321,8 +321,8 @@ test "a further line has to be at the cash price that its load saw" {
     expect forge_load([sold, stored(bo, 400)]) == "saved"
 
     set_cash_price(each("2027-02-01", "2027-03-01"), 5)
-    expect outcome(posting([back, cash(ann, 600, 5)])).contains("sold_at_agreed_price")
-    expect outcome(posting([back, sold])) == "saved"
+    expect outcome(inserts_for([back, cash(ann, 600, 5)])).contains("sold_at_agreed_price")
+    expect outcome(inserts_for([back, sold])) == "saved"
   })
 }
 
@@ -362,7 +362,7 @@ fn forge_sale(bushels: SignedBushels, lines: [Forged], day: Str = "2026-10-25") 
   sale: List<sql.Statement> = [
     "insert into storage_sale values (99, {ann}, {bushels}, {day}::text::date, 1)",
   ]
-  outcome(sale + posting(lines, 1, 99))
+  outcome(sale + inserts_for(lines, 1, 99))
 }
 
 test "a sale has to take what it says, from corn that its seller had stored" {
@@ -420,17 +420,17 @@ test "nothing but a whole void changes a sale" {
     expect_refused("line_keeps_its_sale", "update line set days = 9 where days = 10")
     expect_refused("sold_load_keeps_its_terms", "update load set discount = 0.1")
     expect_refused("sold_load_keeps_its_terms", "update load set delivered_on = '2026-10-06'")
-    expect outcome(posting([charge(-1)], 1)).contains("charge_has_its_terms")
-    expect outcome(posting([cash(ann, -600), back], 1)).contains("reverses_a_whole_line")
-    expect outcome(posting([cash(ann, -600), cash(ann, 600)], 1, 1)).contains("sale_only_takes")
+    expect outcome(inserts_for([charge(-1)], 1)).contains("charge_has_its_terms")
+    expect outcome(inserts_for([cash(ann, -600), back], 1)).contains("reverses_a_whole_line")
+    expect outcome(inserts_for([cash(ann, -600), cash(ann, 600)], 1, 1)).contains("sale_only_takes")
     expect outcome(
-      posting([stored(ann, -1000), stored(ann, 599)], 1) + ["update load set bushels = 599"]
+      inserts_for([stored(ann, -1000), stored(ann, 599)], 1) + ["update load set bushels = 599"]
     ).contains("never_oversold")
 
     expect outcome(voiding).contains("sale_adds_up")
-    expect outcome(voiding + posting([back, cash(ann, -600)], 1, 1))
+    expect outcome(voiding + inserts_for([back, cash(ann, -600)], 1, 1))
       .contains("void_reverses_each_line")
-    expect outcome(voiding + posting([back, cash(ann, -600, 3), refund], 1, 1))
+    expect outcome(voiding + inserts_for([back, cash(ann, -600, 3), refund], 1, 1))
       .contains("void_reverses_each_line")
     expect void_storage_sale(1).status() == 200
     expect_refused("sale_changes_only_by_voiding", "update storage_sale set reason = 'other'")
@@ -444,7 +444,7 @@ test "a correction can't store unsold corn while a contract has room" {
     _ = sell(ann, 600, "2026-10-05")
     amend(id, "'bushels': 1000")
     (back, filled) = (stored(ann, -900), on_contract(id, ann, 299.99))
-    expect outcome(posting([back, filled, stored(ann, 600.01)], 1)).contains("deadline_order")
-    expect outcome(posting([back, on_contract(id, ann, 300), stored(ann, 600)], 1)) == "saved"
+    expect outcome(inserts_for([back, filled, stored(ann, 600.01)], 1)).contains("deadline_order")
+    expect outcome(inserts_for([back, on_contract(id, ann, 300), stored(ann, 600)], 1)) == "saved"
   })
 }

@@ -8,7 +8,7 @@ import server/verbs { Verbs }
 import ./access { Bearer, Staff, User }
 import ./api { Paging }
 import ./rules/charging { PerDay }
-import ./rules/portions { Destination, Portion, Sale, cents_for }
+import ./rules/portions { Destination, Portion, Pricing, cents_for }
 import ./rules/selling { Sold }
 import ./rules/units { Price, SignedBushels, Usd }
 
@@ -67,8 +67,8 @@ spec fn describes(entry: Entry, portion: Portion) -> Bool {
   entry.seller_id == portion.seller_id
     and entry.bushels == portion.bushels
     and match portion.destination {
-      :contract(id, sale) => columns == (:contract, id, sale.price, sale.discount)
-      :cash(sale) => columns == (:cash, none, sale.price, sale.discount)
+      :contract(id, pricing) => columns == (:contract, id, pricing.price, pricing.discount)
+      :cash(pricing) => columns == (:cash, none, pricing.price, pricing.discount)
       :storage => columns == (:storage, none, none, none)
     }
 }
@@ -77,7 +77,7 @@ fn Entry.of(portion: Portion, load_id: Int, correction_id: Int?) -> Entry {
   claim result.load_id == load_id and result.correction_id == correction_id
   claim describes(result, portion) and result.amount.units == cents_for(portion)
 
-  sale = portion.destination.sale()
+  pricing = portion.destination.pricing()
   Entry {
     load_id,
     correction_id,
@@ -89,8 +89,8 @@ fn Entry.of(portion: Portion, load_id: Int, correction_id: Int?) -> Entry {
     },
     contract_id: if portion.destination is :contract(id, _) { id } else { none },
     bushels: portion.bushels,
-    price: sale?.price,
-    discount: sale?.discount,
+    price: pricing?.price,
+    discount: pricing?.discount,
     amount: portion.proceeds(),
   }
 }
@@ -133,8 +133,8 @@ pub fn Entry.portion(self) -> Portion {
   claim describes(self, result)
 
   destination: Destination = match (@kind, @contract_id, @price, @discount) {
-    (:contract, some(id), some(price), some(discount)) => :contract(id, Sale { price, discount })
-    (:cash, none, some(price), some(discount)) => :cash(Sale { price, discount })
+    (:contract, some(id), some(price), some(discount)) => :contract(id, Pricing { price, discount })
+    (:cash, none, some(price), some(discount)) => :cash(Pricing { price, discount })
     (:storage, none, none, none) => :storage
     else => panic("the table's checks tie a line's columns to its kind")
   }
@@ -142,12 +142,18 @@ pub fn Entry.portion(self) -> Portion {
   Portion { seller_id: @seller_id, destination, bushels: @bushels }
 }
 
-pub fn post(edit tx: Tx, staff: Staff, load_id: Int, new: [Portion], correction_id: Int? = none) {
-  post_entries(edit tx, staff, new.map(portion => Entry.of(portion, load_id, correction_id)))
+pub fn add_portions(
+  edit tx: Tx,
+  staff: Staff,
+  load_id: Int,
+  new: [Portion],
+  correction_id: Int? = none,
+) {
+  add_entries(edit tx, staff, new.map(portion => Entry.of(portion, load_id, correction_id)))
 }
 
 // Adds a line for each entry, and counts it toward its contract.
-pub fn post_entries(edit tx: Tx, staff: Staff, entries: [Entry]) {
+pub fn add_entries(edit tx: Tx, staff: Staff, entries: [Entry]) {
   _ = tx.insert_all(staff.lines(), entries)
 
   var delivered = Map<Int, SignedBushels>()

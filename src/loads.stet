@@ -94,7 +94,7 @@ fn record_load(staff: Staff, edit tx: Tx, new: NewLoad) -> Created<LoadView> {
     """)
     else fail duplicate_ticket()
 
-  ledger.post(edit tx, staff, id, reading.divide(edit tx, staff, id, grade, sold: Map()))
+  ledger.add_portions(edit tx, staff, id, reading.divide(edit tx, staff, id, grade, sold: Map()))
   Created(show_load(staff.user, edit tx, id))
 }
 

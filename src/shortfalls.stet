@@ -20,7 +20,7 @@ pub fn add_routes(edit router: http.Router<Bearer>) {
 type Days = Int where 1 <= it <= 366
 data Lookback is http.Query { days: Days = 7 }
 
-type Reason = overdue | not_delivering | behind_pace
+type Cause = overdue | not_delivering | behind_pace
 
 data Shortfall {
   contract_id: Int,
@@ -31,7 +31,7 @@ data Shortfall {
   bushels_per_day: Pace,
   likely_short: Bushels,
   short_after_storage: Bushels,
-  reason: Reason,
+  reason: Cause,
 }
 
 data Report is Json { as_of: Date, contracts: List<Shortfall> }

@@ -92,7 +92,7 @@ fn add_sale(manager: Manager, edit tx: Tx, new: NewSale) -> Created<SaleView> {
     values ({seller_id}, {bushels}, {sold_on}, {manager.user.id}) returning id
     """))
   entries = sold.flat_map(each => ledger.entries_for(each, seller_id, id))
-  ledger.post_entries(edit tx, manager.staff(), entries)
+  ledger.add_entries(edit tx, manager.staff(), entries)
   Created(show_sale(manager.user, edit tx, id))
 }
 
@@ -121,6 +121,6 @@ fn void_sale(manager: Manager, edit tx: Tx, id: Int, voiding: Voiding) -> SaleVi
     update {manager.storage_sales()}
     set is_void = true, reason = {voiding.reason}, voided_by = {manager.user.id} where id = {id}
     """)
-  ledger.post_entries(edit tx, manager.staff(), made.lines.map(line => line.entry.value.reversal()))
+  ledger.add_entries(edit tx, manager.staff(), made.lines.map(line => line.entry.value.reversal()))
   show_sale(manager.user, edit tx, id)
 }

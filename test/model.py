@@ -25,7 +25,7 @@ def rounded(number):
     return int(number / CENT + Fraction(1, 2)) * CENT
 
 
-def sale(seller, kind, contract_id, bushels, price, discount):
+def priced_line(seller, kind, contract_id, bushels, price, discount):
     discount = min(discount, price)
     return Line(seller, kind, contract_id, bushels, price, discount, rounded(bushels * (price - discount)))
 
@@ -79,7 +79,7 @@ class Load:
     postings: Postings = None  # as this load sees them
     portions: list = field(default_factory=list)  # where its corn went, before any sale
     sales: list = field(default_factory=list)  # the lines of its sales that aren't void
-    lines: list = field(default_factory=list)  # all that was ever posted
+    lines: list = field(default_factory=list)  # all that were ever added
     corrections: list = field(default_factory=list)
     sellers: set = field(default_factory=set)  # all who ever shared in it
     is_void: bool = False
@@ -166,7 +166,7 @@ class Elevator:
             raise Refused("load_void")
         if load.sales:
             raise Refused("stored_corn_sold")
-        self.post(load, [])
+        self.restate(load, [])
         load.is_void, load.bushels = True, 0
         load.corrections.append(Correction(reason, None, set(self.farms[load.reading["farm_id"]])))
         return load
@@ -201,11 +201,11 @@ class Elevator:
         left = bushels
         for id in room:
             if filled := min(left, room[id]):
-                yield sale(seller, "contract", id, filled, self.contracts[id]["price"], load.discount)
+                yield priced_line(seller, "contract", id, filled, self.contracts[id]["price"], load.discount)
                 room[id] -= filled
                 left -= filled
         if left:
-            yield sale(seller, "cash", None, left, standing(self.cash_prices, day, "no_cash_price"), load.discount)
+            yield priced_line(seller, "cash", None, left, standing(self.cash_prices, day, "no_cash_price"), load.discount)
 
         delivered_on = load.reading["delivered_on"]
         if any(posted <= delivered_on for posted in self.storage_rates):
@@ -268,20 +268,20 @@ class Elevator:
                 if left and terms["seller_id"] == seller and terms["opens_on"] <= day <= terms["deadline"]:
                     taken = min(left, self.contracts[id]["bushels"] - self.delivered(id, apart_from=load))
                     if taken:
-                        portions.append(sale(seller, "contract", id, taken, terms["price"], discount))
+                        portions.append(priced_line(seller, "contract", id, taken, terms["price"], discount))
                         left -= taken
             if left and choices[seller] == "cash":
                 price = standing(postings.cash_prices, day, "no_cash_price")
-                portions.append(sale(seller, "cash", None, left, price, discount))
+                portions.append(priced_line(seller, "cash", None, left, price, discount))
             elif left + load.sold(seller):
                 portions.append(Line(seller, "storage", None, left + load.sold(seller), None, None, 0))
 
         load.reading, load.bushels, load.choices, load.contracts = reading, bushels, choices, contracts
         load.discount, load.postings = discount, postings
         load.sellers.update(shares)
-        self.post(load, portions)
+        self.restate(load, portions)
 
-    def post(self, load, portions):
+    def restate(self, load, portions):
         before, after = Counter(load.portions), Counter(portions)
         for line in [reversal(each) for each in before - after] + list(after - before):
             self.add_line(load, line)

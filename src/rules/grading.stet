@@ -103,7 +103,7 @@ fn payable_bushels(net: Pounds, moisture_shrink: Percent, damage_shrink: Percent
 }
 
 // No seller is paid for fewer bushels because their truck was heavier, or their corn shrank less.
-pub proof fn better_corn_never_earns_less(
+pub proof fn better_corn_never_gives_fewer_bushels(
   net: Pounds,
   heavier: Pounds,
   shrinks: (Percent, Percent),

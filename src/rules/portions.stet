@@ -15,17 +15,17 @@ pub Excess is Row
 pub data Share is Row { seller_id: Int, percent: Percent, excess: Excess, sold: Bushels = 0 }
 
 // A discount can take all of the price, but a seller never pays to deliver corn.
-pub data Sale { price: Price, discount: Price } where discount <= price
+pub data Pricing { price: Price, discount: Price } where discount <= price
 
-fn Sale.new(price: Price, discount: Discount) -> Sale {
-  Sale { price, discount: min(discount, price) }
+fn Pricing.new(price: Price, discount: Discount) -> Pricing {
+  Pricing { price, discount: min(discount, price) }
 }
 
-pub type Destination = contract(id: Int, sale: Sale) | cash(Sale) | storage
+pub type Destination = contract(id: Int, pricing: Pricing) | cash(Pricing) | storage
 
-pub fn Destination.sale(self) -> Sale? {
+pub fn Destination.pricing(self) -> Pricing? {
   match self {
-    :contract(_, sale) | :cash(sale) => sale
+    :contract(_, pricing) | :cash(pricing) => pricing
     :storage => none
   }
 }
@@ -34,8 +34,8 @@ pub data Portion { seller_id: Int, destination: Destination, bushels: SignedBush
 
 // Bushels times the discounted price, to the nearest cent, with a half going away from zero.
 pub spec fn cents_for(portion: Portion) -> Int {
-  sale = portion.destination.sale() else return 0
-  exact = portion.bushels.units * (sale.price.units - sale.discount.units)
+  pricing = portion.destination.pricing() else return 0
+  exact = portion.bushels.units * (pricing.price.units - pricing.discount.units)
   if exact >= 0 { (exact + 5000) / 10_000 } else { -((5000 - exact) / 10_000) }
 }
 
@@ -44,8 +44,8 @@ pub fn Portion.proceeds(self) -> Usd {
   claim result.units == cents_for(self)
   claim if @bushels >= 0 { result >= 0 }
 
-  sale = @destination.sale() else return 0
-  Usd.units(@bushels.units).mul(sale.price - sale.discount, :half_up)
+  pricing = @destination.pricing() else return 0
+  Usd.units(@bushels.units).mul(pricing.price - pricing.discount, :half_up)
     else panic("a load's bushels and their price are both limited")
 }
 
@@ -58,10 +58,10 @@ pub data NoCashPrice {}
 pub data AlreadySold {}
 
 pub spec fn is_on_own_contract(portion: Portion, market: Market) -> Bool {
-  if portion.destination is :contract(id, sale) {
+  if portion.destination is :contract(id, pricing) {
     any contract in market.contracts {
       contract.id == id
-        and contract.price == sale.price
+        and contract.price == pricing.price
         and filling.is_eligible(contract, portion.seller_id, market.day)
     }
   } else {
@@ -70,15 +70,15 @@ pub spec fn is_on_own_contract(portion: Portion, market: Market) -> Bool {
 }
 
 pub spec fn carries_discount(portion: Portion, discount: Discount) -> Bool {
-  sale = portion.destination.sale() else return true
-  sale.discount == if discount <= sale.price { discount } else { sale.price }
+  pricing = portion.destination.pricing() else return true
+  pricing.discount == if discount <= pricing.price { discount } else { pricing.price }
 }
 
 // The portion is this seller's, and if no contract took it, it went where they chose.
 spec fn follows_choice(portion: Portion, share: Share, market: Market) -> Bool {
   portion.seller_id == share.seller_id and match portion.destination {
     :contract(_, _) => true
-    :cash(sale) => share.excess is :cash and market.cash_price == some(sale.price)
+    :cash(pricing) => share.excess is :cash and market.cash_price == some(pricing.price)
     :storage => share.excess is :storage
   }
 }
@@ -235,14 +235,14 @@ pub fn apply_share(
   filled = filling.fill(market.contracts, seller_id, market.day, bushels)
   var portions = filled.fills.map(fill => Portion {
     seller_id,
-    destination: :contract(fill.contract.id, Sale(fill.contract.price, discount)),
+    destination: :contract(fill.contract.id, Pricing(fill.contract.price, discount)),
     bushels: fill.bushels,
   })
 
   if filled.excess > 0 {
     destination: Destination = match share.excess {
       :storage => :storage
-      :cash => :cash(Sale(market.cash_price else fail NoCashPrice {}, discount))
+      :cash => :cash(Pricing(market.cash_price else fail NoCashPrice {}, discount))
     }
 
     portions.push(Portion { seller_id, destination, bushels: filled.excess })

@@ -18,16 +18,16 @@ fn portion(seller_id: Int, destination: Destination, bushels: Bushels) -> Portio
 test "each seller fills their own contracts, and chooses where the rest goes" {
   contracts = [contract(1, landlord, 100, 15), contract(2, tenant, 500, 31)]
   expect divide(load, sixty_forty, market(contracts)) == [
-    portion(tenant, :contract(2, Sale(4.5, 0.1)), 500),
-    portion(tenant, :cash(Sale(4, 0.1)), 100),
-    portion(landlord, :contract(1, Sale(4.5, 0.1)), 100),
+    portion(tenant, :contract(2, Pricing(4.5, 0.1)), 500),
+    portion(tenant, :cash(Pricing(4, 0.1)), 100),
+    portion(landlord, :contract(1, Pricing(4.5, 0.1)), 100),
     portion(landlord, :storage, 300),
   ]
 }
 
 test "a landlord's share is stored even though the tenant's contract is short" {
   expect divide(load, sixty_forty, market([contract(1, tenant, 5000, 10)]))
-    == [portion(tenant, :contract(1, Sale(4.5, 0.1)), 600), portion(landlord, :storage, 400)]
+    == [portion(tenant, :contract(1, Pricing(4.5, 0.1)), 600), portion(landlord, :storage, 400)]
 }
 
 test "an odd hundredth of an even split goes to the first share" {
@@ -59,9 +59,9 @@ test "a landlord gets their percentage to within a hundredth of a bushel" (
 }
 
 test "proceeds are rounded to the cent, and a discount can't make them negative" {
-  expect portion(tenant, :cash(Sale(4.1025, 0.1)), 2).proceeds() == 8.01
-  expect portion(tenant, :cash(Sale(4.1025, 0.1)), 1).proceeds() == 4
-  expect portion(tenant, :cash(Sale(1, 1.5)), 100).proceeds() == 0
+  expect portion(tenant, :cash(Pricing(4.1025, 0.1)), 2).proceeds() == 8.01
+  expect portion(tenant, :cash(Pricing(4.1025, 0.1)), 1).proceeds() == 4
+  expect portion(tenant, :cash(Pricing(1, 1.5)), 100).proceeds() == 0
   expect portion(tenant, :storage, 100).proceeds() == 0
 }
 
@@ -72,7 +72,7 @@ fn once_landlord_has_sold(sold: Bushels) -> List<Portion> {
 }
 
 test "only what's unsold of a share is applied, and it can't be less than what's sold" {
-  filled: Destination = :contract(1, Sale(4.5, 0.1))
+  filled: Destination = :contract(1, Pricing(4.5, 0.1))
   expect once_landlord_has_sold(250)
     == [portion(landlord, filled, 100), portion(landlord, :storage, 50)]
   expect once_landlord_has_sold(350) == [portion(landlord, filled, 50)]

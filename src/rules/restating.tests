@@ -1,9 +1,9 @@
-import ./portions { Sale }
+import ./portions { Pricing }
 import ./samples { landlord, tenant }
 import ./units { SignedBushels }
 
 fn sold(bushels: SignedBushels) -> Portion {
-  Portion { seller_id: tenant, destination: :cash(Sale { price: 4.0025, discount: 0 }), bushels }
+  Portion { seller_id: tenant, destination: :cash(Pricing { price: 4.0025, discount: 0 }), bushels }
 }
 
 const stored = Portion { seller_id: landlord, destination: :storage, bushels: 400 }

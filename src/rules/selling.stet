@@ -140,7 +140,7 @@ spec fn is_sold_fairly(sold: Sold, seller_id: Int, market: Market) -> Bool {
         and portions.carries_discount(portion, sold.taken.load.discount)
         and match portion.destination {
           :contract(_, _) => true
-          :cash(sale) => market.cash_price == some(sale.price)
+          :cash(pricing) => market.cash_price == some(pricing.price)
           :storage => false
         }
     }
