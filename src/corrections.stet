@@ -10,6 +10,7 @@ import server/row
 import server/verbs { Verbs }
 import ./access { Bearer, Staff, User }
 import ./api { Paging, Reason, Voiding }
+import ./farms
 import ./ledger { Line }
 import ./loads { Load, LoadView, Reading, Ticket }
 import ./postings
@@ -94,7 +95,7 @@ fn correct_load(staff: Staff, edit tx: Tx, id: Int, changes: Changes) -> LoadVie
   if changes.use_current_postings { adopt_current_postings(edit tx, staff, id) }
 
   reading = changes.applied_to(load.reading.value)
-  _ = reading.farm(edit tx, staff)
+  farms.check_exists(edit tx, staff, reading.farm_id)
   grade = reading.grade(postings.tables_seen_by_load(edit tx, staff, id, reading.delivered_on))
 
   var earlier_ticket: Text? = none
@@ -109,7 +110,8 @@ fn correct_load(staff: Staff, edit tx: Tx, id: Int, changes: Changes) -> LoadVie
     and grade.discount == load.grade.value.discount
   if not (keeps_terms or sold.is_empty()) { fail loads.stored_corn_sold() }
 
-  var wanted = reading.divide(edit tx, staff, id, grade, sold)
+  loads.save_choices(edit tx, staff, id, reading.farm_id)
+  var wanted = loads.work_out_portions(edit tx, staff, id, reading, grade, sold)
   for seller_id, bushels in sold { restating.keep_sold(edit wanted, seller_id, bushels) }
   restate(edit tx, staff, load, lines, changes.reason, reading.farm_id, wanted, earlier_ticket)
   tx.save(staff.loads(), load, Load { ..copy load, reading: Flat(reading), grade: Flat(grade) })

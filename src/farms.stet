@@ -20,9 +20,7 @@ pub fn add_routes(edit router: http.Router<Bearer>) {
   router.change("POST /farms/:id/retire", retire_farm)
 }
 
-pub data Farm { id: Int, name: Text, tenant_id: Int, is_retired: Bool }
-pub Farm is Json
-pub Farm is Row
+data Farm is Json, Row { id: Int, name: Text, tenant_id: Int, is_retired: Bool }
 
 fn list_farms(staff: Staff, edit tx: Tx, paging: Paging) -> Page<Farm> {
   tx.page<Farm>(staff.farms(), "id", paging.page())
@@ -75,4 +73,20 @@ fn add_farm(manager: Manager, edit tx: Tx, new: NewFarm) -> Created<Added> {
 // A retired farm takes no new loads.
 fn retire_farm(manager: Manager, edit tx: Tx, id: Int) {
   tx.must_change("update {manager.farms()} set is_retired = true where id = {id}")
+}
+
+fn unknown_farm() -> error.Error {
+  error.new(422, "There's no such farm.", code: "unknown_farm")
+}
+
+// Refuses a request whose body names a farm that doesn't exist. A retired one passes.
+pub fn check_exists(edit tx: Tx, staff: Staff, id: Int) {
+  if tx.find<Farm>(staff.farms(), id) is none { fail unknown_farm() }
+}
+
+pub fn check_takes_loads(edit tx: Tx, staff: Staff, id: Int) {
+  farm = tx.find<Farm>(staff.farms(), id) else fail unknown_farm()
+  if farm.is_retired {
+    fail error.conflict("That farm takes no new loads.", code: "farm_retired")
+  }
 }

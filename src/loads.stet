@@ -12,7 +12,7 @@ import ./access { Bearer, Loads, Staff, User }
 import ./api { Paging }
 import ./calendar
 import ./contracts { seen_by_loads }
-import ./farms { Farm }
+import ./farms
 import ./ledger { Line }
 import ./postings
 import ./rules/filling { OpenContract }
@@ -77,9 +77,7 @@ data NewLoad is Json { ticket: Ticket, reading: Flat<Reading> }
 
 fn record_load(staff: Staff, edit tx: Tx, new: NewLoad) -> Created<LoadView> {
   reading = new.reading.value
-  if reading.farm(edit tx, staff).is_retired {
-    fail error.conflict("That farm takes no new loads.", code: "farm_retired")
-  }
+  farms.check_takes_loads(edit tx, staff, reading.farm_id)
 
   grade = reading.grade(postings.tables_on(edit tx, reading.delivered_on))
   id = tx.execute_one<Int>("""
@@ -94,13 +92,10 @@ fn record_load(staff: Staff, edit tx: Tx, new: NewLoad) -> Created<LoadView> {
     """)
     else fail duplicate_ticket()
 
-  ledger.add_portions(edit tx, staff, id, reading.divide(edit tx, staff, id, grade, sold: Map()))
+  save_choices(edit tx, staff, id, reading.farm_id)
+  divided = work_out_portions(edit tx, staff, id, reading, grade, sold: Map())
+  ledger.add_portions(edit tx, staff, id, divided)
   Created(show_load(staff.user, edit tx, id))
-}
-
-pub fn Reading.farm(self, edit tx: Tx, staff: Staff) -> Farm {
-  tx.find<Farm>(staff.farms(), @farm_id)
-    else fail error.new(422, "There's no such farm.", code: "unknown_farm")
 }
 
 pub fn Reading.grade(self, posted: Tables?) -> Grade {
@@ -123,47 +118,10 @@ pub fn stored_corn_sold() -> error.Error {
   )
 }
 
-// Applies each share, less what its seller has `sold` from the load.
-pub fn Reading.divide(
-  self,
-  edit tx: Tx,
-  staff: Staff,
-  load_id: Int,
-  grade: Grade,
-  sold: Map<Int, Bushels>,
-) -> List<Portion> {
-  var shares = shares_with_choices(edit tx, staff, load_id, @farm_id)
-  for seller_id, bushels in sold {
-    edit share =
-      shares.first_where(each => each.seller_id == seller_id) else fail stored_corn_sold()
-    share.sold = bushels
-  }
-
-  // What a load that's being corrected already has on a contract counts as room for it, unless a
-  // sale put it there.
-  contracts = tx.all<OpenContract>("""
-    select id, seller_id, opens_on, deadline, price, remaining + coalesce(own, 0) as remaining
-    from {seen_by_loads(staff)} seen left join (
-      select contract_id, sum(bushels) as own from {staff.lines()}
-      where load_id = {load_id} and storage_sale_id is null group by contract_id
-    ) applied on contract_id = id
-    where load_id = {load_id} and seller_id = any({shares.map(share => share.seller_id)})
-      and (remaining > 0 or own > 0) and deadline >= {@delivered_on}
-    """)
-  cash_price = postings.cash_price_seen_by_load(edit tx, staff, load_id, @delivered_on)
-
-  portions.divide(grade, shares, Market { day: @delivered_on, contracts, cash_price }) catch e {
-    fail match e {
-      AlreadySold(_) => stored_corn_sold()
-      NoCashPrice(_) => postings.no_cash_price()
-    }
-  }
-}
-
 // Each seller's choice for their excess is kept with the load the first time. Otherwise a
 // correction could sell stored corn, or undo a sale, because they had since changed their mind.
 // A seller who was added after the load came in had no choice then, so their present one is used.
-fn shares_with_choices(edit tx: Tx, staff: Staff, load_id: Int, farm_id: Int) -> List<Share> {
+pub fn save_choices(edit tx: Tx, staff: Staff, load_id: Int, farm_id: Int) {
   tx.execute("""
     insert into {staff.load_choices()} (load_id, seller_id, excess)
     select {load_id}, id, coalesce((
@@ -175,9 +133,61 @@ fn shares_with_choices(edit tx: Tx, staff: Staff, load_id: Int, farm_id: Int) ->
     where id in (select seller_id from {staff.shares()} where farm_id = {farm_id})
     on conflict do nothing
     """)
+}
+
+// Finds where each share goes, less what its seller has `sold` from the load. It only reads, so the
+// load has to be saved already, with the choices of the sellers on the reading's farm.
+pub fn work_out_portions(
+  edit tx: Tx,
+  staff: Staff,
+  load_id: Int,
+  reading: Reading,
+  grade: Grade,
+  sold: Map<Int, Bushels>,
+) -> List<Portion> {
+  var shares = shares_in(edit tx, staff, load_id, reading.farm_id)
+  for seller_id, bushels in sold {
+    edit share =
+      shares.first_where(each => each.seller_id == seller_id) else fail stored_corn_sold()
+    share.sold = bushels
+  }
+
+  day = reading.delivered_on
+  contracts = contracts_with_room(edit tx, staff, load_id, shares, day)
+  cash_price = postings.cash_price_seen_by_load(edit tx, staff, load_id, day)
+
+  portions.divide(grade, shares, Market { day, contracts, cash_price }) catch e {
+    fail match e {
+      AlreadySold(_) => stored_corn_sold()
+      NoCashPrice(_) => postings.no_cash_price()
+    }
+  }
+}
+
+fn shares_in(edit tx: Tx, staff: Staff, load_id: Int, farm_id: Int) -> List<Share> {
   tx.all<Share>("""
     select seller_id, percent, excess, 0::numeric as sold
     from {staff.shares()} join {staff.load_choices()} using (seller_id)
     where farm_id = {farm_id} and load_id = {load_id} order by seller_id
+    """)
+}
+
+// What a load that's being corrected already has on a contract counts as room for it, unless a sale
+// put it there.
+fn contracts_with_room(
+  edit tx: Tx,
+  staff: Staff,
+  load_id: Int,
+  shares: [Share],
+  day: Date,
+) -> List<OpenContract> {
+  tx.all<OpenContract>("""
+    select id, seller_id, opens_on, deadline, price, remaining + coalesce(own, 0) as remaining
+    from {seen_by_loads(staff)} seen left join (
+      select contract_id, sum(bushels) as own from {staff.lines()}
+      where load_id = {load_id} and storage_sale_id is null group by contract_id
+    ) applied on contract_id = id
+    where load_id = {load_id} and seller_id = any({shares.map(share => share.seller_id)})
+      and (remaining > 0 or own > 0) and deadline >= {day}
     """)
 }
