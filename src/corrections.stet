@@ -69,6 +69,23 @@ fn Changes.applied_to(self, reading: Reading) -> Reading {
   }
 }
 
+fn Changes.check_allowed_for(self, user: User) {
+  claim succeeds == (user.role is :manager or not (@use_current_contracts or @use_current_postings))
+
+  if user.role is :manager { return }
+  if @use_current_contracts {
+    fail manager_only("Only a manager can use the current contracts.")
+  }
+
+  if @use_current_postings {
+    fail manager_only("Only a manager can use the current postings.")
+  }
+}
+
+fn manager_only(take message: error.Sentence) -> error.Error {
+  error.forbidden(message, code: "manager_only")
+}
+
 // The load is applied afresh, by the tables, cash prices and contracts as it last saw them. A
 // manager can ask for the current postings, the current contracts or both.
 fn correct_load(staff: Staff, edit tx: Tx, id: Int, changes: Changes) -> LoadView {
@@ -82,66 +99,33 @@ fn correct_load(staff: Staff, edit tx: Tx, id: Int, changes: Changes) -> LoadVie
     changes.use_current_postings and staff.user.role is :manager and load_id == id
   }
 
-  if changes.use_current_contracts and staff.user.role is not :manager {
-    fail error.forbidden("Only a manager can use the current contracts.", code: "manager_only")
-  }
-
-  if changes.use_current_postings and staff.user.role is not :manager {
-    fail error.forbidden("Only a manager can use the current postings.", code: "manager_only")
-  }
-
+  changes.check_allowed_for(staff.user)
   (load, lines) = correctable_load(edit tx, staff, id)
   if changes.use_current_contracts { adopt_current_contracts(edit tx, staff, id) }
   if changes.use_current_postings { adopt_current_postings(edit tx, staff, id) }
 
-  reading = changes.applied_to(load.reading.value)
-  farms.check_exists(edit tx, staff, reading.farm_id)
-  grade = reading.grade(postings.tables_seen_by_load(edit tx, staff, id, reading.delivered_on))
+  corrected = regraded(edit tx, staff, load, changes)
+  if corrected.ticket != load.ticket { save_ticket(edit tx, staff, id, corrected.ticket) }
 
-  var earlier_ticket: Text? = none
-  if changes.ticket is some(ticket) and ticket != load.ticket {
-    change_ticket(edit tx, staff, id, ticket)
-    earlier_ticket = load.ticket
-  }
-
-  // A sale's earnings rest on the load's discount, and its charge on the load's day.
   sold = sold_by_seller(lines)
-  keeps_terms = reading.delivered_on == load.reading.value.delivered_on
-    and grade.discount == load.grade.value.discount
-  if not (keeps_terms or sold.is_empty()) { fail loads.stored_corn_sold() }
+  if not (sold.is_empty() or has_same_terms(load, corrected)) { fail loads.stored_corn_sold() }
 
-  loads.save_choices(edit tx, staff, id, reading.farm_id)
-  var wanted = loads.work_out_portions(edit tx, staff, id, reading, grade, sold)
-  for seller_id, bushels in sold { restating.keep_sold(edit wanted, seller_id, bushels) }
-  restate(edit tx, staff, load, lines, changes.reason, reading.farm_id, wanted, earlier_ticket)
-  tx.save(staff.loads(), load, Load { ..copy load, reading: Flat(reading), grade: Flat(grade) })
+  loads.save_choices(edit tx, staff, id, corrected.reading.value.farm_id)
+  wanted = wanted_portions(edit tx, staff, corrected, sold)
+  correction_id = add_correction(edit tx, staff, load, corrected, changes.reason)
+  ledger.add_portions(edit tx, staff, id, further_lines(lines, wanted), correction_id)
+
+  // This writes the fields that differ, and the ticket has been saved already.
+  tx.save(staff.loads(), Load { ..copy load, ticket: corrected.ticket }, corrected)
   loads.show_load(staff.user, edit tx, id)
-}
-
-// The unique index decides, since a query wouldn't see a load that another scale is recording.
-fn change_ticket(edit tx: Tx, staff: Staff, id: Int, ticket: Ticket) {
-  _ = tx.try_execute("update {staff.loads()} set ticket = {ticket} where id = {id}") catch e {
-    fail if e.cause is :duplicate("recorded_once") { loads.duplicate_ticket() } else { e }
-  }
-}
-
-fn adopt_current_contracts(edit tx: Tx, staff: Staff, id: Int) {
-  tx.must_change(
-    "update {staff.loads()} set contracts_version = latest_contracts_version() where id = {id}"
-  )
-}
-
-fn adopt_current_postings(edit tx: Tx, staff: Staff, id: Int) {
-  tx.must_change(
-    "update {staff.loads()} set postings_version = latest_postings_version() where id = {id}"
-  )
 }
 
 fn void_load(staff: Staff, edit tx: Tx, id: Int, voiding: Voiding) -> LoadView {
   (load, lines) = correctable_load(edit tx, staff, id)
   if not sold_by_seller(lines).is_empty() { fail loads.stored_corn_sold() }
 
-  restate(edit tx, staff, load, lines, voiding.reason, load.reading.value.farm_id, [])
+  correction_id = add_correction(edit tx, staff, load, later: load, voiding.reason)
+  ledger.add_portions(edit tx, staff, id, further_lines(lines, wanted: []), correction_id)
   tx.must_change("update {staff.loads()} set is_void = true, bushels = 0 where id = {id}")
   loads.show_load(staff.user, edit tx, id)
 }
@@ -159,6 +143,38 @@ fn correctable_load(edit tx: Tx, staff: Staff, id: Int) -> (Load, List<Line>) {
   (load, lines)
 }
 
+fn adopt_current_contracts(edit tx: Tx, staff: Staff, id: Int) {
+  tx.must_change(
+    "update {staff.loads()} set contracts_version = latest_contracts_version() where id = {id}"
+  )
+}
+
+fn adopt_current_postings(edit tx: Tx, staff: Staff, id: Int) {
+  tx.must_change(
+    "update {staff.loads()} set postings_version = latest_postings_version() where id = {id}"
+  )
+}
+
+// The load as it will be, graded by the tables that it sees.
+fn regraded(edit tx: Tx, staff: Staff, load: Load, changes: Changes) -> Load {
+  reading = changes.applied_to(load.reading.value)
+  farms.check_exists(edit tx, staff, reading.farm_id)
+  tables = postings.tables_seen_by_load(edit tx, staff, load.id.value, reading.delivered_on)
+  Load {
+    ..copy load,
+    ticket: changes.ticket else load.ticket,
+    reading: Flat(reading),
+    grade: Flat(reading.grade(tables)),
+  }
+}
+
+// The unique index decides, since a query wouldn't see a load that another scale is recording.
+fn save_ticket(edit tx: Tx, staff: Staff, id: Int, ticket: Str) {
+  _ = tx.try_execute("update {staff.loads()} set ticket = {ticket} where id = {id}") catch e {
+    fail if e.cause is :duplicate("recorded_once") { loads.duplicate_ticket() } else { e }
+  }
+}
+
 // Leaves out those who have sold nothing. A void sale has put back all that it took.
 fn sold_by_seller(lines: [Line]) -> Map<Int, Bushels> {
   withdrawals = lines
@@ -174,34 +190,43 @@ fn sold_by_seller(lines: [Line]) -> Map<Int, Bushels> {
   sold
 }
 
-// Records the correction, with the lines that bring the load's portions to `wanted`. Those of its
-// `lines` that belong to a sale are left as they are.
-fn restate(
+// A sale's earnings rest on its load's discount, and its charge on its load's day.
+fn has_same_terms(load: Load, corrected: Load) -> Bool {
+  corrected.reading.value.delivered_on == load.reading.value.delivered_on
+    and corrected.grade.value.discount == load.grade.value.discount
+}
+
+// Where all of the load's bushels belong, counting those that have been `sold`.
+fn wanted_portions(
   edit tx: Tx,
   staff: Staff,
   load: Load,
-  lines: [Line],
-  reason: Str,
-  later_farm_id: Int,
-  wanted: [Portion],
-  earlier_ticket: Str? = none,
-) {
-  correction_id = row.required(tx.execute_one<Int>("""
+  sold: Map<Int, Bushels>,
+) -> List<Portion> {
+  (reading, grade) = (load.reading.value, load.grade.value)
+  var wanted = loads.work_out_portions(edit tx, staff, load.id.value, reading, grade, sold)
+  for seller_id, bushels in sold { restating.keep_sold(edit wanted, seller_id, bushels) }
+  wanted
+}
+
+// Saves the correction's own record, without its lines, and returns its id.
+fn add_correction(edit tx: Tx, staff: Staff, earlier: Load, later: Load, reason: Str) -> Int {
+  earlier_ticket: Str? = if later.ticket != earlier.ticket { earlier.ticket } else { none }
+  row.required(tx.execute_one<Int>("""
     insert into {staff.corrections()}
       (load_id, reason, earlier_reading, earlier_ticket, later_farm_id, corrected_by)
     values (
-      {load.id}, {reason}, {AsText(load.reading.value)}, {earlier_ticket}, {later_farm_id},
-      {staff.user.id})
+      {earlier.id}, {reason}, {AsText(earlier.reading.value)}, {earlier_ticket},
+      {later.reading.value.farm_id}, {staff.user.id})
     returning id
     """))
+}
+
+// What has to be added to a load's `lines` to bring its portions to `wanted`. Those that belong to
+// a sale are left as they are.
+fn further_lines(lines: [Line], wanted: [Portion]) -> List<Portion> {
   recorded = lines
     .filter(line => line.entry.value.storage_sale_id is none)
     .map(line => line.entry.value.portion())
-  ledger.add_portions(
-    edit tx,
-    staff,
-    load.id.value,
-    restating.further_lines(recorded, wanted),
-    correction_id,
-  )
+  restating.further_lines(recorded, wanted)
 }
