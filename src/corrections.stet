@@ -13,10 +13,10 @@ import ./api { Paging, Reason, Voiding }
 import ./farms
 import ./ledger { Line }
 import ./loads { Load, LoadView, Reading, Ticket }
-import ./postings
 import ./rules/portions { Portion }
 import ./rules/restating
 import ./rules/units { Bushels, Percent, Pounds }
+import ./standing
 
 pub fn add_routes(edit router: http.Router<Bearer>) {
   router.query("GET /loads/:id/corrections", list_corrections)
@@ -159,7 +159,7 @@ fn adopt_current_postings(edit tx: Tx, staff: Staff, id: Int) {
 fn regraded(edit tx: Tx, staff: Staff, load: Load, changes: Changes) -> Load {
   reading = changes.applied_to(load.reading.value)
   farms.check_exists(edit tx, staff, reading.farm_id)
-  tables = postings.tables_seen_by_load(edit tx, staff, load.id.value, reading.delivered_on)
+  tables = standing.tables_seen_by_load(edit tx, staff, load.id.value, reading.delivered_on)
   Load {
     ..copy load,
     ticket: changes.ticket else load.ticket,

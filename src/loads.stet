@@ -14,11 +14,11 @@ import ./calendar
 import ./contracts { seen_by_loads }
 import ./farms
 import ./ledger { Line }
-import ./postings
 import ./rules/filling { OpenContract }
 import ./rules/grading { Grade, Tables }
 import ./rules/portions { AlreadySold, Market, NoCashPrice, Portion, Share }
 import ./rules/units { Bushels, Percent, Pounds }
+import ./standing
 
 pub fn add_routes(edit router: http.Router<Bearer>) {
   router.query("GET /loads", list_loads)
@@ -79,7 +79,7 @@ fn record_load(staff: Staff, edit tx: Tx, new: NewLoad) -> Created<LoadView> {
   reading = new.reading.value
   farms.check_takes_loads(edit tx, staff, reading.farm_id)
 
-  grade = reading.grade(postings.tables_on(edit tx, reading.delivered_on))
+  grade = reading.grade(standing.tables_on(edit tx, reading.delivered_on))
   id = tx.execute_one<Int>("""
     insert into {staff.loads()} (
       ticket, farm_id, delivered_on, gross_pounds, tare_pounds, moisture, damage,
@@ -154,12 +154,12 @@ pub fn work_out_portions(
 
   day = reading.delivered_on
   contracts = contracts_with_room(edit tx, staff, load_id, shares, day)
-  cash_price = postings.cash_price_seen_by_load(edit tx, staff, load_id, day)
+  cash_price = standing.cash_price_seen_by_load(edit tx, staff, load_id, day)
 
   portions.divide(grade, shares, Market { day, contracts, cash_price }) catch e {
     fail match e {
       AlreadySold(_) => stored_corn_sold()
-      NoCashPrice(_) => postings.no_cash_price()
+      NoCashPrice(_) => standing.no_cash_price()
     }
   }
 }

@@ -1,5 +1,5 @@
-// The tables, cash prices and storage rates that the manager posts. Each stands from its day until
-// the next. A recorded load goes on seeing the tables and prices of its own postings_version.
+// The routes by which a manager posts tables, cash prices and storage rates. Each stands from its
+// day until the next, and standing.stet looks them up.
 import error
 import format { Flat }
 import json { AsText, Json }
@@ -8,11 +8,12 @@ import time { Date }
 import server/db { Page, Tx }
 import server/http
 import server/verbs { Verbs }
-import ./access { Bearer, Manager, Staff, User }
+import ./access { Bearer, Manager, User }
 import ./api { Paging }
 import ./rules/charging { Rate }
 import ./rules/grading { Tables }
 import ./rules/units { Bid }
+import ./standing
 
 pub fn add_routes(edit router: http.Router<Bearer>) {
   // Each of a page's 200 postings can have thousands of rows.
@@ -32,22 +33,7 @@ pub fn add_routes(edit router: http.Router<Bearer>) {
   router.change("DELETE /storage-rates/:day", remove_storage_rate)
 }
 
-pub fn tables_on(edit tx: Tx, day: Date) -> Tables? {
-  found = try tx.one<AsText<Tables>>("""
-    select tables from {access.posted_tables()} where starts_on <= {day}
-    order by starts_on desc limit 1
-    """)
-  found.value
-}
-
-pub fn tables_seen_by_load(edit tx: Tx, staff: Staff, load_id: Int, day: Date) -> Tables? {
-  found = try tx.one<AsText<Tables>>("""
-    select tables from {staff.tables_history()} where starts_on <= {day}
-      and stood_in @> (select postings_version from {staff.loads()} where id = {load_id})
-    order by starts_on desc limit 1
-    """)
-  found.value
-}
+// ## Tables
 
 data TablesRow is Row { starts_on: Date, tables: AsText<Tables> }
 data DatedTables is Json { starts_on: Date, tables: Flat<Tables> }
@@ -59,7 +45,9 @@ fn list_tables(_: User, edit tx: Tx, paging: Paging) -> Page<DatedTables> {
   Page { items, next: page.next }
 }
 
-fn show_tables(_: User, edit tx: Tx, day: Date) -> Tables { error.found(tables_on(edit tx, day)) }
+fn show_tables(_: User, edit tx: Tx, day: Date) -> Tables {
+  error.found(standing.tables_on(edit tx, day))
+}
 
 fn post_tables(manager: Manager, edit tx: Tx, day: Date, tables: Tables) {
   tx.execute("""
@@ -72,24 +60,7 @@ fn remove_tables(manager: Manager, edit tx: Tx, day: Date) {
   tx.must_change("delete from {manager.posted_tables()} where starts_on = {day}")
 }
 
-pub fn cash_price_on(edit tx: Tx, day: Date) -> Bid? {
-  tx.one<Bid>("""
-    select price from {access.cash_prices()} where starts_on <= {day}
-    order by starts_on desc limit 1
-    """)
-}
-
-pub fn cash_price_seen_by_load(edit tx: Tx, staff: Staff, load_id: Int, day: Date) -> Bid? {
-  tx.one<Bid>("""
-    select price from {staff.price_history()} where starts_on <= {day}
-      and stood_in @> (select postings_version from {staff.loads()} where id = {load_id})
-    order by starts_on desc limit 1
-    """)
-}
-
-pub fn no_cash_price() -> error.Error {
-  error.conflict("No cash price is posted for that day.", code: "no_cash_price")
-}
+// ## Cash prices
 
 data DatedPrice is Json, Row { starts_on: Date, price: Bid }
 
@@ -100,7 +71,7 @@ fn list_cash_prices(_: User, edit tx: Tx, paging: Paging) -> Page<DatedPrice> {
 data CashPrice is Json { price: Bid }
 
 fn show_cash_price(_: User, edit tx: Tx, day: Date) -> CashPrice {
-  CashPrice { price: error.found(cash_price_on(edit tx, day)) }
+  CashPrice { price: error.found(standing.cash_price_on(edit tx, day)) }
 }
 
 fn post_cash_price(manager: Manager, edit tx: Tx, day: Date, new: CashPrice) {
@@ -114,6 +85,8 @@ fn remove_cash_price(manager: Manager, edit tx: Tx, day: Date) {
   tx.must_change("delete from {manager.cash_prices()} where starts_on = {day}")
 }
 
+// ## Storage rates
+
 data DatedRate is Json, Row { starts_on: Date, rate: Flat<Rate> }
 
 fn list_storage_rates(_: User, edit tx: Tx, paging: Paging) -> Page<DatedRate> {
@@ -121,10 +94,7 @@ fn list_storage_rates(_: User, edit tx: Tx, paging: Paging) -> Page<DatedRate> {
 }
 
 fn show_storage_rate(_: User, edit tx: Tx, day: Date) -> Rate {
-  error.found(tx.one<Rate>("""
-    select * from {access.storage_rates()} where starts_on <= {day}
-    order by starts_on desc limit 1
-    """))
+  error.found(standing.storage_rate_on(edit tx, day))
 }
 
 fn post_storage_rate(manager: Manager, edit tx: Tx, day: Date, rate: Rate) {

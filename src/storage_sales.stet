@@ -13,12 +13,12 @@ import ./access { Bearer, Manager, StorageSales, User }
 import ./api { BySeller, Paging, Voiding }
 import ./calendar
 import ./ledger { Line }
-import ./postings
 import ./rules/filling { OpenContract }
 import ./rules/portions { Market, NoCashPrice }
 import ./rules/selling { NotEnoughStored, Stored, Wanted }
 import ./rules/units { SignedBushels, Usd }
 import ./sellers
+import ./standing
 
 pub fn add_routes(edit router: http.Router<Bearer>) {
   router.query("GET /storage-sales", list_sales)
@@ -82,9 +82,9 @@ fn add_sale(manager: Manager, edit tx: Tx, new: NewSale) -> Created<SaleView> {
     select * from {manager.contracts()}
     where seller_id = {seller_id} and remaining > 0 and deadline >= {sold_on}
     """)
-  market = Market { day: sold_on, contracts, cash_price: postings.cash_price_on(edit tx, sold_on) }
+  market = Market { day: sold_on, contracts, cash_price: standing.cash_price_on(edit tx, sold_on) }
   sold = selling.sell(taken, seller_id, market) catch NoCashPrice(_) {
-    fail postings.no_cash_price()
+    fail standing.no_cash_price()
   }
 
   id = row.required(tx.execute_one<Int>("""
@@ -96,7 +96,8 @@ fn add_sale(manager: Manager, edit tx: Tx, new: NewSale) -> Created<SaleView> {
   Created(show_sale(manager.user, edit tx, id))
 }
 
-// A load that came in before any rate is kept for nothing.
+// Each load gets the rate that `standing.storage_rate_on` would give for its day, but in one query
+// for them all. A load that came in before any rate is kept for nothing.
 fn stored_loads(edit tx: Tx, manager: Manager, seller_id: Int) -> List<Stored> {
   tx.all<Stored>("""
     select load_id, delivered_on, discount, stored.bushels,
