@@ -23,9 +23,13 @@ pub fn with_server(settings: [Str] = [], scene: fn()) {
   test_db.run(main.main, database.Migrations.steps, settings: settings, scene)
 }
 
-// Starts the server on a database that has these rows, and has run only the first few migrations.
-pub fn with_upgrade(steps_run: Size, inserts: [sql.Sql], scene: fn()) {
-  test_db.run(main.main, database.Migrations.steps[..steps_run], inserts: inserts, scene)
+// Starts the server on a database that has these rows, and has run only the steps `before` this
+// one.
+pub fn with_upgrade(before: db.Step, inserts: [sql.Sql], scene: fn()) {
+  steps = database.Migrations.steps
+  at = steps.find_where(step => step.statement() == before.statement())
+    else panic("database.stet lists every step")
+  test_db.run(main.main, steps[..at], inserts: inserts, scene)
 }
 
 // Lets a test write a JSON object with single quotes, and without its outer braces.

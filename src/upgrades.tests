@@ -3,6 +3,10 @@ import keys
 import sql
 import server/scenarios
 import server/test_db
+import ./migrations/contracts
+import ./migrations/people
+import ./migrations/postings
+import ./migrations/settlements
 import ./scene {
   amend, ann, as_seller, bo, columns, correct, lines, manager, new_contract, october, post_tables,
   reapply, reasons, sell, set_cash_price, set_storage_rate, settle, with_token, with_upgrade,
@@ -16,16 +20,20 @@ test "an upgrade ends a token that was stored for the admin, and no other" {
     "update account set token_hash = sha256('a spare admin token')",
     "insert into account values (2, 'Di', 'manager', sha256('the token that Di has'))",
   ]
-  with_upgrade(steps_run: 24, inserts, () => {
+  with_upgrade(before: people.admin_has_no_stored_token, inserts, () => {
     expect with_token("spare", "a spare admin token").get("/accounts").status() == 401
     expect with_token("Di", "the token that Di has").get("/accounts").status() == 200
   })
 }
 
 test "an upgrade takes each seller's choice to have stood for all earlier loads" {
-  with_upgrade(steps_run: 25, ["insert into seller values (1, 'Ann', 'cash')"], () => {
-    expect test_db.rows("select * from choice_history") == [["1", "0", "cash"]]
-  })
+  with_upgrade(
+    before: people.create_choice_history,
+    ["insert into seller values (1, 'Ann', 'cash')"],
+    () => {
+      expect test_db.rows("select * from choice_history") == [["1", "0", "cash"]]
+    },
+  )
 }
 
 // Ann and Bo each farm alone. Her truck put 400 bushels on a contract at $5, which is now at $6.
@@ -47,7 +55,7 @@ const old_rows: sql.Sql = """
   """
 
 test "a load from before the upgrade sees contracts as they stood at the upgrade" {
-  with_upgrade(steps_run: 26, [old_rows], () => {
+  with_upgrade(before: contracts.create_contract_history, [old_rows], () => {
     amend(1, "'price': 7")
     _ = new_contract(ann, 1000, 3, october.until("2026-10-20"))
     expect lines(correct(1, "'damage': 1"))[2..]
@@ -56,13 +64,17 @@ test "a load from before the upgrade sees contracts as they stood at the upgrade
 }
 
 test "a load from before the upgrade sees tables and prices as they stood at the upgrade" {
-  with_upgrade(steps_run: 26, [old_rows, "update cash_price set price = 4.5"], () => {
-    set_cash_price(each("2026-09-01", "2026-10-05"), 9)
-    post_tables("2026-09-01")
-    expect correct(1, "'moisture': 18").text_at("code") == "too_wet"
-    expect lines(reapply(1)).filter(line => line.contains("cash"))[1..]
-      == ["Ann cash -600.00 $-2400.00", "Ann cash 600.00 $2700.00"]
-  })
+  with_upgrade(
+    before: contracts.create_contract_history,
+    [old_rows, "update cash_price set price = 4.5"],
+    () => {
+      set_cash_price(each("2026-09-01", "2026-10-05"), 9)
+      post_tables("2026-09-01")
+      expect correct(1, "'moisture': 18").text_at("code") == "too_wet"
+      expect lines(reapply(1)).filter(line => line.contains("cash"))[1..]
+        == ["Ann cash -600.00 $-2400.00", "Ann cash 600.00 $2700.00"]
+    },
+  )
 }
 
 test "an upgrade finds whom each earlier correction concerns" {
@@ -73,7 +85,7 @@ test "an upgrade finds whom each earlier correction concerns" {
     from (values ('one', 1), ('two', 1), ('three', 2), ('four', 2)) given (reason, farm_id),
       (select delivered_on, gross_pounds, tare_pounds, moisture, damage from load) reading
     """
-  with_upgrade(steps_run: 26, [old_rows, corrections], () => {
+  with_upgrade(before: contracts.create_contract_history, [old_rows, corrections], () => {
     expect reasons(as_seller(ann)) == ["one", "two", "four"]
     expect reasons(as_seller(bo)) == ["two", "three", "four"]
   })
@@ -88,7 +100,7 @@ test "corn that was stored and settled before there were sales can be sold" {
     insert into line values (default, 2, 2, 'storage', null, 1000, null, null, 0, 1);
     end $$
     """
-  with_upgrade(steps_run: 30, [old_rows, stored], () => {
+  with_upgrade(before: postings.create_storage_rate, [old_rows, stored], () => {
     set_storage_rate("2026-10-01", 0.002, 10)
     expect sell(bo, 1000).json_at("amount") == "3900.00"
     expect settle(bo).json_at("storage_charges") == "100.00"
@@ -131,7 +143,7 @@ const old_settlements: sql.Sql = """
   """
 
 test "a settlement from before the upgrade shows its loads as they stood when it was made" {
-  with_upgrade(steps_run: 41, [old_settlements], () => {
+  with_upgrade(before: settlements.create_settled_ticket, [old_settlements], () => {
     seller = as_seller(ann)
     names: List<Str> = ["delivered_on", "tare_pounds", "moisture", "damage", "stored_bushels"]
     expect [1, 2, 3].map(id => columns(seller.get("/settlements/{id}"), names)) == [
