@@ -9,34 +9,12 @@ from concurrent.futures import ThreadPoolExecutor
 from contextlib import suppress
 from fractions import Fraction
 
+from office import add_contract, add_farm, add_seller, contract_body, correct, deliver, sell, settle
 from served import ADMIN_TOKEN, PORTS, NotFound, Refused, call, items, send, two_servers
 
 
 def october(day):
     return f"2020-10-{day:02}"
-
-
-def add_seller(excess):
-    return call("POST", "/sellers", {"name": "A seller", "excess": excess})["id"]
-
-
-def add_farm(tenant, landlords):
-    shares = [{"seller_id": seller, "percent": percent} for seller, percent in landlords.items()]
-    return call("POST", "/farms", {"name": "A farm", "tenant_id": tenant, "landlords": shares})["id"]
-
-
-def add_contract(seller, bushels, price, opens_on, deadline):
-    terms = {"bushels": bushels, "price": price, "opens_on": opens_on, "deadline": deadline}
-    return call("POST", "/contracts", {"seller_id": seller, **terms})
-
-
-def deliver(ticket, farm, day, net, moisture=15, port=PORTS[0]):
-    reading = {"gross_pounds": net, "tare_pounds": 0, "moisture": moisture, "damage": 0}
-    return call("POST", "/loads", {"ticket": ticket, "farm_id": farm, "delivered_on": day, **reading}, port)
-
-
-def sell(seller, bushels, day, port=PORTS[0]):
-    return call("POST", "/storage-sales", {"seller_id": seller, "bushels": bushels, "sold_on": day}, port)
 
 
 def void_sale(sale, port=PORTS[0]):
@@ -58,7 +36,8 @@ def settlements_match_a_model():
     contracts = []
     for seller in [tenant, landlord] * 12:
         first, last = sorted(october(rng.randint(1, 31)) for _ in range(2))
-        contracts.append(add_contract(seller, rng.randint(500, 5000), rng.randint(1600, 2000) / 400, first, last))
+        terms = contract_body(seller, rng.randint(500, 5000), rng.randint(1600, 2000) / 400, first, last)
+        contracts.append(call("POST", "/contracts", terms))
 
     owed, stored = Counter(), Counter()
     for number in range(150):
@@ -68,8 +47,8 @@ def settlements_match_a_model():
         is_misread = rng.random() < 0.2
         load = deliver(f"model-{number}", farm, day, 41_111 if is_misread else net, 18 if is_wet else 15)
         if is_misread:
-            call("POST", "/settlements", {"seller_id": tenant})
-            call("POST", f"/loads/{load['id']}/corrections", {"reason": "misread", "gross_pounds": net})
+            settle(tenant)
+            correct(load["id"], "misread", gross_pounds=net)
 
         bushels = to_hundredths(Fraction(net, 56) * (Fraction("0.93") if is_wet else 1))
         discount = Fraction("0.2") if is_wet else 0
@@ -89,7 +68,7 @@ def settlements_match_a_model():
     for contract in contracts:
         assert call("GET", f"/contracts/{contract['id']}")["remaining"] == contract["remaining"]
     for seller in [tenant, landlord]:
-        call("POST", "/settlements", {"seller_id": seller})
+        settle(seller)
         settlements = call("GET", f"/settlements?seller_id={seller}")["items"]
         assert sum(each["amount"] for each in settlements) == owed[seller]
         assert sum(each["stored_bushels"] for each in settlements) == stored[seller]
@@ -102,7 +81,7 @@ def settlements_match_a_model():
 def four_scales_fill_contracts_in_order():
     tenant = add_seller("cash")
     farm = add_farm(tenant, {})
-    late, early = [add_contract(tenant, 30_500, 5, october(1), october(day))["id"] for day in [31, 20]]
+    late, early = [add_contract(tenant, 30_500, 5, october(1), october(day)) for day in [31, 20]]
     with ThreadPoolExecutor(4) as scales:
         list(scales.map(lambda n: deliver(f"race-{n}", farm, october(5), 56_000, port=PORTS[n % 2]), range(80)))
 
@@ -132,7 +111,7 @@ def check_rows_against_lines(settlements, lines, percent):
 def the_office_works_while_the_scales_do():
     tenant, landlord = add_seller("cash"), add_seller("cash")
     farm = add_farm(tenant, {landlord: 40})
-    contracts = [add_contract(tenant, 8000, 5, october(1), october(day))["id"] for day in [31, 20]]
+    contracts = [add_contract(tenant, 8000, 5, october(1), october(day)) for day in [31, 20]]
     loads = [deliver(f"early-{n}", farm, october(5), 56_000)["id"] for n in range(20)]
 
     # The database checks each of these as it commits, so one that broke a rule would get a 500.
@@ -144,11 +123,11 @@ def the_office_works_while_the_scales_do():
             if n % 5 == 0:
                 call("PATCH", f"/contracts/{contracts[n % 2]}", {"bushels": 8000 + 100 * n}, port)
             elif n % 5 == 1:
-                call("POST", "/settlements", {"seller_id": tenant}, port)
+                settle(tenant, port)
             elif n % 10 == 2:
                 call("POST", f"/loads/{load}/void", {"reason": "keyed twice"}, port)
             else:
-                call("POST", f"/loads/{load}/corrections", {"reason": "misread", "gross_pounds": 28_000}, port)
+                correct(load, "misread", port, gross_pounds=28_000)
         except Refused as refusal:
             assert str(refusal) in ["load_void", "nothing_to_settle", "already_delivered"], refusal
 
@@ -158,7 +137,7 @@ def the_office_works_while_the_scales_do():
     # In any order, that leaves 100 loads of 100 bushels and 10 of 500. This one makes 16,000.
     deliver("last", farm, october(5), 56_000)
     for seller, percent, share in [(tenant, 60, 9600), (landlord, 40, 6400)]:
-        call("POST", "/settlements", {"seller_id": seller})
+        settle(seller)
         settlements, lines = items(f"/settlements?seller_id={seller}"), items(f"/lines?seller_id={seller}")
         assert sum(each["sold_bushels"] for each in settlements) == share
         assert sum(each["line_count"] for each in settlements) == len(lines)
@@ -170,7 +149,7 @@ def the_office_works_while_the_scales_do():
 def loads_keep_the_terms_that_they_raced_with():
     sellers = [add_seller("cash") for _ in range(3)]
     farm = add_farm(sellers[0], {seller: 25 for seller in sellers[1:]})
-    contracts = [add_contract(seller, 1_000_000, 5, october(1), october(31))["id"] for seller in sellers]
+    contracts = [add_contract(seller, 1_000_000, 5, october(1), october(31)) for seller in sellers]
 
     def work(n):
         if n % 10 == 0:
@@ -183,7 +162,7 @@ def loads_keep_the_terms_that_they_raced_with():
 
     assert not [load for load in items("/waiting-loads") if load["farm_id"] == farm]
     for load in loads:
-        assert call("POST", f"/loads/{load['id']}/corrections", {"reason": "checked"}) == load
+        assert correct(load["id"], "checked") == load
 
 
 def loads_keep_the_postings_that_they_raced_with():
@@ -205,7 +184,7 @@ def loads_keep_the_postings_that_they_raced_with():
         loads = list(clerks.map(work, range(100)))
 
     for load in loads:
-        assert call("POST", f"/loads/{load['id']}/corrections", {"reason": "checked"}) == load
+        assert correct(load["id"], "checked") == load
 
 
 def one_load_gets_each_ticket():
@@ -218,7 +197,7 @@ def one_load_gets_each_ticket():
         try:
             if n % 4 in [0, 3]:
                 return deliver(ticket, farm, october(5), 56_000, port=port)
-            return call("POST", f"/loads/{loads[n]}/corrections", {"reason": "mistyped", "ticket": ticket}, port)
+            return correct(loads[n], "mistyped", port, ticket=ticket)
         except Refused as refusal:
             assert str(refusal) == "duplicate_ticket", refusal
 
@@ -231,13 +210,13 @@ def sales_race_with_voids_and_corrections():
     seller = add_seller("storage")
     farm = add_farm(seller, {})
     loads = [deliver(f"stored-{n}", farm, october(5), 56_000)["id"] for n in range(20)]
-    contract = add_contract(seller, 5000, 5, october(10), october(10))["id"]
+    contract = add_contract(seller, 5000, 5, october(10), october(10))
 
     def work(n):
         port = PORTS[n % 2]
         try:
             if n % 3 == 0:
-                call("POST", f"/loads/{loads[n // 6]}/corrections", {"reason": "misread", "gross_pounds": 28_000}, port)
+                correct(loads[n // 6], "misread", port, gross_pounds=28_000)
             elif n % 6 == 1:
                 void_sale(sell(seller, 700, october(10), port), port)
             else:
@@ -254,7 +233,7 @@ def sales_race_with_voids_and_corrections():
     assert min(left) >= 0 and sum(left) < 1100
     assert sold + in_storage(seller) == sum(load["bushels"] for load in views)
     on_contract = call("GET", f"/contracts/{contract}")["delivered"]
-    assert call("POST", "/settlements", {"seller_id": seller})["amount"] == 5 * on_contract + 4 * (sold - on_contract)
+    assert settle(seller)["amount"] == 5 * on_contract + 4 * (sold - on_contract)
 
 
 def within_ten_seconds(step):
@@ -279,9 +258,9 @@ def a_thousand_loads_are_sold_at_once():
         sale = within_ten_seconds(lambda: sell(seller, 1_000_000, day))
         assert (sale["amount"], in_storage(seller)) == (amount, 0)
         assert items(f"/lines?storage_sale_id={sale['id']}") == sale["lines"]
-        assert call("POST", "/settlements", {"seller_id": seller})["storage_charges"] == 100_000
+        assert settle(seller)["storage_charges"] == 100_000
         assert (within_ten_seconds(lambda: void_sale(sale))["amount"], in_storage(seller)) == (0, 1_000_000)
-        assert call("POST", "/settlements", {"seller_id": seller})["amount"] == -amount
+        assert settle(seller)["amount"] == -amount
         for _ in range(100):
             add_contract(seller, 10_001, 5, day, day)
 
@@ -291,7 +270,7 @@ def a_thousand_loads_are_settled_at_once():
     farm = add_farm(seller, {})
     tickets = [deliver(f"cash-{n}", farm, october(5), 56_000)["ticket"] for n in range(1000)]
 
-    made = within_ten_seconds(lambda: call("POST", "/settlements", {"seller_id": seller}))
+    made = within_ten_seconds(lambda: settle(seller))
     assert [row["ticket"] for row in made["loads"]] == tickets
     assert sum(row["amount"] for row in made["loads"]) == made["amount"] == 4_000_000
     assert within_ten_seconds(lambda: call("GET", f"/settlements/{made['id']}")) == made
@@ -317,7 +296,7 @@ def the_largest_inputs_work():
     call("PUT", "/tables/2020-11-01", {"moisture": rows, "damage": [{"up_to": 100}]})
     sellers = [add_seller("cash") for _ in range(101)]
     farm = add_farm(sellers[0], {seller: 0.9901 for seller in sellers[1:]})
-    firsts = [add_contract(seller, 0.01, 1000, "0001-01-01", "2020-11-01")["id"] for seller in sellers]
+    firsts = [add_contract(seller, 0.01, 1000, "0001-01-01", "2020-11-01") for seller in sellers]
     for seller in sellers:
         add_contract(seller, 100_000_000, 1000, "0001-01-01", "9999-12-31")
 
@@ -331,8 +310,7 @@ def the_largest_inputs_work():
     assert items(f"/waiting-loads?seller_id={sellers[-1]}")[0]["id"] == load["id"]
     for use_current, amount in [(False, 17_857_140), (True, 8_928_570)]:
         options = {"use_current_contracts": use_current, "use_current_postings": use_current}
-        changes = {"reason": "x" * 500, "ticket": "y" * 40, **options}
-        corrected = call("POST", f"/loads/{load['id']}/corrections", changes)
+        corrected = correct(load["id"], "x" * 500, ticket="y" * 40, **options)
         assert sum(line["amount"] for line in corrected["lines"]) == amount
         assert load["id"] not in [each["id"] for each in items("/waiting-loads")]
 

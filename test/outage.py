@@ -11,6 +11,7 @@ import threading
 from pathlib import Path
 from urllib.parse import urlsplit
 
+import office
 from served import PORTS, call, send, two_servers
 
 
@@ -57,39 +58,27 @@ TABLES = {"moisture": [{"up_to": 15}], "damage": [{"up_to": 5}]}
 POSTINGS = {"tables": TABLES, "cash-prices": {"price": 4}, "storage-rates": {"per_day": 0.002, "free_days": 0}}
 REASON = {"reason": "misread"}
 
-
-def add(path, body):
-    return call("POST", path, body)["id"]
-
-
-def account():
-    return add("/accounts", {"name": "A manager", "role": "manager"})
+# These are the first of their kinds to be added. The tenant chose cash, and the landlord storage.
+TENANT, LANDLORD, FARM, CONTRACT = 1, 2, 1, 1
+TERMS = office.contract_body(TENANT, 10, 5, DAY, DAY)
+SALE = office.sale_body(LANDLORD, 1, "2020-12-04")
 
 
-def farm():
-    return add("/farms", {"name": "A farm", "tenant_id": 1, "landlords": [{"seller_id": 2, "percent": 40}]})
-
-
-def terms():
-    return {"seller_id": 1, "bushels": 10, "price": 5, "opens_on": DAY, "deadline": DAY}
-
-
-def truck():
-    reading = {"gross_pounds": 56_000, "tare_pounds": 0, "moisture": 15, "damage": 0}
-    return {"ticket": f"T{next(numbers)}", "farm_id": 1, "delivered_on": DAY, **reading}
+def truck(net=56_000):
+    return office.load_body(f"T{next(numbers)}", FARM, DAY, net)
 
 
 def load():
-    return add("/loads", truck())
+    return call("POST", "/loads", truck())["id"]
 
 
-def corn():
-    return {"seller_id": 2, "bushels": 1, "sold_on": "2020-12-04"}
+def sale():
+    return call("POST", "/storage-sales", SALE)["id"]
 
 
 def unsettled():
     load()
-    return {"seller_id": 1}
+    return {"seller_id": TENANT}
 
 
 def posting(name):
@@ -98,27 +87,27 @@ def posting(name):
 
 
 def mending():
-    return {**REASON, **truck(), "gross_pounds": 28_000, "use_current_contracts": True, "use_current_postings": True}
+    return {**REASON, **truck(net=28_000), "use_current_contracts": True, "use_current_postings": True}
 
 
 # Each gives what goes in its route's path, and a body. It's called afresh for each try.
 WRITES = {
-    "POST /accounts": lambda: (None, {"name": "A seller", "role": "seller", "seller_id": 1}),
-    "POST /accounts/:id/token": lambda: (account(), None),
-    "DELETE /accounts/:id/token": lambda: (account(), None),
+    "POST /accounts": lambda: (None, office.account_body("seller", seller_id=TENANT)),
+    "POST /accounts/:id/token": lambda: (office.add_account("manager"), None),
+    "DELETE /accounts/:id/token": lambda: (office.add_account("manager"), None),
     "POST /sellers": lambda: (None, {"name": "A seller"}),
-    "PUT /sellers/:id/excess": lambda: (1, {"excess": "cash"}),
-    "POST /farms": lambda: (None, {"name": "A farm", "tenant_id": 1}),
-    "POST /farms/:id/retire": lambda: (farm(), None),
+    "PUT /sellers/:id/excess": lambda: (TENANT, {"excess": "cash"}),
+    "POST /farms": lambda: (None, office.farm_body(TENANT, {})),
+    "POST /farms/:id/retire": lambda: (office.add_farm(TENANT, {LANDLORD: 40}), None),
     **{f"PUT /{name}/:day": lambda body=body: (DAY, body) for name, body in POSTINGS.items()},
     **{f"DELETE /{name}/:day": lambda name=name: (posting(name), None) for name in POSTINGS},
-    "POST /contracts": lambda: (None, terms()),
-    "PATCH /contracts/:id": lambda: (1, {"price": 6}),
+    "POST /contracts": lambda: (None, TERMS),
+    "PATCH /contracts/:id": lambda: (CONTRACT, {"price": 6}),
     "POST /loads": lambda: (None, truck()),
     "POST /loads/:id/corrections": lambda: (load(), mending()),
     "POST /loads/:id/void": lambda: (load(), REASON),
-    "POST /storage-sales": lambda: (None, corn()),
-    "POST /storage-sales/:id/void": lambda: (add("/storage-sales", corn()), REASON),
+    "POST /storage-sales": lambda: (None, SALE),
+    "POST /storage-sales/:id/void": lambda: (sale(), REASON),
     "POST /settlements": lambda: (None, unsettled()),
 }
 
@@ -150,15 +139,15 @@ relay = Relay(os.environ["DATABASE_URL"])
 
 # With one connection, which each cut replaces, each try sends much the same messages.
 with two_servers(DATABASE_URL=relay.url(), SQL_POOL="1"):
-    token = call("POST", f"/accounts/{account()}/token")["token"]  # Unlike the admin's, it's looked up.
+    token = office.issue_token(office.add_account("manager"))  # Unlike the admin's, it's looked up.
     for name, body in POSTINGS.items():
         call("PUT", f"/{name}/{DAY}", body)
-    for excess in ["cash", "storage"]:
-        add("/sellers", {"name": "A seller", "excess": excess})
-    farm()
-    add("/contracts", terms())
-    add("/settlements", unsettled())
-    add("/storage-sales", corn())
+    assert (office.add_seller("cash"), office.add_seller("storage")) == (TENANT, LANDLORD)
+    assert office.add_farm(TENANT, {LANDLORD: 40}) == FARM
+    assert office.add_contract(**TERMS) == CONTRACT
+    load()
+    office.settle(TENANT)
+    sale()
 
     for route in routes():
         statuses = list(itertools.takewhile(bool, (status_if_cut(route, after) for after in itertools.count())))

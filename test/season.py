@@ -7,6 +7,7 @@ from collections import Counter
 from fractions import Fraction
 from urllib.parse import urlencode
 
+import office
 from model import CENT, Elevator, Line, stored, totals
 from served import ADMIN_TOKEN, NotFound, Refused, call, items, two_servers
 
@@ -162,7 +163,7 @@ def sell():
     day, seller = any_day(), rng.choice([id for id in tokens if any(load.in_storage(id) for load in model.loads)] or [1])
     parts = [load.in_storage(seller) for load in model.loads if load.reading["delivered_on"] <= day]
     choices = [sum(parts), sum(parts) + CENT, max(parts, default=0), number(0, 2, 2), number(1, 300, 2), number(1, 900, 2)]
-    body = {"seller_id": seller, "bushels": max(rng.choice(choices), CENT), "sold_on": day}
+    body = office.sale_body(seller, max(rng.choice(choices), CENT), day)
     change_sale(lambda: model.sell(**body), "/storage-sales", body)
 
 
@@ -175,10 +176,9 @@ def void_sale():
 
 def add_seller():
     excess = rng.choice(["cash", "storage"])
-    id = call("POST", "/sellers", {"name": "A seller", "excess": excess})["id"]
+    id = office.add_seller(excess)
     model.excess[id], model.open_lines[id] = excess, []
-    account = call("POST", "/accounts", {"name": "A seller", "role": "seller", "seller_id": id})
-    tokens[id] = call("POST", f"/accounts/{account['id']}/token")["token"]
+    tokens[id] = office.issue_token(office.add_account("seller", seller_id=id))
 
 
 def choose_excess():
@@ -190,9 +190,8 @@ def choose_excess():
 def add_farm():
     percents = rng.choice([[], [50], [25, 25], [Fraction("33.3333")] * 2, [number(1, 30, 4) for _ in range(3)]])
     tenant, *owners = rng.sample(list(tokens), len(percents) + 1)
-    landlords = [{"seller_id": seller, "percent": percent} for seller, percent in zip(owners, percents)]
-    id = call("POST", "/farms", {"name": "A farm", "tenant_id": tenant, "landlords": landlords})["id"]
-    model.farms[id] = {tenant: 100 - sum(percents), **dict(zip(owners, percents))}
+    landlords = dict(zip(owners, percents))
+    model.farms[office.add_farm(tenant, landlords)] = {tenant: 100 - sum(percents), **landlords}
 
 
 def change_lease():
@@ -205,7 +204,7 @@ def change_lease():
 
 def add_contract():
     terms = {"seller_id": rng.choice(list(tokens)), **any_terms()}
-    model.contracts[call("POST", "/contracts", terms)["id"]] = terms
+    model.contracts[office.add_contract(**terms)] = terms
 
 
 def amend():
