@@ -6,7 +6,7 @@ import random
 import time
 from collections import Counter
 from concurrent.futures import ThreadPoolExecutor
-from contextlib import suppress
+from contextlib import contextmanager, suppress
 from fractions import Fraction
 
 from office import add_contract, add_farm, add_seller, contract_body, correct, deliver, sell, settle
@@ -23,6 +23,20 @@ def void_sale(sale, port=PORTS[0]):
 
 def in_storage(seller):
     return call("GET", f"/sellers/{seller}/balance")["stored_bushels"]
+
+
+def race(count, work):
+    """Has four clerks at once call `work(n, port)` for each n, on each server in turn. Returns the results in order."""
+    with ThreadPoolExecutor(4) as clerks:
+        return list(clerks.map(lambda n: work(n, PORTS[n % 2]), range(count)))
+
+
+@contextmanager
+def may_be_refused(*codes):
+    try:
+        yield
+    except Refused as refusal:
+        assert str(refusal) in codes, refusal
 
 
 def to_hundredths(number):
@@ -82,8 +96,7 @@ def four_scales_fill_contracts_in_order():
     tenant = add_seller("cash")
     farm = add_farm(tenant, {})
     late, early = [add_contract(tenant, 30_500, 5, october(1), october(day)) for day in [31, 20]]
-    with ThreadPoolExecutor(4) as scales:
-        list(scales.map(lambda n: deliver(f"race-{n}", farm, october(5), 56_000, port=PORTS[n % 2]), range(80)))
+    race(80, lambda n, port: deliver(f"race-{n}", farm, october(5), 56_000, port=port))
 
     applied = Counter()
     for line in items(f"/lines?seller_id={tenant}"):
@@ -115,11 +128,11 @@ def the_office_works_while_the_scales_do():
     loads = [deliver(f"early-{n}", farm, october(5), 56_000)["id"] for n in range(20)]
 
     # The database checks each of these as it commits, so one that broke a rule would get a 500.
-    def work(n):
-        load, port = loads[n // 5], PORTS[n % 2]
+    def work(n, port):
+        load = loads[n // 5]
         deliver(f"busy-{n}", farm, october(5), 5600, port=port)
         call("PUT", f"/sellers/{landlord}/excess", {"excess": "cash"}, port)
-        try:
+        with may_be_refused("load_void", "nothing_to_settle", "already_delivered"):
             if n % 5 == 0:
                 call("PATCH", f"/contracts/{contracts[n % 2]}", {"bushels": 8000 + 100 * n}, port)
             elif n % 5 == 1:
@@ -128,11 +141,8 @@ def the_office_works_while_the_scales_do():
                 call("POST", f"/loads/{load}/void", {"reason": "keyed twice"}, port)
             else:
                 correct(load, "misread", port, gross_pounds=28_000)
-        except Refused as refusal:
-            assert str(refusal) in ["load_void", "nothing_to_settle", "already_delivered"], refusal
 
-    with ThreadPoolExecutor(4) as clerks:
-        list(clerks.map(work, range(100)))
+    race(100, work)
 
     # In any order, that leaves 100 loads of 100 bushels and 10 of 500. This one makes 16,000.
     deliver("last", farm, october(5), 56_000)
@@ -151,14 +161,13 @@ def loads_keep_the_terms_that_they_raced_with():
     farm = add_farm(sellers[0], {seller: 25 for seller in sellers[1:]})
     contracts = [add_contract(seller, 1_000_000, 5, october(1), october(31)) for seller in sellers]
 
-    def work(n):
+    def work(n, port):
         if n % 10 == 0:
             add_contract(sellers[n % 3], 700, 3, october(1), october(20))
-        call("PATCH", f"/contracts/{contracts[n % 3]}", {"price": Fraction(500 + n, 100)}, PORTS[n % 2])
-        return deliver(f"terms-{n}", farm, october(5), 56_000, port=PORTS[n % 2])
+        call("PATCH", f"/contracts/{contracts[n % 3]}", {"price": Fraction(500 + n, 100)}, port)
+        return deliver(f"terms-{n}", farm, october(5), 56_000, port=port)
 
-    with ThreadPoolExecutor(4) as clerks:
-        loads = list(clerks.map(work, range(100)))
+    loads = race(100, work)
 
     assert not [load for load in items("/waiting-loads") if load["farm_id"] == farm]
     for load in loads:
@@ -168,8 +177,8 @@ def loads_keep_the_terms_that_they_raced_with():
 def loads_keep_the_postings_that_they_raced_with():
     farm, day = add_farm(add_seller("cash"), {}), "2020-11-15"
 
-    def work(n):
-        port, moisture = PORTS[n % 2], [{"up_to": 20, "shrink": Fraction(n, 100)}]
+    def work(n, port):
+        moisture = [{"up_to": 20, "shrink": Fraction(n, 100)}]
         name, posting = [
             ("cash-prices", {"price": Fraction(500 + n, 100)}),
             ("tables", {"moisture": moisture, "damage": [{"up_to": 5}]}),
@@ -180,8 +189,7 @@ def loads_keep_the_postings_that_they_raced_with():
             call("DELETE", f"/{name}/{day}", port=port)
         return load
 
-    with ThreadPoolExecutor(4) as clerks:
-        loads = list(clerks.map(work, range(100)))
+    loads = race(100, work)
 
     for load in loads:
         assert correct(load["id"], "checked") == load
@@ -192,17 +200,14 @@ def one_load_gets_each_ticket():
     loads = [deliver(f"mistyped-{n}", farm, october(5), 56_000)["id"] for n in range(100)]
 
     # Two corrections and two new loads want each ticket.
-    def work(n):
-        ticket, port = f"wanted-{n // 4}", PORTS[n % 2]
-        try:
+    def work(n, port):
+        ticket = f"wanted-{n // 4}"
+        with may_be_refused("duplicate_ticket"):
             if n % 4 in [0, 3]:
                 return deliver(ticket, farm, october(5), 56_000, port=port)
             return correct(loads[n], "mistyped", port, ticket=ticket)
-        except Refused as refusal:
-            assert str(refusal) == "duplicate_ticket", refusal
 
-    with ThreadPoolExecutor(4) as clerks:
-        tickets = [load["ticket"] for load in clerks.map(work, range(100)) if load]
+    tickets = [load["ticket"] for load in race(100, work) if load]
     assert tickets == [f"wanted-{n}" for n in range(25)], tickets
 
 
@@ -212,20 +217,16 @@ def sales_race_with_voids_and_corrections():
     loads = [deliver(f"stored-{n}", farm, october(5), 56_000)["id"] for n in range(20)]
     contract = add_contract(seller, 5000, 5, october(10), october(10))
 
-    def work(n):
-        port = PORTS[n % 2]
-        try:
+    def work(n, port):
+        with may_be_refused("not_enough_stored", "stored_corn_sold"):
             if n % 3 == 0:
                 correct(loads[n // 6], "misread", port, gross_pounds=28_000)
             elif n % 6 == 1:
                 void_sale(sell(seller, 700, october(10), port), port)
             else:
                 sell(seller, 400, october(10), port)
-        except Refused as refusal:
-            assert str(refusal) in ["not_enough_stored", "stored_corn_sold"], refusal
 
-    with ThreadPoolExecutor(4) as clerks:
-        list(clerks.map(work, range(120)))
+    race(120, work)
 
     sold = sum(sale["bushels"] for sale in items(f"/storage-sales?seller_id={seller}") if not sale["is_void"])
     views = [call("GET", f"/loads/{id}") for id in loads]
