@@ -1,24 +1,38 @@
 # Corn Contracts and Loads
 
-A grain elevator's HTTP service, on Postgres. Scale operators record truckloads. The service turns
-each into payable bushels by the elevator's tables, divides it between the tenant and any landlords,
-fills each seller's contracts, and stores or sells the rest. The manager sells corn out of storage,
-settles with sellers, and sees which contracts are likely to finish short. NOTES.md has the finer
-rules and open questions.
+This is an HTTP service for a grain elevator, a business that buys and stores corn. Farmers agree
+months ahead to deliver corn at a set price. At harvest, scale operators record each truck. The
+service turns the load into payable bushels, divides it between the tenant and any landlords, fills
+each one's contracts, and stores or sells the rest. The manager sells corn out of storage, settles
+with the sellers, and sees which contracts are likely to finish short. The data is kept in Postgres.
 
-## Running it
-It needs a Postgres database, version 14 or later, and creates its own tables.
+NOTES.md has the finer rules, and AGENTS.md says how to work on the code.
 
-    stet build
-    export ADMIN_TOKEN=$(openssl rand -hex 16)
-    DATABASE_URL=postgres://elevator@localhost/elevator TIME_ZONE=America/Chicago tmp/main &
-
-`ADMIN_TOKEN` signs in the first manager. The API can't replace or revoke it, so to do that, restart
-each copy with a new one. `TIME_ZONE` says what day it is, and is UTC if unset.
-`HOST` and `PORT` default to 127.0.0.1 and 8080. Several copies can share a database.
+## The words that it uses
+- A **seller** is a farmer or a landlord. A **farm** says what percentage of its crop each one gets,
+  and that never changes.
+- A **load** is one truck's corn, and its **ticket** is the number that the scale gave it.
+- A **contract** is a seller's promise to deliver some bushels, at a price, within a period. It's
+  **eligible** for that seller's corn on any day of the period, and its **room** is what's still
+  owed. Corn that no contract takes is **excess**, which is stored or sold for cash as they choose.
+- A **posting** is something that the manager announces for a day, and that stands until the next
+  of its kind. The kinds are the moisture and damage tables, a cash price and a storage rate.
+- A **line** is an entry in the ledger. It says that some of a seller's bushels from one load went
+  on a contract, were sold for cash or were stored, and what they earned, or it charges for storage.
+  A wrong line is never edited. A further line reverses it.
+- A **sale** sells some of a seller's stored corn.
+- A **settlement** closes all of a seller's open lines, and says what the elevator owes for them.
 
 ## A first load
-Ann rents a farm from Bo, who gets 40% of the crop. She has sold 500 bushels ahead at $4.50.
+You need Stet, curl, and Postgres 14 or later. In the project's folder, these commands start the
+server on a development database of its own, and wait until it's ready:
+
+    export ADMIN_TOKEN=$(openssl rand -hex 16)
+    stet run &
+    until curl -s 127.0.0.1:8080/healthz; do sleep 1; done
+
+Ann rents a farm from Bo, who gets 40% of the crop. She has sold 500 bushels ahead at $4.50. The
+next commands set that up, record a truck and settle with her. Their ids assume an empty database.
 
     api() { curl -s -X "$1" "127.0.0.1:8080$2" -H "Authorization: Bearer $ADMIN_TOKEN" ${3:+--json "$3"}; echo; }
 
@@ -35,87 +49,41 @@ Ann rents a farm from Bo, who gets 40% of the crop. She has sold 500 bushels ahe
       "gross_pounds": 80000, "tare_pounds": 24000, "moisture": 18, "damage": 2}'
     api POST /settlements '{"seller_id": 1}'
 
-The truck held 1,000 bushels, which shrink by 7% to 930. Bo's 372 are stored. Of Ann's 558, 500 fill
-her contract and 58 are sold for cash, each at 20 cents off, so she's settled for $2,370.40. If the
-tare was misread, the correction comes in her next settlement, which is for -$212.04:
+In a table, a reading takes the first row whose `up_to` reaches it. `shrink` is the percentage taken
+off the weight, and `discount` is dollars a bushel off the price. So the truck's 1,000 bushels
+shrink by 7% to 930. Bo's 372 are stored. Of Ann's 558, 500 fill her contract and 58 are sold for
+cash, each at 20 cents off, and she's settled for $2,370.40.
+
+### Correcting it
+Suppose that the tare was misread. The correction's lines go in Ann's next settlement, which is for
+-$212.04:
 
     api POST /loads/1/corrections '{"reason": "Tare misread", "tare_pounds": 29600}'
     api POST /settlements '{"seller_id": 1}'
     api GET '/lines?settlement_id=2'
 
-## A settlement's tickets
-One settlement comes with `loads`, which has a row for each load that has a line in it, even if
-those lines come to nothing. Rows go by delivery day and then in recorded order, and aren't paged.
-Each has the `load_id`, `ticket`, `delivered_on`, `gross_pounds`, `tare_pounds`, `moisture` and
-`damage`, and that load's part of the `sold_bushels`, `stored_bushels`, `storage_charges` and
-`amount`. Whoever may read a settlement reads all of its rows.
+A settlement never changes, so her first still shows a tare of 24,000, and her second shows 29,600.
 
-A settlement never changes, so **a row shows its load as it stood when the settlement was made.**
-Ann's first still has a tare of 24,000, and her second has 29,600. The upgrade works out the rows of
-earlier settlements from their loads' corrections.
-
-## Mending a ticket number
-A correction takes `ticket`, in the same form as a new load's, even if the load has sold bushels. It
-gets 409 `duplicate_ticket` if another live load has that number. The old one is freed, and the
-correction's record shows it as `earlier_ticket`. Earlier settlements keep the old one.
-
-## Corrections and contracts
-A correction sees contracts as they stood when its load was recorded, apart from their room. One
-that was entered since takes none of the load, and a later price or period doesn't apply to it.
-
-If a contract was keyed late or wrongly, a manager can add `"use_current_contracts": true` to a
-correction. That one sees contracts as they now stand, and the load's later corrections see them as
-of that moment. An operator who sends it gets 403.
+A correction can change any field that the load was recorded with. It goes by the contracts, tables
+and cash prices as they stood when the load was recorded. If one of those was keyed late or wrongly,
+a manager can add `"use_current_contracts": true`, `"use_current_postings": true` or both. An
+operator who asks for either gets 403.
 
 Correcting or voiding one load never moves another, so look at `GET /waiting-loads` before you
-settle. A load is waiting if a contract that's eligible for it has room, while that seller's corn
-in it is stored, sold for cash or on a later contract. Correcting it, with just a reason, moves it.
+settle. A load is waiting if a contract that's eligible for it has room, while that seller's corn in
+it is stored, sold for cash or on a later contract. A correction with just a reason moves it.
 
-Earlier builds kept no history of contracts, so **a load from before the upgrade sees them as they
-stood at the upgrade.** Correcting it can still pick up a contract that was entered or amended
-between its recording and the upgrade. Stop the old copies before you upgrade, since afterward they
-can't correct or void a load, and won't start again.
-
-## Corrections, tables and cash prices
-A correction sees the tables and cash prices as they stood when its load was recorded, even if it
-changes the day or the farm.
-
-If either was posted late or wrongly, a manager can add `"use_current_postings": true` to a correction.
-That one sees them as they now stand, and the load's later corrections see them as of that moment,
-even if it added no line, but not if it was refused. An operator who sends it gets 403. It and
-`use_current_contracts` are independent. A sale always goes by the price and rate now on record.
-
-Earlier builds kept no history of these either, so **a load from before that upgrade sees them as
-they stood at the upgrade.** Correcting it can still pick up what was posted between its recording
-and the upgrade. If that changes the discount of sold bushels, it gets `stored_corn_sold`, until the
-sale is voided, or the old tables are posted again and used with `use_current_postings`. Stop the
-old copies before you upgrade, since they'd go on correcting loads by the latest tables. They won't
-start again.
-
-## Selling stored corn
-Bo's share is in storage. With a rate posted for his load's day, this sells 100 bushels of it for
-$380, less $10 for the 50 days that weren't free:
+### Selling what was stored
+This sells 100 of Bo's bushels for $380, less $10 for the 50 days of storage that weren't free:
 
     api PUT /storage-rates/2026-10-01 '{"per_day": 0.002, "free_days": 10}'
     api POST /storage-sales '{"seller_id": 2, "bushels": 100, "sold_on": "2026-12-04"}'
 
-A sale takes the seller's oldest corn first, from loads delivered by `sold_on`, or gets 409
-`not_enough_stored`. That fills their contracts whose period includes `sold_on`, as they now stand,
-earliest deadline first, and the rest sells at that day's cash price. Each bushel carries its own
-load's discount. Each load gets a negative `storage` line, `contract` and `cash` lines, and a
-`storage_charge` line unless the charge is zero. All of them have the `storage_sale_id`.
-
-A load goes by the rate on record for its delivery day, and is free if there's none. `per_day` is 0
-to 1 dollar a bushel, and `free_days` is 0 to 365. A charge can exceed the proceeds. A settlement's
-`amount` includes charges, and its `storage_charges` totals them.
-
-Voiding a sale reverses each of its lines, settled or not, and stores the corn again. Until then, a
-correction leaves the sold bushels as they are, and they never make a load waiting. A correction or
-a void gets 409 `stored_corn_sold` if it would leave a seller less of the load than they've sold, or
-change the day or the discount of a load with sold bushels.
-
-A build from before there were sales won't start on an upgraded database. Stop any that are running
-before you upgrade, since they can't read a charge.
+A sale takes the seller's oldest corn first. That fills their contracts that are eligible on
+`sold_on`, and the rest gets that day's cash price. Each load's corn carries its own discount, and
+is charged at the rate for its delivery day. Unlike a correction, a sale goes by the contracts and
+postings as they now stand. Voiding it reverses each of its lines, settled or not, and so stores the
+corn again.
 
 ## The API
 Send a bearer token, and JSON. An account is a `seller`'s, an `operator`'s or a `manager`'s, and
@@ -149,109 +117,96 @@ Send a bearer token, and JSON. An account is a `seller`'s, an `operator`'s or a 
 | `GET /shortfalls` | manager | Lists contracts that will be short at each seller's pace over the last `days` (7). `short_after_storage` is what their stored corn wouldn't cover |
 | `GET /healthz` | no token | Says that the server is up. It doesn't ask the database |
 
-In a table, a reading takes the first row whose `up_to` reaches it. `shrink` is the percentage taken
-off the weight, and `discount` is dollars a bushel off the price. Lists come 200 at a time: pass a
-page's `next` as `after`. Send an `idempotency-key` header to make a write safe to retry. Each copy
-of the server takes 100 writes an hour from a seller's account, and answers any more with 429. If
-the database falters, the answer is a 5xx, usually 503, and never a refusal, so try again.
+A sale gives each of its loads a negative `storage` line, `contract` and `cash` lines, and a
+`storage_charge` line unless the charge is zero. All of them have the `storage_sale_id`.
 
-## What's proved, checked and tested
-**Proved of a load:**
-- Moisture and damage each take the first row of their table that reaches them. Grading refuses
-  corn only if it's past a table.
-- Payable bushels are the net weight, less the moisture shrink and then the damage shrink, at 56
-  pounds a bushel, to the nearest hundredth. More weight or less shrink never gives fewer. The
-  load's discount is the sum of the two rows' discounts.
-- A load is divided into portions, each of which is one seller's corn on a contract, sold for cash
-  or stored. With any bushels already sold out of storage, they add up to its payable bushels
-  exactly. Each seller gets their percentage, to within a hundredth of a bushel.
-- Dividing a load is refused only if someone chose cash and there's no cash price, or someone has
-  already sold more than their share.
-- A portion goes only on an eligible contract of its own seller's, at that contract's price, and
-  never overfills it. So a landlord's share never fills the tenant's contract.
-- Contracts are filled earliest deadline first, and in a tie the one that was entered first. None of
-  a seller's unsold corn goes to cash or storage while an eligible contract has room.
-- What no contract takes is stored or sold at the cash price, as its seller chose. So the scale
-  never sells the corn of a seller who chose storage and has no contract.
-- A portion that's sold earns its bushels times its price less the load's discount, to the nearest
-  cent. The discount takes at most the whole price, so nobody pays to deliver corn.
-- The line that's made for one of a load's portions has just that portion's seller, destination,
-  bushels, price, discount and amount.
-- A correction's further lines bring each seller to just the dollars of the corrected portions, and
-  to just their bushels on each contract, in cash and in storage.
+A settlement's totals are `sold_bushels`, `stored_bushels`, `storage_charges` and `amount`, which is
+after the charges. Its `loads` has a row for each load, with that load's part of the four totals.
+The row also has the `load_id`, `ticket`, `delivered_on`, `gross_pounds`, `tare_pounds`, `moisture`
+and `damage`, as they stood when the settlement was made.
 
-**Proved of a sale out of storage:**
-- It takes just the bushels that were asked for, oldest first, from loads that were delivered by its
-  day, and no more from a load than is stored there. Taking them is refused exactly when those loads
-  have too little.
-- All that's taken is sold for that seller, less its own load's discount. It fills their eligible
-  contracts at their prices, earliest deadline first, and overfills none. The rest gets the cash
-  price. Selling it is refused only if there's no cash price.
-- A load's charge is the bushels taken, times its rate, times the days beyond the free ones, to the
-  nearest cent. It's left out exactly when there's nothing to pay, and never pays the seller.
-- A sale's lines for one load name that sale and load. Their bushels add up to zero, and their
-  dollars to the proceeds less the charge. Only those totals are proved. Each line's seller,
-  contract and price, and voiding a sale, are checked by the database, as below.
+Lists come 200 at a time, so pass a page's `next` as `after`. Send an `idempotency-key` header to
+make a write safe to retry. Each copy of the server takes 100 writes an hour from a seller's
+account, and answers any more with 429. If the database falters, the answer is a 5xx, usually 503,
+so try again.
 
-**Where those proofs stop.** They're of the calculations alone. They assume that a farm's shares add
-up to 100, and that no seller, contract or load is listed twice. They don't show that a calculation
-is given the right things: the gross weight less the tare, the day's tables, price and rate, the
-shares and choices, the contracts and their room, a load's earlier lines, and what's stored or sold.
-Nor do they show that its answer is saved. Nothing is proved of settlements' totals or rows,
-balances, waiting loads or the shortfall report. All of that is checked or tested, as below.
+## Running it for real
+Give the server a Postgres database, and it creates its own tables. Several copies can share one.
 
-**Proved of who may do what:**
-- A seller's contracts, lines, sales and settlements are passed through a filter with that seller's
-  own id. That the filter works, and what else a seller can see or learn, are only tested.
-- A correction takes the step that gives its load the current contracts, or the one for the current
-  tables and prices, only if a manager asked for that one. It reads tables and prices only from
-  their history. That it finds the right ones there, and that nothing else changes which contracts
-  or postings a load sees, are only tested.
+    stet build
+    DATABASE_URL=postgres://elevator@localhost/elevator TIME_ZONE=America/Chicago tmp/main
 
-**Checked by the database at each commit:**
-- A load's lines add up to its bushels, and each seller's to their percentage, within a hundredth.
-  A farm's shares add up to 100, and can't be changed. No two live loads have one ticket.
-- A line's contract is its seller's, no contract is overfilled, and the amount of a line that isn't
-  a charge follows from its bushels, price and discount.
-- A load's own new line passes over no eligible contract that has room, unless it's for stored corn
-  that has all been sold. It's within its contract's period or follows its seller's choice, is at
-  the contract's price or the day's cash price, and carries its load's discount. Or else it reverses
-  a whole line of the load's own. The cash price and the contracts are as its load sees them, with
-  today's room.
-- A sale's new lines are held to the same order, periods, prices and discount, by the sale's day and
-  the contracts as they stand. They take its bushels from loads that were delivered by then, and
-  each load's charge follows its rate. A void sale's lines are each reversed once.
-- No line leaves a seller with less than nothing stored in a load, and a load with sold bushels
-  keeps its day and discount. This point and the two before it are checked once, when the write is
-  made, and rely on serializable transactions, which are all that the server uses.
-- A settlement's amount, sold bushels, stored bushels and charges are the sums of its lines. No
-  settlement or line can be deleted. A settlement can't be changed, and nor can a line's load, sale,
-  seller, contract, bushels or money, or its settlement once it has one. A sale changes only by
-  being voided.
-- The tickets and readings that are kept with a settlement can't be changed or deleted.
+`ADMIN_TOKEN` has to be set, as above, and signs in the first manager. The API can't replace or
+revoke it, so to do that, restart each copy with a new one. `TIME_ZONE` says what day it is, and is
+UTC if unset. `HOST` and `PORT` default to 127.0.0.1 and 8080.
 
-**Checked on each request:** a caller who's let in as staff or as a manager has that role, and a
-token that the API issued is still its account's when the request's transaction begins.
+### Upgrading
+A new build upgrades the database when it starts. **Stop the old copies first.** On an upgraded
+database they may fail to correct or void a load, correct one by the wrong tables, or fail to read a
+storage charge, and they may refuse to start again.
 
-**Only tested:**
-- Finding the day's tables, saving a load's grade and its sellers' choices, and who gets an odd
-  hundredth of a bushel. test/season.py takes 1,600 random steps on both the built server and a
-  plain model, with several farms, sales, corrections, voids, amendments, settlements and postings.
-- Mending a ticket, listing and removing postings, and filtering lines. The season compares each.
-- Finding what's stored in each load and what's been sold from it, and which corrections get
-  `stored_corn_sold`. The season compares those too.
-- That a load sees contracts, tables and prices as of the right moment, which loads are waiting, and
-  who reads each correction. The same season compares all three with the model.
-- That a settlement's rows add up to its totals, with one for each of its loads, in order and with
-  the readings that it was made from. The season compares every settlement's, and reads them again
-  after later corrections.
-- That a load or a sale needs no cash price if contracts take all that would be sold, and that a
-  correction leaves a right portion alone and posts its reversals first.
-- Who may see and do what. src/main.tests tries each route as the wrong caller. src/access.tests
-  changes one seller's terms, choice and money, and checks that no reply to another seller changes.
-  It keeps the number of earlier rows the same, since ids give that away (see NOTES.md).
-- Balances, the shortfall report, and behavior under races, retries and crashes. test/harvest.py
-  runs races and the largest inputs through two copies of the built server, including a sale and a
-  settlement of 1,000 loads.
-- That a failure of the database isn't answered as a refusal. test/outage.py cuts the connection at
-  each round trip of one request to every route. A canceled statement is only tried on a sale.
+Older builds kept less history, so an upgrade fills in what your build didn't keep:
+- **If it kept no history of contracts,** its loads see them as they stood at that upgrade. So a
+  correction can pick up a contract that was entered or amended between the load and the upgrade.
+  A load can also be on a contract whose period had been moved off its day. It's then waiting only
+  if an eligible contract with room comes before that one, but any correction that keeps its day
+  takes it off that one.
+- **If it kept no history of tables and cash prices,** its loads likewise see those as they stood at
+  that upgrade. If that changes the discount of sold bushels, a correction gets `stored_corn_sold`.
+  Void the sale, or post the old tables again and correct the load with `use_current_postings`.
+- **If its settlements had no rows,** those are worked out from their loads' corrections.
+
+## What's proved, and what's only tested
+The calculations are proved for every input. The SQL that feeds them and saves their answers isn't
+proved. The database checks much of what's saved, and the rest is only tested.
+
+### Proved
+- **Grading.** Each reading takes the right row, and grading refuses only corn that's past a table.
+  Payable bushels are the net weight, less the moisture shrink and then the damage shrink, at 56
+  pounds a bushel, to the nearest hundredth. The two rows' discounts are added.
+- **Dividing.** A load's portions, with any bushels already sold, add up to its payable bushels
+  exactly. Each seller gets their percentage to within a hundredth, and their excess goes where
+  they chose.
+- **Filling.** A load or a sale fills only the seller's own eligible contracts, at their prices, and
+  overfills none. It goes by earliest deadline, and then by which was entered first, and leaves no
+  excess while one has room.
+- **Earnings.** Corn earns its bushels times its price less its load's discount, to the nearest
+  cent. The discount takes at most the whole price.
+- **Correcting.** The further lines bring each seller to just the corrected bushels and dollars.
+- **Selling.** A sale takes just what was asked for, oldest first, from loads delivered by its day,
+  and no more than each has stored. Each load's charge is its bushels times its rate times the days
+  beyond the free ones, to the nearest cent. Of the sale's lines, only each load's totals are
+  proved.
+- **Refusing.** Dividing and selling fail only for too little corn or a missing cash price.
+- **Access.** A correction takes the step that adopts the current contracts or postings only if a
+  manager asked for it. A seller's contracts, lines, sales and settlements go through a filter with
+  their own id, though the filter itself is only tested.
+
+The proofs assume that a farm's shares add up to 100, and that no seller, contract or load is listed
+twice. They don't rule out a panic, which would fail the request and record nothing.
+
+### Checked by the database on every write
+- A load's lines add up to its bushels, and each seller's to their share. No two live loads have
+  one ticket.
+- A line fills only its seller's contract, and no contract is overfilled. A new line follows the
+  deadline order, periods, prices, discount, choice and rate that apply to it, or reverses a line.
+- Nobody sells more than they've stored, and a load with sold bushels keeps its day and discount.
+- A settlement's totals are the sums of its lines. Neither it nor its tickets can be changed, and
+  nor can a line's bushels or money. A sale changes only by being voided.
+
+The top of src/database.stet lists these checks. Some rely on serializable transactions, which are
+all that the server uses. The server itself checks the caller's token and role on every request.
+
+### Only tested
+- **That the calculations get the right inputs, and that their answers are saved.** This includes
+  which contracts and postings a load sees, what's stored or sold, and who gets an odd hundredth.
+  test/season.py takes 1,600 random steps on both the server and a plain model, and compares them.
+- **What's listed and reported.** That's a settlement's rows, balances, waiting loads, the shortfall
+  report and the filters on lists.
+- **Who may see and do what.** src/main.tests tries each route as the wrong caller, and
+  src/access.tests checks that one seller's business changes no reply to another, apart from ids.
+- **Races, retries, outages and the largest inputs.** test/harvest.py runs races and large inputs
+  on two servers. test/outage.py cuts off the database at each round trip of every route.
+- **Everything else,** such as upgrades, mending a ticket, and which refusal comes first.
+
+To check it all, run `stet prove --thorough`, and then `stet test --thorough --scripts`.
